@@ -1,0 +1,120 @@
+// The planner's description of the road, its traffic and the sites, in the planner's own units.
+//
+// The ranges are far wider than any real road needs. They catch slips, and keep the simulation's
+// whole numbers from overflowing.
+import json { Json }
+
+pub type Name = Text where not it.is_blank(), "can't be blank"
+pub type Metres = F64 where 1.0 <= it <= 1_000_000.0, "must be 1 to 1000000"
+pub type Grade = F64 where -50.0 <= it <= 50.0, "must be -50 to 50"
+pub type Turn = F64 where -360.0 <= it <= 360.0, "must be -360 to 360"
+pub type SpeedLimit = F64 where 5.0 <= it <= 200.0, "must be 5 to 200"
+pub type PerHour = F64 where 0.0 <= it <= 3600.0, "must be 0 to 3600"
+pub type GapSeconds = F64 where 0.5 <= it <= 10.0, "must be 0.5 to 10"
+pub type Count = Int where 1 <= it <= 10_000
+
+// Outbound traffic drives the road in the order that it's described.
+pub type Direction = outbound | inbound
+pub type Side = left | right
+
+// A piece of road with one grade, one curvature and one sight distance. A positive grade climbs and
+// a positive turn goes left, for outbound traffic.
+pub data Section {
+  length_m: Metres,
+  sight_m: Metres,
+  grade_percent: Grade = 0.0,
+  turn_degrees: Turn = 0.0,
+}
+
+// The average number of vehicles an hour in one direction.
+pub data Flow {
+  cars: PerHour = 0.0,
+  campers: PerHour = 0.0,
+  lorries: PerHour = 0.0,
+  tractors: PerHour = 0.0,
+}
+
+pub data GapRange { min: GapSeconds, max: GapSeconds } where min <= max, "min is above max"
+pub data QueueRange { min: Count, max: Count } where min <= max, "min is above max"
+
+pub data Traffic {
+  outbound: Flow = Flow {},
+  inbound: Flow = Flow {},
+  minutes: Count = 60,
+  days: Count = 10,
+  seed: Int = 1,
+  gap_seconds: GapRange = GapRange { min: 1.2, max: 2.4 },
+  pull_aside_queue: QueueRange = QueueRange { min: 2, max: 4 },
+}
+
+// A place for a pullout. `at_m` is its middle, measured from the start of the first section.
+pub data Site {
+  name: Name,
+  at_m: Metres,
+  direction: Direction,
+  spaces: Count = 1,
+  exists: Bool = false,
+}
+
+pub data Scenario {
+  name: Name,
+  from: Name = "Start",
+  to: Name = "End",
+  speed_limit_kmh: SpeedLimit,
+  drive_on: Side = :right,
+  road: List<Section>,
+  traffic: Traffic,
+  sites: List<Site>,
+}
+
+pub Scenario is Json
+
+pub data Invalid { message: Text }
+
+// Reads a description, and refuses one that makes no sense as a whole.
+pub fn parse(source: [u8]) -> Scenario {
+  scenario = json.decode_strict<Scenario>(source) catch e { fail Invalid { message: "{e}" } }
+  if scenario.problem() is some(message) { fail Invalid { message } }
+  scenario
+}
+
+fn Scenario.problem(self) -> Text? {
+  if @road.is_empty() { return "the road needs at least one section" }
+  if @sites.all(site => site.exists) { return "there's no candidate site to test" }
+
+  length = @length_m()
+  for index, site in @sites {
+    if site.start_m() < 0.0 or site.end_m() > length {
+      return "{site.name} would run from {site.start_m()} m to {site.end_m()} m, "
+        + "but the road runs from 0 m to {length} m"
+    }
+
+    for earlier in @sites[..index] {
+      if earlier.name == site.name { return "two sites are named {site.name}" }
+      if earlier.overlaps(site) {
+        return "{earlier.name} and {site.name} overlap on the same side of the road"
+      }
+    }
+  }
+
+  none
+}
+
+pub fn Scenario.length_m(self) -> F64 { @road.sum(section => section.length_m) }
+
+pub fn Scenario.destination(self, direction: Direction) -> Str {
+  match direction {
+    :outbound => @to
+    :inbound => @from
+  }
+}
+
+// A pullout has room to slow down in, and then a space for each vehicle that fits the longest.
+fn Site.length_m(self) -> F64 { 25.0 + 15.0 * F64(@spaces) }
+
+pub fn Site.start_m(self) -> F64 { @at_m - @length_m() / 2.0 }
+pub fn Site.end_m(self) -> F64 { @at_m + @length_m() / 2.0 }
+
+fn Site.overlaps(self, other: Site) -> Bool {
+  @direction == other.direction and @start_m() < other.end_m() and other.start_m() < @end_m()
+}

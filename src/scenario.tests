@@ -1,0 +1,42 @@
+const example: Str = embed "../examples/larch-pass.json"
+
+// What the planner is told after one change to the example.
+fn complaint(original: Str, changed: Str) -> Text {
+  _ = parse(example.replace(original, changed)) catch e { return e.message }
+  "accepted"
+}
+
+test "the example is read, with defaults for what it leaves out" {
+  scenario = parse(example)
+  expect scenario.length_m() == 3800.0
+  expect scenario.traffic.days == 10 and scenario.traffic.outbound.tractors == 0.0
+  expect scenario.sites[1].start_m() == 972.5 and scenario.sites[1].end_m() == 1027.5
+  expect scenario.destination(:inbound) == "Village"
+}
+
+test "a slip in one field is named" {
+  expect complaint(`"length_m": 350`, `"length_m": 0`) == `"road[0].length_m": must be 1 to 1000000`
+  expect complaint(`"campers": 16`, `"camper": 16`).contains("camper")
+  expect complaint(`"Chapel"`, `" "`) == `"sites[2].name": can't be blank`
+}
+
+test "sites have to fit the road and each other" {
+  expect complaint("3420", "3790")
+    == "Viewpoint would run from 3770 m to 3810 m, but the road runs from 0 m to 3800 m"
+  expect complaint("3420", "3780") == "accepted"
+  expect complaint("Spring", "Chapel") == "two sites are named Chapel"
+  expect complaint("2030", "1550") == "Chapel and Spring overlap on the same side of the road"
+  expect complaint("1780", "1520") == "accepted"
+}
+
+test "there has to be a road, and a site to test" {
+  expect complaint(`"at_m"`, `"exists": true, "at_m"`) == "there's no candidate site to test"
+  expect Scenario { ..parse(example), road: [] }.problem() == "the road needs at least one section"
+}
+
+test "a damaged description is read or refused" (position: u16, byte: u8) {
+  var source = copy example.bytes
+  source[Int(position) % source.size] = byte
+  scenario = parse(source) catch _ { return }
+  expect scenario.length_m() >= 40.0
+}
