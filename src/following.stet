@@ -1,0 +1,64 @@
+// How fast a driver goes with something ahead.
+import ./units { metre, second }
+
+// Ordinary braking, of 2 m/s².
+pub const braking = 500
+
+// The gap that's left between two vehicles at rest.
+pub const standing_gap = 2 * metre
+
+// What a driver has to stay behind. `gap` runs from their front bumper to its rear one.
+pub data Obstacle { gap: Int, speed: Int }
+
+pub fn braking_distance(speed: Int) -> Int { speed * speed / (2 * braking) }
+
+// The highest speed from which ordinary braking gets down to `final_speed` within `distance`, if it
+// begins after `delay_ms`.
+pub fn approach_speed(distance: Int, final_speed: Int, delay_ms: Int = 0) -> Int {
+  lag = braking * delay_ms * second / 1000
+  room = final_speed * final_speed + 2 * braking * distance
+  if room <= 0 { 0 } else { (lag * lag + room).isqrt() - lag }
+}
+
+// The speed that leaves a driver their own gap, in time, even if the obstacle brakes. This is the
+// safe speed of Gipps's and Krauss's car-following models.
+pub fn Obstacle.comfortable_speed(self, gap_ms: Int) -> Int {
+  room = @gap - standing_gap
+  if room <= 0 { 0 } else { min(approach_speed(room, @speed, gap_ms), room) }
+}
+
+// The most that a driver will do next tick. One who finds the gap too short drops back with
+// ordinary braking, and brakes harder only to avoid a collision.
+pub fn Obstacle.following_speed(self, speed: Int, gap_ms: Int) -> Int {
+  // Nobody drives into the vehicle ahead, even if it stops dead.
+  claim result <= max(@gap - standing_gap, 0)
+
+  safe = @comfortable_speed(1000 / second)
+  min(safe, max(@comfortable_speed(gap_ms), speed - braking))
+}
+
+test "a driver settles at their own gap" {
+  gap_ms = each(800, 1500, 3000)
+  leader_speed = 10 * metre / second
+  var gap = 300 * metre, speed = 2 * leader_speed
+  for _ in 0..400 {
+    speed =
+      min(Obstacle { gap, speed: leader_speed }.following_speed(speed, gap_ms), 2 * leader_speed)
+    gap += leader_speed - speed
+  }
+
+  expect speed == leader_speed
+  expect (gap - standing_gap - 10 * gap_ms).abs() < metre / 10
+}
+
+test "a driver stops just short of a standing vehicle, with ordinary braking" {
+  var gap = 200 * metre, speed = units.from_kmh(80.0)
+  while speed > 0 {
+    next = min(Obstacle { gap, speed: 0 }.following_speed(speed, 1500), speed)
+    expect speed - next <= braking
+    speed = next
+    gap -= speed
+  }
+
+  expect standing_gap <= gap < standing_gap + metre / 10
+}
