@@ -41,6 +41,11 @@ pub fn Road.new(plan: Scenario, direction: Direction) -> Road {
   var stretches = List<Stretch>(), end = length
   var exit_speeds = Kind.all.map(_ => units.from_kmh(limit))
   for section in reverse sections {
+    invariant every stretch in stretches { end <= stretch.start }
+    invariant every nearer in 0..stretches.size {
+      every further in 0..nearer { stretches[nearer].start <= stretches[further].start }
+    }
+
     span = Size(units.from_metres(section.length_m))
     hill_speeds = Kind.all.map(kind => kind.hill_speed(uphill * section.grade_percent, limit))
     bend_speeds = Kind.all.map(kind => kind.bend_speed(radius_m(section), limit))
