@@ -1,0 +1,97 @@
+// Who arrives, and when. All of the program's chance is here, and none of it depends on the sites.
+import random
+import ./road { Road, top_pace }
+import ./scenario { Direction, Flow, Scenario, Traffic }
+import ./units
+import ./vehicles { Kind }
+
+const lowest_pace = 90
+
+pub data Driver {
+  arrival: Int,
+  kind: Kind,
+  pace: Int,
+  gap_ms: Int,            // the time gap that they like to leave
+  pull_aside_queue: Int,  // how many have to be waiting behind before they use a pullout
+  alone_ticks: Int,       // how long their trip would take on an empty road
+}
+
+// One day's drivers in each direction, in order of arrival.
+pub data Day { outbound: List<Driver>, inbound: List<Driver> }
+
+// Whether this driver would mind being behind the other. A small difference doesn't count.
+pub fn Driver.is_quicker_than(self, other: Driver) -> Bool {
+  @alone_ticks * 115 <= other.alone_ticks * 100
+}
+
+pub fn time_alone(way: Road, kind: Kind, pace: Int) -> Int {
+  var ticks = 0, position = 0, speed = way.cruising_speed(kind, pace, 0)
+  while position < way.length {
+    speed = way.free_speed(kind, pace, position, speed)
+    position += speed
+    ticks += 1
+  }
+
+  ticks
+}
+
+pub fn draw_days(plan: Scenario) -> List<Day> {
+  claim result.size == plan.traffic.days
+
+  outbound = Road(plan, :outbound)
+  inbound = Road(plan, :inbound)
+  List.filled_by(plan.traffic.days, day => Day {
+    outbound: draw_arrivals(plan.traffic, outbound, :outbound, day),
+    inbound: draw_arrivals(plan.traffic, inbound, :inbound, day),
+  })
+}
+
+fn per_hour(flow: Flow, kind: Kind) -> F64 {
+  match kind {
+    :car => flow.cars
+    :camper => flow.campers
+    :lorry => flow.lorries
+    :tractor => flow.tractors
+  }
+}
+
+// Each kind arrives at random from a stream of its own, so that adding lorries leaves the cars as
+// they were.
+fn draw_arrivals(traffic: Traffic, way: Road, direction: Direction, day: Int) -> List<Driver> {
+  flow = if direction is :outbound { traffic.outbound } else { traffic.inbound }
+  var drivers = List<Driver>()
+  for kind in Kind.all {
+    rate = per_hour(flow, kind)
+    if rate == 0.0 { continue }
+
+    stream = (day * Direction.all.size + Int(direction)) * Kind.all.size + Int(kind)
+    var rng = random.stream(traffic.seed, stream), seconds = 0.0
+    loop {
+      seconds -= 3600.0 * (1.0 - rng.float()).ln() / rate
+      if seconds >= F64(traffic.minutes * 60) { break }
+      drivers.push(draw_driver(edit rng, traffic, way, kind, units.from_seconds(seconds)))
+    }
+  }
+
+  drivers.sort_by_int(driver => driver.arrival)
+  drivers
+}
+
+fn draw_driver(
+  edit rng: random.Rng,
+  traffic: Traffic,
+  way: Road,
+  kind: Kind,
+  arrival: Int,
+) -> Driver {
+  gaps = traffic.gap_seconds
+  pace = rng.between(lowest_pace, top_pace)
+  Driver {
+    arrival,
+    kind,
+    pace,
+    gap_ms: rng.between(units.milliseconds(gaps.min), units.milliseconds(gaps.max)),
+    pull_aside_queue: rng.between(traffic.pull_aside_queue.min, traffic.pull_aside_queue.max),
+    alone_ticks: time_alone(way, kind, pace),
+  }
+}
