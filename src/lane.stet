@@ -1,0 +1,157 @@
+// Where each vehicle in one direction is, and the record of how they came to be in that order.
+// Nothing outside this module can move a vehicle, so its claims hold however the drivers behave.
+//
+// Vehicles are numbered from 0 as they enter. A place is an index into the order, from the front.
+
+pub type Whereabouts = on_road | aside | finished
+
+pub type Action =
+  | entered
+  | overtook(other: Int)
+  | pulled_in(site: Int)
+  | rejoined(behind: Int?)  // This is none if nobody is ahead.
+  | finished
+
+pub data Event { tick: Int, vehicle: Int, position: Int, action: Action }
+
+pub type Lane {
+  pub readonly length: Int,
+  pub readonly order: List<Int> = [],  // the vehicles on the road, including any that's overtaking
+  pub readonly positions: List<Int> = [],  // each vehicle's front bumper
+  pub readonly whereabouts: List<Whereabouts> = [],
+  pub readonly events: List<Event> = [],
+}
+  claim @positions.size == @whereabouts.size
+  claim every vehicle in @order { 0 <= vehicle < @positions.size }
+
+  // None vanishes. Each vehicle that entered is on the road once, in a pullout, or past the far
+  // end.
+  claim @whereabouts.size == @events.count(event => event.action is :entered)
+  claim every vehicle, state in @whereabouts {
+    @order.count_of(vehicle) == if state is :on_road { 1 } else { 0 }
+  }
+  claim every vehicle, state in @whereabouts {
+    if state is :finished { @positions[vehicle] >= @length }
+  }
+
+  // The order is the real one on the road, and the record alone accounts for it.
+  claim every back in 0..@order.size {
+    every front in 0..back { @positions[@order[back]] <= @positions[@order[front]] }
+  }
+  claim @order == replay(@events)
+
+// The order that someone would work out from the record, without seeing the road.
+spec fn replay(events: [Event]) -> [Int] {
+  event = events.last() else return []
+  order_after(replay(events[..events.size - 1]), event.vehicle, event.action)
+}
+
+spec fn order_after(order: [Int], vehicle: Int, action: Action) -> [Int] {
+  match action {
+    :entered => order + [vehicle]
+    :overtook(other) => {
+      at = order.find(vehicle) else return order
+      if at == 0 or order[at - 1] != other { return order }
+      order[..at - 1] + [vehicle, other] + order[at + 1..]
+    }
+    :pulled_in(_) | :finished => {
+      at = order.find(vehicle) else return order
+      order[..at] + order[at + 1..]
+    }
+    :rejoined(behind) => {
+      ahead = behind else return [vehicle] + order
+      at = order.find(ahead) else return order
+      order[..at + 1] + [vehicle] + order[at + 1..]
+    }
+  }
+}
+
+pub fn Lane.new(length: Int) -> Lane { Lane { length } }
+
+pub fn Lane.position_at(self, place: Int) -> Int { @positions[@order[place]] }
+
+// The next vehicle comes on at the start of the road.
+pub fn Lane.enter(edit self, tick: Int) {
+  require @order.is_empty() or @position_at(@order.size - 1) >= 0
+
+  vehicle = @positions.size
+  @order.push(vehicle)
+  @positions.push(0)
+  @whereabouts.push(:on_road)
+  @events.push(Event { tick, vehicle, position: 0, action: :entered })
+}
+
+// A vehicle moves forward, and keeps its place.
+pub fn Lane.drive(edit self, place: Int, to: Int) {
+  require to >= @position_at(place)
+  require place == 0 or to <= @position_at(place - 1)
+
+  @positions[@order[place]] = to
+}
+
+// A vehicle draws level with the one ahead, and takes its place.
+pub fn Lane.overtake(edit self, place: Int, tick: Int) {
+  vehicle = @order[place]
+  other = @order[place - 1]
+  position = @positions[other]
+  @positions[vehicle] = position
+  @order.swap(place - 1, place)
+  @events.push(Event { tick, vehicle, position, action: :overtook(other) })
+}
+
+pub fn Lane.pull_in(edit self, place: Int, site: Int, tick: Int) {
+  vehicle = @order.remove(place)
+  @whereabouts[vehicle] = :aside
+  @events.push(Event { tick, vehicle, position: @positions[vehicle], action: :pulled_in(site) })
+}
+
+// A vehicle moves forward inside a pullout.
+pub fn Lane.roll(edit self, vehicle: Int, distance: Size) {
+  require @whereabouts[vehicle] is :aside
+
+  @positions[vehicle] += distance
+}
+
+// A vehicle comes out of a pullout, into the place that its position gives it.
+pub fn Lane.rejoin(edit self, vehicle: Int, place: Int, tick: Int) {
+  require @whereabouts[vehicle] is :aside
+  require place == 0 or @positions[vehicle] <= @position_at(place - 1)
+  require place == @order.size or @positions[vehicle] >= @position_at(place)
+
+  action = Action.rejoined(@order.get(place - 1))
+  @order.insert(place, vehicle)
+  @whereabouts[vehicle] = :on_road
+  @events.push(Event { tick, vehicle, position: @positions[vehicle], action })
+}
+
+// The first vehicle leaves at the far end.
+pub fn Lane.finish(edit self, tick: Int) {
+  require @position_at(0) >= @length
+
+  vehicle = @order.remove(0)
+  @whereabouts[vehicle] = :finished
+  @events.push(Event { tick, vehicle, position: @positions[vehicle], action: :finished })
+}
+
+test "an overtake and a pullout stop are recorded as they change the order" {
+  var lane = Lane(100)
+  for place in 0..3 {
+    lane.enter(place)
+    lane.drive(place, 30 - 10 * place)
+  }
+
+  lane.overtake(2, 5)
+  expect lane.order == [0, 2, 1]
+  lane.pull_in(0, 7, 6)
+  lane.roll(0, 5)
+  lane.drive(0, 100)
+  lane.rejoin(0, 1, 8)
+  expect lane.order == [2, 0, 1]
+  lane.finish(9)
+  expect lane.events[3..] == [
+    Event { tick: 5, vehicle: 2, position: 20, action: :overtook(1) },
+    Event { tick: 6, vehicle: 0, position: 30, action: :pulled_in(7) },
+    Event { tick: 8, vehicle: 0, position: 35, action: :rejoined(2) },
+    Event { tick: 9, vehicle: 2, position: 100, action: :finished },
+  ]
+}
