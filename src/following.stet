@@ -33,8 +33,9 @@ pub fn Obstacle.following_speed(self, speed: Int, gap_ms: Int) -> Int {
   // Nobody drives into the vehicle ahead, even if it stops dead.
   claim result <= max(@gap - standing_gap, 0)
 
-  safe = @comfortable_speed(1000 / second)
-  min(safe, max(@comfortable_speed(gap_ms), speed - braking))
+  // The obstacle has already made this tick's move, so the driver's own will use a tick of the gap.
+  tick_ms = 1000 / second
+  min(@comfortable_speed(tick_ms), max(@comfortable_speed(tick_ms + gap_ms), speed - braking))
 }
 
 test "a driver settles at their own gap" {
@@ -42,9 +43,10 @@ test "a driver settles at their own gap" {
   leader_speed = 10 * metre / second
   var gap = 300 * metre, speed = 2 * leader_speed
   for _ in 0..400 {
+    gap += leader_speed
     speed =
       min(Obstacle { gap, speed: leader_speed }.following_speed(speed, gap_ms), 2 * leader_speed)
-    gap += leader_speed - speed
+    gap -= speed
   }
 
   expect speed == leader_speed

@@ -1,0 +1,121 @@
+// The traffic in one direction: what its drivers see, and what they do about it each tick.
+import ./drivers { Driver }
+import ./following { Obstacle, standing_gap }
+import ./lane { Lane }
+import ./road { Road }
+import ./units { metre, second }
+
+pub data Trip {
+  speed: Int,
+  held_up_by: Int? = none,  // the slow vehicle whose queue this one is in
+  queued_ticks: Int = 0,
+}
+
+pub type Stream {
+  pub readonly road: Road,
+  pub readonly drivers: List<Driver>,
+  pub readonly lane: Lane,
+  pub readonly trips: List<Trip> = [],  // one for each vehicle that has entered
+  pub readonly longest_queue: Int = 0,
+}
+
+pub fn Stream.new(take way: Road, take arrivals: List<Driver>) -> Stream {
+  Stream { lane: Lane(way.length), road: way, drivers: arrivals }
+}
+
+pub fn Stream.is_over(self) -> Bool { @trips.size == @drivers.size and @lane.order.is_empty() }
+
+pub fn Stream.front(self, vehicle: Int) -> Int { @lane.positions[vehicle] }
+
+pub fn Stream.rear(self, vehicle: Int) -> Int { @front(vehicle) - @drivers[vehicle].kind.length }
+
+// Moves everyone on by one tick.
+pub fn Stream.advance(edit self, tick: Int) {
+  // Going from the front lets each driver see where the one ahead has got to.
+  for place in 0..@lane.order.size { @follow(place) }
+
+  while @lane.order.first() is some(first) and @front(first) >= @road.length { @lane.finish(tick) }
+  @admit(tick)
+  @mark_queues()
+}
+
+// What a driver at this place and position has to stay behind.
+fn Stream.obstacle(self, place: Int, position: Int) -> Obstacle? {
+  ahead = try @lane.order.get(place - 1)
+  Obstacle { gap: @rear(ahead) - position, speed: @trips[ahead].speed }
+}
+
+fn Stream.follow(edit self, place: Int) {
+  vehicle = @lane.order[place]
+  driver = @drivers[vehicle]
+  position = @front(vehicle)
+  speed = @trips[vehicle].speed
+  var next = @road.free_speed(driver.kind, driver.pace, position, speed)
+  if @obstacle(place, position) is some(ahead) {
+    next = min(next, ahead.following_speed(speed, driver.gap_ms))
+  }
+
+  @trips[vehicle].speed = next
+  @lane.drive(place, position + next)
+}
+
+// The next driver comes on once there's room to keep up with the traffic. Any wait counts as part
+// of their trip.
+fn Stream.admit(edit self, tick: Int) {
+  driver = @drivers.get(@trips.size) else return
+  if driver.arrival > tick { return }
+
+  var speed = @road.cruising_speed(driver.kind, driver.pace, 0)
+  if @obstacle(@lane.order.size, 0) is some(ahead) {
+    comfortable = ahead.comfortable_speed(driver.gap_ms)
+    if ahead.gap < standing_gap or comfortable < min(speed, ahead.speed) { return }
+    speed = min(speed, comfortable)
+  }
+
+  @lane.enter(tick)
+  @trips.push(Trip { speed })
+}
+
+// Whether the driver at this place is up behind the vehicle ahead, give or take the way that a
+// queue stretches out of a bend.
+fn Stream.is_close_behind(self, place: Int) -> Bool {
+  ahead = @lane.order.get(place - 1) else return false
+  vehicle = @lane.order[place]
+  own_gap = @trips[vehicle].speed * second * @drivers[vehicle].gap_ms / 1000
+  @rear(ahead) - @front(vehicle) <= own_gap * 3 / 2 + 15 * metre
+}
+
+// A driver is queuing if they're in an unbroken line with a clearly slower vehicle further up it.
+fn Stream.mark_queues(edit self) {
+  var slowest = @lane.order.first() else return
+  var queue = 0
+  for place, vehicle in @lane.order {
+    driver = @drivers[vehicle]
+    if not @is_close_behind(place) {
+      slowest = vehicle
+      queue = 0
+    }
+
+    if driver.alone_ticks > @drivers[slowest].alone_ticks { slowest = vehicle }
+
+    is_queuing = driver.is_quicker_than(@drivers[slowest])
+    @trips[vehicle].held_up_by = if is_queuing { slowest } else { none }
+    if is_queuing {
+      @trips[vehicle].queued_ticks += 1
+      queue += 1
+      @longest_queue = max(@longest_queue, queue)
+    }
+  }
+}
+
+// How many quicker vehicles are in the unbroken line behind this place.
+pub fn Stream.queue_behind(self, place: Int) -> Int {
+  driver = @drivers[@lane.order[place]]
+  var queue = 0
+  for behind in place + 1..@lane.order.size {
+    if not @is_close_behind(behind) { break }
+    if @drivers[@lane.order[behind]].is_quicker_than(driver) { queue += 1 }
+  }
+
+  queue
+}
