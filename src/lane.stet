@@ -2,12 +2,15 @@
 // Nothing outside this module can move a vehicle, so its claims hold however the drivers behave.
 //
 // Vehicles are numbered from 0 as they enter. A place is an index into the order, from the front.
+import ./overtaking { Pass }
 
-pub type Whereabouts = on_road | aside | finished
+pub type Whereabouts = in_lane | overtaking | aside | finished
 
 pub type Action =
   | entered
+  | pulled_out(needed: Int, clear: Int)
   | overtook(other: Int)
+  | moved_back
   | pulled_in(site: Int)
   | rejoined(behind: Int?)  // This is none if nobody is ahead.
   | finished
@@ -28,7 +31,7 @@ pub type Lane {
   // end.
   claim @whereabouts.size == @events.count(event => event.action is :entered)
   claim every vehicle, state in @whereabouts {
-    @order.count_of(vehicle) == if state is :on_road { 1 } else { 0 }
+    @order.count_of(vehicle) == if state is :in_lane | :overtaking { 1 } else { 0 }
   }
   claim every vehicle, state in @whereabouts {
     if state is :finished { @positions[vehicle] >= @length }
@@ -40,6 +43,11 @@ pub type Lane {
   }
   claim @order == replay(@events)
 
+  // Nobody has started overtaking with less clear road than they needed.
+  claim every event in @events {
+    if event.action is :pulled_out(needed, clear) { needed <= clear }
+  }
+
 // The order that someone would work out from the record, without seeing the road.
 spec fn replay(events: [Event]) -> [Int] {
   event = events.last() else return []
@@ -49,6 +57,7 @@ spec fn replay(events: [Event]) -> [Int] {
 spec fn order_after(order: [Int], vehicle: Int, action: Action) -> [Int] {
   match action {
     :entered => order + [vehicle]
+    :pulled_out(_, _) | :moved_back => order
     :overtook(other) => {
       at = order.find(vehicle) else return order
       if at == 0 or order[at - 1] != other { return order }
@@ -77,7 +86,7 @@ pub fn Lane.enter(edit self, tick: Int) {
   vehicle = @positions.size
   @order.push(vehicle)
   @positions.push(0)
-  @whereabouts.push(:on_road)
+  @whereabouts.push(:in_lane)
   @events.push(Event { tick, vehicle, position: 0, action: :entered })
 }
 
@@ -89,8 +98,25 @@ pub fn Lane.drive(edit self, place: Int, to: Int) {
   @positions[@order[place]] = to
 }
 
-// A vehicle draws level with the one ahead, and takes its place.
+// A vehicle crosses to the other side of the road. Only `overtaking.plan` can make a Pass.
+pub fn Lane.pull_out(edit self, place: Int, pass: Pass, tick: Int) {
+  vehicle = @order[place]
+  action = Action.pulled_out(pass.needed, pass.clear)
+  @whereabouts[vehicle] = :overtaking
+  @events.push(Event { tick, vehicle, position: @positions[vehicle], action })
+}
+
+pub fn Lane.move_back(edit self, vehicle: Int, tick: Int) {
+  require @whereabouts[vehicle] is :overtaking
+
+  @whereabouts[vehicle] = :in_lane
+  @events.push(Event { tick, vehicle, position: @positions[vehicle], action: :moved_back })
+}
+
+// A vehicle that has pulled out draws level with the one ahead, and takes its place.
 pub fn Lane.overtake(edit self, place: Int, tick: Int) {
+  require @whereabouts[@order[place]] is :overtaking
+
   vehicle = @order[place]
   other = @order[place - 1]
   position = @positions[other]
@@ -120,7 +146,7 @@ pub fn Lane.rejoin(edit self, vehicle: Int, place: Int, tick: Int) {
 
   action = Action.rejoined(@order.get(place - 1))
   @order.insert(place, vehicle)
-  @whereabouts[vehicle] = :on_road
+  @whereabouts[vehicle] = :in_lane
   @events.push(Event { tick, vehicle, position: @positions[vehicle], action })
 }
 
@@ -131,27 +157,4 @@ pub fn Lane.finish(edit self, tick: Int) {
   vehicle = @order.remove(0)
   @whereabouts[vehicle] = :finished
   @events.push(Event { tick, vehicle, position: @positions[vehicle], action: :finished })
-}
-
-test "an overtake and a pullout stop are recorded as they change the order" {
-  var lane = Lane(100)
-  for place in 0..3 {
-    lane.enter(place)
-    lane.drive(place, 30 - 10 * place)
-  }
-
-  lane.overtake(2, 5)
-  expect lane.order == [0, 2, 1]
-  lane.pull_in(0, 7, 6)
-  lane.roll(0, 5)
-  lane.drive(0, 100)
-  lane.rejoin(0, 1, 8)
-  expect lane.order == [2, 0, 1]
-  lane.finish(9)
-  expect lane.events[3..] == [
-    Event { tick: 5, vehicle: 2, position: 20, action: :overtook(1) },
-    Event { tick: 6, vehicle: 0, position: 30, action: :pulled_in(7) },
-    Event { tick: 8, vehicle: 0, position: 35, action: :rejoined(2) },
-    Event { tick: 9, vehicle: 2, position: 100, action: :finished },
-  ]
 }

@@ -24,6 +24,8 @@ pub fn Simulation.stream(self, direction: Direction) -> read Stream {
 pub fn Simulation.is_over(self) -> Bool { @outbound.is_over() and @inbound.is_over() }
 
 pub fn Simulation.step(edit self) {
+  @outbound.decide(@inbound, @tick)
+  @inbound.decide(@outbound, @tick)
   @outbound.advance(@tick)
   @inbound.advance(@tick)
   @tick += 1

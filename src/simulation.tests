@@ -1,3 +1,4 @@
+import ./observer { watch }
 import ./samples { climb, convoy }
 import ./units { metre, second }
 import ./vehicles { Kind }
@@ -37,4 +38,25 @@ test "drivers who arrive together wait their turn" {
   plan = climb(100.0)
   day = Day { outbound: convoy(plan, [:lorry, :car, :camper, :car], 0), inbound: [] }
   expect finishing_order(run(plan, day).outbound) == [0, 1, 2, 3]
+}
+
+test "a car overtakes a camper only where it can see far enough" {
+  (sight_m, order) = each((250.0, [0, 1]), (600.0, [1, 0]))
+  plan = climb(sight_m)
+  expect finishing_order(watch(plan, uphill_only(plan, [:camper, :car])).outbound) == order
+}
+
+test "a car passes two slow vehicles together when there's no room between them" {
+  plan = climb(900.0)
+  up = watch(plan, uphill_only(plan, [:lorry, :camper, :car])).outbound
+  expect finishing_order(up) == [2, 0, 1]
+  expect up.lane.events.count(event => event.action is :pulled_out(_, _)) == 1
+}
+
+test "a steady stream of oncoming traffic keeps a car behind a camper" {
+  plan = climb(600.0)
+  var day = uphill_only(plan, [:camper, :car])
+  for edit driver in day.outbound { driver.arrival += 100 * second }
+  day.inbound = convoy(plan, List.filled(40, Kind.car), 8, :inbound)
+  expect finishing_order(watch(plan, day).outbound) == [0, 1]
 }

@@ -1,7 +1,10 @@
 // The traffic in one direction: what its drivers see, and what they do about it each tick.
+part passing
+
 import ./drivers { Driver }
 import ./following { Obstacle, standing_gap }
 import ./lane { Lane }
+import ./overtaking { Pass, View }
 import ./road { Road }
 import ./units { metre, second }
 
@@ -17,6 +20,7 @@ pub type Stream {
   pub readonly lane: Lane,
   pub readonly trips: List<Trip> = [],  // one for each vehicle that has entered
   pub readonly longest_queue: Int = 0,
+  overtakes: List<Overtake> = [],
 }
 
 pub fn Stream.new(take way: Road, take arrivals: List<Driver>) -> Stream {
@@ -29,20 +33,39 @@ pub fn Stream.front(self, vehicle: Int) -> Int { @lane.positions[vehicle] }
 
 pub fn Stream.rear(self, vehicle: Int) -> Int { @front(vehicle) - @drivers[vehicle].kind.length }
 
+// Lets each driver decide what to start doing, before anyone in either direction moves.
+pub fn Stream.decide(edit self, oncoming: Stream, tick: Int) { @start_overtakes(oncoming, tick) }
+
 // Moves everyone on by one tick.
 pub fn Stream.advance(edit self, tick: Int) {
   // Going from the front lets each driver see where the one ahead has got to.
-  for place in 0..@lane.order.size { @follow(place) }
+  for place in 0..@lane.order.size {
+    if @is_overtaking(@lane.order[place]) {
+      @continue_overtake(place, tick)
+    } else {
+      @follow(place)
+    }
+  }
 
   while @lane.order.first() is some(first) and @front(first) >= @road.length { @lane.finish(tick) }
   @admit(tick)
   @mark_queues()
 }
 
-// What a driver at this place and position has to stay behind.
-fn Stream.obstacle(self, place: Int, position: Int) -> Obstacle? {
-  ahead = try @lane.order.get(place - 1)
-  Obstacle { gap: @rear(ahead) - position, speed: @trips[ahead].speed }
+// What a driver at this place and position has to stay behind. That includes anyone ahead who has
+// pulled out, unless this driver is the one being overtaken.
+fn Stream.obstacle(self, place: Int, position: Int, is_overtaken: Bool = false) -> Obstacle? {
+  var found: Obstacle? = none
+  for ahead in reverse @lane.order[..place] {
+    if is_overtaken and @is_overtaking(ahead) { continue }
+
+    next = Obstacle { gap: @rear(ahead) - position, speed: @trips[ahead].speed }
+    nearer = found else next
+    found = Obstacle { gap: min(nearer.gap, next.gap), speed: min(nearer.speed, next.speed) }
+    if not @is_overtaking(ahead) { break }
+  }
+
+  found
 }
 
 fn Stream.follow(edit self, place: Int) {
@@ -51,7 +74,9 @@ fn Stream.follow(edit self, place: Int) {
   position = @front(vehicle)
   speed = @trips[vehicle].speed
   var next = @road.free_speed(driver.kind, driver.pace, position, speed)
-  if @obstacle(place, position) is some(ahead) {
+  is_overtaken = @is_being_overtaken(vehicle)
+  if is_overtaken { next = min(next, speed) }
+  if @obstacle(place, position, is_overtaken) is some(ahead) {
     next = min(next, ahead.following_speed(speed, driver.gap_ms))
   }
 

@@ -1,0 +1,103 @@
+// Who overtakes whom. The overtaking module decides whether it's safe.
+part of stream
+
+// Nobody passes more than this many vehicles in one go.
+const most_passed_at_once = 2
+
+// Nobody overtakes to gain less than this.
+const worthwhile_gain = units.from_kmh(10.0)
+
+// A pass that's under way.
+data Overtake {
+  vehicle: Int,
+  passed: List<Int>,
+  pass: Pass,
+  start: Int,  // The pass counts on the road from `start` to `end` staying clear.
+  end: Int,
+  ticks_done: Int = 0,
+}
+
+fn Stream.is_overtaking(self, vehicle: Int) -> Bool { @lane.whereabouts[vehicle] is :overtaking }
+
+fn Stream.is_being_overtaken(self, vehicle: Int) -> Bool {
+  @overtakes.any(overtake => overtake.passed.has(vehicle))
+}
+
+fn Stream.is_in_a_pass(self, vehicle: Int) -> Bool {
+  @is_overtaking(vehicle) or @is_being_overtaken(vehicle)
+}
+
+fn Stream.cruising_speed(self, vehicle: Int) -> Int {
+  @road.cruising_speed(@drivers[vehicle].kind, @drivers[vehicle].pace, @front(vehicle))
+}
+
+fn Stream.start_overtakes(edit self, oncoming: Stream, tick: Int) {
+  for place in 1..@lane.order.size {
+    overtake = @chance_to_overtake(place, oncoming) else continue
+    @lane.pull_out(place, overtake.pass, tick)
+    @overtakes.push(overtake)
+  }
+}
+
+fn Stream.chance_to_overtake(self, place: Int, oncoming: Stream) -> Overtake? {
+  vehicle = @lane.order[place]
+  if not @is_close_behind(place) or @is_in_a_pass(vehicle) { return none }
+
+  position = @front(vehicle)
+  slow = @cruising_speed(vehicle) - worthwhile_gain
+  var target_speed = 0
+  for target_place in reverse max(place - most_passed_at_once, 0)..place {
+    target = @lane.order[target_place]
+    target_speed = max(target_speed, @trips[target].speed)
+    if target_speed > slow or @cruising_speed(target) > slow or @is_in_a_pass(target) {
+      return none
+    }
+
+    view = View {
+      position,
+      speed: @trips[vehicle].speed,
+      target: @front(target) - position,
+      target_speed,
+      beyond: @obstacle(target_place, position),
+      oncoming: @distance_to_oncoming(vehicle, oncoming),
+    }
+
+    pass = overtaking.plan(@road, @drivers[vehicle].kind, view) else continue
+    passed = copy @lane.order[target_place..place]
+    return Overtake { vehicle, passed, start: @rear(vehicle), end: position + pass.needed, pass }
+  }
+
+  none
+}
+
+// The distance to the first oncoming vehicle that hasn't gone completely by.
+fn Stream.distance_to_oncoming(self, vehicle: Int, oncoming: Stream) -> Int? {
+  nearest = try oncoming.lane.order.first_where(
+    other => @road.length - oncoming.rear(other) > @rear(vehicle)
+  )
+  @road.length - oncoming.front(nearest) - @front(vehicle)
+}
+
+// Makes the next move of the pass that the driver planned.
+fn Stream.continue_overtake(edit self, place: Int, tick: Int) {
+  vehicle = @lane.order[place]
+  index = @overtakes.find_where(each => each.vehicle == vehicle) else panic("each pass is listed")
+  edit overtake = @overtakes[index]
+  speed = overtake.pass.speeds[overtake.ticks_done]
+  overtake.ticks_done += 1
+  is_done = overtake.ticks_done == overtake.pass.speeds.size
+
+  to = @front(vehicle) + speed
+  var new_place = place
+  while new_place > 0 and @lane.position_at(new_place - 1) < to {
+    @lane.overtake(new_place, tick)
+    new_place -= 1
+  }
+
+  @trips[vehicle].speed = speed
+  @lane.drive(new_place, to)
+  if is_done {
+    @lane.move_back(vehicle, tick)
+    _ = @overtakes.remove(index)
+  }
+}
