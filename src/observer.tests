@@ -23,8 +23,8 @@ fn bodies(traffic: Stream) -> List<Body> {
 // One direction's vehicles before and after a tick, and what was recorded during it.
 data Change { before: List<Body>, after: List<Body>, events: List<Event> }
 
-pub fn watch(plan: Scenario, day: Day) -> Simulation {
-  var traffic = Simulation(plan, day)
+pub fn watch(plan: Scenario, day: Day, built: [Int] = []) -> Simulation {
+  var traffic = Simulation(plan, day, built)
   while not traffic.is_over() {
     tick = traffic.tick
     before = Direction.all.map(direction => bodies(traffic.stream(direction)))
@@ -38,6 +38,7 @@ pub fn watch(plan: Scenario, day: Day) -> Simulation {
     for index, change in changes {
       check_nobody_vanishes(plan, change)
       check_pairs(change)
+      check_stops(plan, Direction.all[index], built, change)
       check_passes(plan, Direction.all[index], change, changes[1 - index])
     }
   }
@@ -73,6 +74,32 @@ fn check_pairs(change: Change) {
       }
     }
   }
+}
+
+// A vehicle is only ever off the road inside a pullout that's there, and each stop is recorded.
+fn check_stops(plan: Scenario, direction: Direction, built: [Int], change: Change) {
+  for vehicle, was in change.before {
+    actions = change.events.filter(event => event.vehicle == vehicle).map(event => event.action)
+    (was_aside, is_aside) = (was.state is :aside, change.after[vehicle].state is :aside)
+    expect (is_aside and not was_aside) == actions.any(action => action is :pulled_in(_))
+    expect (was_aside and not is_aside) == actions.any(action => action is :rejoined(_))
+  }
+
+  aside = change.after.filter(body => body.state is :aside).map(body => {
+    middle = (body.front + body.rear) / 2.0
+    if direction is :outbound { middle } else { plan.length_m() - middle }
+  })
+
+  var housed = 0
+  for index, site in plan.sites {
+    if site.direction == direction and (site.exists or built.has(index)) {
+      inside = aside.count(at => site.start_m() < at < site.end_m())
+      expect inside <= site.spaces
+      housed += inside
+    }
+  }
+
+  expect housed == aside.size
 }
 
 // A pass starts within the sight that the planner gave, and never meets anyone.

@@ -27,6 +27,11 @@ fn Stream.is_in_a_pass(self, vehicle: Int) -> Bool {
   @is_overtaking(vehicle) or @is_being_overtaken(vehicle)
 }
 
+// Whether any pass counts on some of this piece of road staying clear.
+fn Stream.has_pass_over(self, start: Int, end: Int) -> Bool {
+  @overtakes.any(overtake => overtake.start <= end and start <= overtake.end)
+}
+
 fn Stream.cruising_speed(self, vehicle: Int) -> Int {
   @road.cruising_speed(@drivers[vehicle].kind, @drivers[vehicle].pace, @front(vehicle))
 }
@@ -42,6 +47,7 @@ fn Stream.start_overtakes(edit self, oncoming: Stream, tick: Int) {
 fn Stream.chance_to_overtake(self, place: Int, oncoming: Stream) -> Overtake? {
   vehicle = @lane.order[place]
   if not @is_close_behind(place) or @is_in_a_pass(vehicle) { return none }
+  if @bay_signalled(vehicle) is not none { return none }
 
   position = @front(vehicle)
   slow = @cruising_speed(vehicle) - worthwhile_gain

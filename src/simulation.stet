@@ -1,6 +1,5 @@
 // One day's traffic in both directions, from the first arrival until the last driver has left.
 import ./drivers { Day }
-import ./road { Road }
 import ./scenario { Direction, Scenario }
 import ./stream { Stream }
 
@@ -10,10 +9,11 @@ pub type Simulation {
   pub readonly tick: Int = 0,  // the next tick to run
 }
 
-pub fn Simulation.new(plan: Scenario, day: Day) -> Simulation {
+// `built` has the indexes of the candidate sites that have a pullout.
+pub fn Simulation.new(plan: Scenario, day: Day, built: [Int]) -> Simulation {
   Simulation {
-    outbound: Stream(Road(plan, :outbound), day.outbound),
-    inbound: Stream(Road(plan, :inbound), day.inbound),
+    outbound: Stream(plan, :outbound, day.outbound, built),
+    inbound: Stream(plan, :inbound, day.inbound, built),
   }
 }
 
@@ -31,8 +31,8 @@ pub fn Simulation.step(edit self) {
   @tick += 1
 }
 
-pub fn run(plan: Scenario, day: Day) -> Simulation {
-  var traffic = Simulation(plan, day)
+pub fn run(plan: Scenario, day: Day, built: [Int]) -> Simulation {
+  var traffic = Simulation(plan, day, built)
   while not traffic.is_over() { traffic.step() }
   traffic
 }

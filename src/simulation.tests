@@ -1,5 +1,7 @@
+import random
 import ./observer { watch }
 import ./samples { climb, convoy }
+import ./scenario { Flow, GapRange, QueueRange, Section, Site, Traffic }
 import ./units { metre, second }
 import ./vehicles { Kind }
 
@@ -14,7 +16,7 @@ fn finishing_order(traffic: Stream) -> List<Int> {
 test "a driver with the road to themselves loses no time" {
   plan = samples.larch_pass()
   day = uphill_only(plan, [each(Kind.all)])
-  expect run(plan, day).outbound.lane.events.map(event => event.tick)
+  expect watch(plan, day).outbound.lane.events.map(event => event.tick)
     == [0, day.outbound[0].alone_ticks]
 }
 
@@ -22,7 +24,7 @@ test "cars queue behind a camper, each at their own gap" {
   plan = climb(100.0)
   var day = uphill_only(plan, [:camper, :car, :car])
   day.outbound[2].gap_ms = 3000
-  var traffic = Simulation(plan, day)
+  var traffic = Simulation(plan, day, [])
   for _ in 0..100 * second { traffic.step() }
 
   up = traffic.outbound
@@ -37,7 +39,7 @@ test "cars queue behind a camper, each at their own gap" {
 test "drivers who arrive together wait their turn" {
   plan = climb(100.0)
   day = Day { outbound: convoy(plan, [:lorry, :car, :camper, :car], 0), inbound: [] }
-  expect finishing_order(run(plan, day).outbound) == [0, 1, 2, 3]
+  expect finishing_order(watch(plan, day).outbound) == [0, 1, 2, 3]
 }
 
 test "a car overtakes a camper only where it can see far enough" {
@@ -59,4 +61,85 @@ test "a steady stream of oncoming traffic keeps a car behind a camper" {
   for edit driver in day.outbound { driver.arrival += 100 * second }
   day.inbound = convoy(plan, List.filled(40, Kind.car), 8, :inbound)
   expect finishing_order(watch(plan, day).outbound) == [0, 1]
+}
+
+fn blind_climb_with(site: Site) -> Scenario { Scenario { ..climb(100.0), sites: [site] } }
+
+const halfway = Site { name: "Halfway", at_m: 1000.0, direction: :outbound }
+
+test "a camper pulls aside for a queue, and comes out behind it" {
+  plan = blind_climb_with(halfway)
+  up = watch(plan, uphill_only(plan, [:camper, :car, :car, :car]), [0]).outbound
+  expect finishing_order(up) == [1, 2, 3, 0]
+  expect up.lane.events.filter(event => event.vehicle == 0).map(event => event.action)
+    == [:entered, :pulled_in(0), :rejoined(3), :finished]
+}
+
+test "a camper drives on if the queue is shorter than its driver minds" {
+  plan = blind_climb_with(halfway)
+  expect finishing_order(watch(plan, uphill_only(plan, [:camper, :car]), [0]).outbound) == [0, 1]
+}
+
+test "a site is used only if it's built or exists, and is on the driver's side" {
+  day = uphill_only(climb(100.0), [:camper, :car, :car])
+  expect finishing_order(watch(blind_climb_with(halfway), day).outbound) == [0, 1, 2]
+  across = blind_climb_with(Site { ..halfway, direction: :inbound })
+  expect finishing_order(watch(across, day, [0]).outbound) == [0, 1, 2]
+  existing = blind_climb_with(Site { ..halfway, exists: true })
+  expect finishing_order(watch(existing, day).outbound) == [1, 2, 0]
+}
+
+// A road with open straights, blind bends, pullouts on both sides and many slow vehicles.
+fn random_road(seed: Int) -> Scenario {
+  var rng = random.new(seed)
+  var plan = samples.bare(List.filled_by(rng.between(1, 5), _ => Section {
+    length_m: F64(rng.between(140, 800)),
+    sight_m: F64(rng.between(20, 1500)),
+    grade_percent: F64(rng.between(-20, 20)),
+    turn_degrees: if rng.chance(0.3) { F64(rng.between(-360, 360)) } else { 0.0 },
+  }))
+
+  flows = List.filled_by(2, _ => Flow {
+    cars: F64(rng.between(0, 25).pow(2)),
+    campers: F64(rng.between(0, 60)),
+    lorries: F64(rng.between(0, 40)),
+    tractors: F64(rng.between(0, 30)),
+  })
+
+  plan.speed_limit_kmh = F64(rng.between(30, 120))
+  plan.traffic = Traffic {
+    outbound: flows[0],
+    inbound: flows[1],
+    minutes: 4,
+    days: 1,
+    seed,
+    gap_seconds: GapRange { min: 0.5, max: 3.0 },
+    pull_aside_queue: QueueRange { min: 1, max: 2 },
+  }
+
+  for slot in 0..units.from_metres(plan.length_m()) / (70 * metre) {
+    for direction in Direction.all {
+      site = Site { name: "Site", at_m: F64(35 + 70 * slot), direction, spaces: rng.between(1, 3) }
+      if rng.chance(0.15) { plan.sites.push(Site { ..site, exists: true }) }
+    }
+  }
+
+  plan
+}
+
+test "the rules hold on any road" (seed: u32) {
+  plan = random_road(seed)
+  _ = watch(plan, drivers.draw_days(plan)[0])
+}
+
+test "the random roads have plenty of overtakes and stops to check" {
+  var overtakes = 0, stops = 0
+  for seed in 0..40 {
+    plan = random_road(seed)
+    events = watch(plan, drivers.draw_days(plan)[0]).inbound.lane.events
+    overtakes += events.count(event => event.action is :overtook(_))
+    stops += events.count(event => event.action is :pulled_in(_))
+  }
+
+  expect overtakes >= 20 and stops >= 20
 }

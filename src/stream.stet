@@ -1,11 +1,12 @@
 // The traffic in one direction: what its drivers see, and what they do about it each tick.
-part passing
+part passing, pullouts
 
 import ./drivers { Driver }
 import ./following { Obstacle, standing_gap }
 import ./lane { Lane }
 import ./overtaking { Pass, View }
 import ./road { Road }
+import ./scenario { Direction, Scenario }
 import ./units { metre, second }
 
 pub data Trip {
@@ -18,26 +19,48 @@ pub type Stream {
   pub readonly road: Road,
   pub readonly drivers: List<Driver>,
   pub readonly lane: Lane,
+  pub readonly bays: List<Bay>,
   pub readonly trips: List<Trip> = [],  // one for each vehicle that has entered
   pub readonly longest_queue: Int = 0,
   overtakes: List<Overtake> = [],
 }
 
-pub fn Stream.new(take way: Road, take arrivals: List<Driver>) -> Stream {
-  Stream { lane: Lane(way.length), road: way, drivers: arrivals }
+pub fn Stream.new(
+  plan: Scenario,
+  direction: Direction,
+  arrivals: [Driver],
+  built: [Int],
+) -> Stream {
+  way = Road(plan, direction)
+  Stream {
+    lane: Lane(way.length),
+    bays: bays(plan, direction, way.length, built),
+    road: way,
+    drivers: arrivals,
+  }
 }
 
-pub fn Stream.is_over(self) -> Bool { @trips.size == @drivers.size and @lane.order.is_empty() }
+pub fn Stream.is_over(self) -> Bool {
+  @trips.size == @drivers.size
+    and @lane.order.is_empty()
+    and @bays.all(bay => bay.parked.is_empty())
+}
 
 pub fn Stream.front(self, vehicle: Int) -> Int { @lane.positions[vehicle] }
 
 pub fn Stream.rear(self, vehicle: Int) -> Int { @front(vehicle) - @drivers[vehicle].kind.length }
 
 // Lets each driver decide what to start doing, before anyone in either direction moves.
-pub fn Stream.decide(edit self, oncoming: Stream, tick: Int) { @start_overtakes(oncoming, tick) }
+pub fn Stream.decide(edit self, oncoming: Stream, tick: Int) {
+  @leave_pullouts(oncoming, tick)
+  @start_signalling()
+  @start_overtakes(oncoming, tick)
+}
 
 // Moves everyone on by one tick.
 pub fn Stream.advance(edit self, tick: Int) {
+  @roll_parked()
+
   // Going from the front lets each driver see where the one ahead has got to.
   for place in 0..@lane.order.size {
     if @is_overtaking(@lane.order[place]) {
@@ -47,6 +70,7 @@ pub fn Stream.advance(edit self, tick: Int) {
     }
   }
 
+  @pull_in(tick)
   while @lane.order.first() is some(first) and @front(first) >= @road.length { @lane.finish(tick) }
   @admit(tick)
   @mark_queues()
@@ -68,12 +92,21 @@ fn Stream.obstacle(self, place: Int, position: Int, is_overtaken: Bool = false) 
   found
 }
 
+fn Stream.free_speed(self, vehicle: Int) -> Int {
+  driver = @drivers[vehicle]
+  @road.free_speed(driver.kind, driver.pace, @front(vehicle), @trips[vehicle].speed)
+}
+
 fn Stream.follow(edit self, place: Int) {
   vehicle = @lane.order[place]
   driver = @drivers[vehicle]
   position = @front(vehicle)
   speed = @trips[vehicle].speed
-  var next = @road.free_speed(driver.kind, driver.pace, position, speed)
+  var next = @free_speed(vehicle)
+  if @bay_signalled(vehicle) is some(bay) {
+    next = min(next, @speed_into(bay, bay.parked, vehicle))
+  }
+
   is_overtaken = @is_being_overtaken(vehicle)
   if is_overtaken { next = min(next, speed) }
   if @obstacle(place, position, is_overtaken) is some(ahead) {
