@@ -2,14 +2,18 @@
 import cli
 import io
 import system
+import ./drivers
+import ./report
 import ./scenario
+import ./study
 
 // Tests where new pullouts would best relieve the queues on a mountain road.
 data Options {
-  road: cli.File,  // the road, its traffic and the sites, as JSON
+  road: cli.File,                // the road, its traffic and the sites, as JSON
+  pullouts: scenario.Count = 2,  // build at most N new pullouts
 }
 
-Options is cli.Cli { road as "ROAD" }
+Options is cli.Cli { road as "ROAD", pullouts as "-n --pullouts" }
 
 // The ways that a run can fail. Each one holds the message for the user.
 type Failure = bad_input(Text) | write_failed(Text)
@@ -17,9 +21,9 @@ type Failure = bad_input(Text) | write_failed(Text)
 fn run(options: Options) {
   source = io.read(options.road.path()) catch e { fail Failure.bad_input("{e}") }
   plan = scenario.parse(source) catch e { fail Failure.bad_input(e.message) }
-  io.write_stdout("{plan.length_m()} m, {plan.sites.size} sites\n") catch e {
-    fail Failure.write_failed("{e}")
-  }
+  days = drivers.draw_days(plan)
+  findings = study.compare(plan, days, options.pullouts)
+  io.write_stdout(report.summary(plan, findings)) catch e { fail Failure.write_failed("{e}") }
 }
 
 fn report_error(exit_code: u8, message: Str) -> u8 {

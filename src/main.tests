@@ -7,7 +7,7 @@ const hill = """
     "road": [\{ "length_m": 1500, "grade_percent": 9, "sight_m": 100 }],
     "traffic": \{ "minutes": 5, "days": 2, "outbound": \{ "cars": 400, "campers": 40 } },
     "sites": [
-      \{ "name": "Barn", "at_m": 500, "direction": "outbound" },
+      \{ "name": "Barn", "at_m": 900, "direction": "outbound" },
       \{ "name": "Ford", "at_m": 900, "direction": "inbound" }
     ]
   }
@@ -18,9 +18,13 @@ fn with_tool(scene: fn()) {
   scenarios.run(main, autostart: false, files: [("hill.json", hill), ("steep.json", steep)], scene)
 }
 
-test "a description is read" with scenarios {
+test "the sites are ranked, in the same way each time" with scenarios {
   with_tool(() => {
-    expect run_command("hill.json") == CommandResult { stdout: "1500 m, 2 sites\n" }
+    first = run_command("hill.json")
+    expect first.stdout.contains("Best tried: Barn. ") and first.stdout.contains("Barn + Ford")
+    expect run_command("hill.json") == CommandResult { stdout: first.stdout }
+    expect not run_command("hill.json -n 1").stdout.contains("Barn + Ford")
+    expect run_command("hill.json -n 0").exit_code == 2
   })
 }
 

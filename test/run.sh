@@ -4,4 +4,4 @@ set -eu
 
 cp "$(dirname "$0")/../examples/larch-pass.json" road.json
 "$PROGRAM" road.json > report.txt
-grep -q '7 sites' report.txt
+grep -q 'beats the present road on 10 of 10 days' report.txt

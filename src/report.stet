@@ -1,0 +1,71 @@
+// The findings in words, for the terminal and for the picture.
+import unicode
+import ./scenario { Scenario }
+import ./study { Study, Trial }
+import ./tally { Tally }
+
+pub fn site_names(plan: Scenario, trial: Trial) -> Text {
+  trial.built.map(index => plan.sites[index].name).join(" + ")
+}
+
+pub fn seconds(amount: F64) -> Text { "{amount.to_fixed(1)} s" }
+
+pub fn kilometres(metres: F64) -> Text { "{(metres / 1000.0).round_to(2)} km" }
+
+// What the figures rest on.
+pub fn basis(plan: Scenario, findings: Study) -> Text {
+  trips = findings.present.total.everyone().trips.with_noun("driver", "drivers")
+  days = plan.traffic.days.with_noun("simulated day", "simulated days")
+  "{trips} over {days} of {plan.traffic.minutes} min, the same in every comparison"
+}
+
+pub fn verdict(plan: Scenario, findings: Study) -> Text {
+  best = findings.best()
+  if not findings.helps(best) {
+    return "No arrangement that was tried improves on the present road."
+  }
+
+  "Best tried: {site_names(plan, best)}. It saves {seconds(findings.seconds_saved(best))} a trip, "
+    + "and beats the present road on {days_better(best, findings.present)}."
+}
+
+fn days_better(trial: Trial, other: Trial) -> Text {
+  "{trial.days_better_than(other)} of {trial.days.size.with_noun("day", "days")}"
+}
+
+fn row(name: Str, total: Tally) -> List<Text> {
+  [
+    name,
+    seconds(total.everyone().seconds_each()),
+    seconds(total.cars.seconds_each()),
+    seconds(total.slow_vehicles.seconds_each()),
+    seconds(total.queued_seconds_each()),
+    "{total.longest_queue}",
+    "{total.overtakes}",
+    "{total.stops}",
+  ]
+}
+
+fn ranking(plan: Scenario, findings: Study) -> Text {
+  var rows: List<List<Text>> = [
+    ["", "Lost per", "Lost by", "Lost by", "Queuing", "Longest"],
+    ["New pullouts", "trip", "cars", "others", "per trip", "queue", "Overtakes", "Stops"],
+    row("None (the present road)", findings.present.total),
+  ]
+
+  for trial in findings.tried { rows.push(row(site_names(plan, trial), trial.total)) }
+  unicode.format_table(rows, [:left, :right, :right, :right, :right, :right, :right, :right])
+}
+
+pub fn summary(plan: Scenario, findings: Study) -> Text {
+  var text = "{plan.name}, {kilometres(plan.length_m())}\n{basis(plan, findings)}\n\n"
+  text.add("{ranking(plan, findings)}\n{verdict(plan, findings)}\n")
+
+  // This shows whether first place is clear, or could be down to the luck of the traffic.
+  if findings.helps(findings.best()) and findings.tried.get(1) is some(next) {
+    text.add("It beats the runner-up, {site_names(plan, next)}, ")
+    text.add("on {days_better(findings.best(), next)}.\n")
+  }
+
+  text
+}

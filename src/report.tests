@@ -1,0 +1,35 @@
+import ./samples
+import ./tally { Loss }
+
+// Ten cars a day, who lose these numbers of ticks between them.
+fn trial(built: [Int], lost_ticks: [Int]) -> Trial {
+  days = lost_ticks.map(ticks => Tally { cars: Loss { trips: 10, ticks }, stops: built.size })
+  Trial { built, total: tally.sum(days), days }
+}
+
+test "the summary ranks the arrangements, and says how clear the win is" {
+  findings = Study {
+    present: trial([], [400, 400]),
+    tried: [trial([0, 2], [100, 300]), trial([2], [300, 200])],
+  }
+
+  expect summary(samples.larch_pass(days: 2), findings).lines() == [
+    "Larch Pass road, 3.8 km",
+    "20 drivers over 2 simulated days of 10 min, the same in every comparison",
+    "",
+    "                         Lost per  Lost by  Lost by   Queuing  Longest",
+    "New pullouts                 trip     cars   others  per trip    queue  Overtakes  Stops",
+    "None (the present road)    20.0 s   20.0 s    0.0 s     0.0 s        0          0      0",
+    "Sawmill + Chapel           10.0 s   10.0 s    0.0 s     0.0 s        0          0      4",
+    "Chapel                     12.5 s   12.5 s    0.0 s     0.0 s        0          0      2",
+    "",
+    "Best tried: Sawmill + Chapel. It saves 10.0 s a trip, and beats the present road on 2 of 2 days.",
+    "It beats the runner-up, Chapel, on 1 of 2 days.",
+  ]
+}
+
+test "an arrangement that ties with the present road, or is worse, isn't said to help" {
+  findings = Study { present: trial([], [400]), tried: [trial([1], [each(400, 401)])] }
+  expect verdict(samples.larch_pass(), findings)
+    == "No arrangement that was tried improves on the present road."
+}
