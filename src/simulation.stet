@@ -1,5 +1,5 @@
 // One day's traffic in both directions, from the first arrival until the last driver has left.
-import ./drivers { Day }
+import ./drivers { Day, Driver }
 import ./scenario { Direction, Scenario }
 import ./stream { Stream }
 
@@ -32,7 +32,21 @@ pub fn Simulation.step(edit self) {
 }
 
 pub fn run(plan: Scenario, day: Day, built: [Int]) -> Simulation {
+  // Every one of the day's drivers gets to the far end.
+  claim got_through(result.outbound, day.outbound) and got_through(result.inbound, day.inbound)
+
   var traffic = Simulation(plan, day, built)
-  while not traffic.is_over() { traffic.step() }
+  while not traffic.is_over() {
+    invariant traffic.outbound.drivers == day.outbound and traffic.inbound.drivers == day.inbound
+
+    traffic.step()
+  }
+
   traffic
+}
+
+spec fn got_through(traffic: Stream, arrivals: [Driver]) -> Bool {
+  traffic.drivers == arrivals
+    and traffic.lane.positions.size == arrivals.size
+    and every position in traffic.lane.positions { position >= traffic.lane.length }
 }

@@ -41,9 +41,7 @@ pub fn Stream.new(
 }
 
 pub fn Stream.is_over(self) -> Bool {
-  @trips.size == @drivers.size
-    and @lane.order.is_empty()
-    and @bays.all(bay => bay.parked.is_empty())
+  @lane.whereabouts.size == @drivers.size and @lane.whereabouts.all(state => state is :finished)
 }
 
 pub fn Stream.front(self, vehicle: Int) -> Int { @lane.positions[vehicle] }
