@@ -3,6 +3,7 @@ import cli
 import io
 import system
 import ./drivers
+import ./event_log
 import ./report
 import ./scenario
 import ./study
@@ -11,6 +12,7 @@ import ./study
 data Options {
   road: cli.File,                // the road, its traffic and the sites, as JSON
   pullouts: scenario.Count = 2,  // build at most N new pullouts
+  events: cli.File?,             // save every arrival, overtake and stop here, as CSV
 }
 
 Options is cli.Cli { road as "ROAD", pullouts as "-n --pullouts" }
@@ -18,11 +20,30 @@ Options is cli.Cli { road as "ROAD", pullouts as "-n --pullouts" }
 // The ways that a run can fail. Each one holds the message for the user.
 type Failure = bad_input(Text) | write_failed(Text)
 
+// Refuses to write the output that `option` names over another file that this run uses.
+fn keep_apart(option: Str, output: cli.File, other: cli.File) {
+  is_same = io.is_same_file(output.path(), other.path()) catch e {
+    fail Failure.write_failed("{e}")
+  }
+
+  if is_same { fail Failure.bad_input("{option} needs a file of its own") }
+}
+
+fn save(file: cli.File, contents: Str) {
+  io.save_or_print(file.path(), add => add(contents)) catch e { fail Failure.write_failed("{e}") }
+}
+
 fn run(options: Options) {
   source = io.read(options.road.path()) catch e { fail Failure.bad_input("{e}") }
   plan = scenario.parse(source) catch e { fail Failure.bad_input(e.message) }
+  if options.events is some(events) { keep_apart("--events", events, options.road) }
+
   days = drivers.draw_days(plan)
   findings = study.compare(plan, days, options.pullouts)
+  if options.events is some(events) {
+    save(events, event_log.to_csv(plan, days, findings.best().built))
+  }
+
   io.write_stdout(report.summary(plan, findings)) catch e { fail Failure.write_failed("{e}") }
 }
 
