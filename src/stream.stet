@@ -13,6 +13,7 @@ pub data Trip {
   speed: Int,
   held_up_by: Int? = none,  // the slow vehicle whose queue this one is in
   queued_ticks: Int = 0,
+  holding_ticks: Int = 0,  // all the time that others have spent in this one's queue
 }
 
 pub type Stream {
@@ -158,6 +159,7 @@ fn Stream.mark_queues(edit self) {
     @trips[vehicle].held_up_by = if is_queuing { slowest } else { none }
     if is_queuing {
       @trips[vehicle].queued_ticks += 1
+      @trips[slowest].holding_ticks += 1
       queue += 1
       @longest_queue = max(@longest_queue, queue)
     }

@@ -1,0 +1,33 @@
+import /src/samples { climb, convoy }
+import /src/scenario { Site }
+
+fn climb_with_a_site() -> Scenario {
+  Scenario { ..climb(100.0), sites: [Site { name: "Halfway", at_m: 1000.0, direction: :outbound }] }
+}
+
+fn camper_and_cars(cars: Size) -> Day {
+  kinds = List.filled(1, Kind.camper) + List.filled(cars, Kind.car)
+  Day { outbound: convoy(climb_with_a_site(), kinds), inbound: [] }
+}
+
+test "the star has the middling queue of those who pull aside" {
+  days = [6, 0, 1, 2, 4, 1].map(cars => camper_and_cars(cars))
+  expect choose_star(climb_with_a_site(), days, [0])
+    == Star { day: 4, direction: :outbound, vehicle: 0, kind: :camper, arrival: 0 }
+  expect choose_star(climb_with_a_site(), [Day { outbound: [], inbound: [] }], [0]) is none
+}
+
+test "the film shows the queue build on both roads, and clear on one" {
+  (plan, day) = (climb_with_a_site(), camper_and_cars(2))
+  film = shoot(plan, day, choose_star(plan, [day], [0]) else panic("no star"), [0])
+  var present = copy film.present.statuses, best = copy film.best.statuses
+  present.dedup()
+  best.dedup()
+  expect present == [:driving(0), :driving(1), :driving(2), :arrived]
+  expect best == [:driving(0), :driving(1), :driving(2), :aside, :driving(0), :arrived]
+
+  expect film.present.tracks.size == 3 and film.best.tracks.size == 3
+  expect film.present.star_track().shots.size == day.outbound[0].alone_ticks
+  expect film.present.statuses[film.still_frame()] == :driving(2)
+  expect film.best.statuses[film.still_frame()] == :driving(0)
+}
