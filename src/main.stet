@@ -4,18 +4,26 @@ import io
 import system
 import ./drivers
 import ./event_log
+import ./picture/film
+import ./picture/poster
 import ./report
 import ./scenario
 import ./study
 
-// Tests where new pullouts would best relieve the queues on a mountain road.
+type PlaybackSpeed = F64 where 0.1 <= it <= 1000.0, "must be 0.1 to 1000"
+
+// Tests sites for pullouts on a mountain road, and animates the best beside the present road.
 data Options {
   road: cli.File,                // the road, its traffic and the sites, as JSON
+  picture: cli.File,             // where to save the animated SVG
   pullouts: scenario.Count = 2,  // build at most N new pullouts
+  speed: PlaybackSpeed = 8.0,    // play N times faster than life
   events: cli.File?,             // save every arrival, overtake and stop here, as CSV
 }
 
-Options is cli.Cli { road as "ROAD", pullouts as "-n --pullouts" }
+Options is cli.Cli {
+  road as "ROAD", picture as "PICTURE", pullouts as "-n --pullouts"
+}
 
 // The ways that a run can fail. Each one holds the message for the user.
 type Failure = bad_input(Text) | write_failed(Text)
@@ -36,12 +44,20 @@ fn save(file: cli.File, contents: Str) {
 fn run(options: Options) {
   source = io.read(options.road.path()) catch e { fail Failure.bad_input("{e}") }
   plan = scenario.parse(source) catch e { fail Failure.bad_input(e.message) }
+  keep_apart("the picture", options.picture, options.road)
   if options.events is some(events) { keep_apart("--events", events, options.road) }
 
   days = drivers.draw_days(plan)
   findings = study.compare(plan, days, options.pullouts)
+  best = findings.best().built
+  star = film.choose_star(plan, days, best)
+    else fail Failure.bad_input("no vehicle ever arrives: give more traffic, minutes or days")
+
+  footage = film.shoot(plan, days[star.day], star, best)
+  save(options.picture, poster.draw(plan, findings, footage, options.speed).xml())
   if options.events is some(events) {
-    save(events, event_log.to_csv(plan, days, findings.best().built))
+    keep_apart("--events", events, options.picture)  // This can only tell once the picture exists.
+    save(events, event_log.to_csv(plan, days, best))
   }
 
   io.write_stdout(report.summary(plan, findings)) catch e { fail Failure.write_failed("{e}") }

@@ -1,6 +1,6 @@
 // These tests run the real main on a simulated machine.
 import csv
-import server/scenarios { CommandResult, read_file, run_command }
+import server/scenarios { CommandResult, read_file, run_command, write_file }
 
 const hill = """
   \{
@@ -21,19 +21,19 @@ fn with_tool(scene: fn()) {
 
 test "the sites are ranked, in the same way each time" with scenarios {
   with_tool(() => {
-    first = run_command("hill.json")
+    first = run_command("hill.json out.svg")
     expect first.stdout.contains("Best tried: Barn. ") and first.stdout.contains("Barn + Ford")
-    expect run_command("hill.json") == CommandResult { stdout: first.stdout }
-    expect not run_command("hill.json -n 1").stdout.contains("Barn + Ford")
-    expect run_command("hill.json -n 0").exit_code == 2
+    expect run_command("hill.json out.svg") == CommandResult { stdout: first.stdout }
+    expect not run_command("hill.json out.svg -n 1").stdout.contains("Barn + Ford")
+    expect run_command("hill.json out.svg -n 0").exit_code == 2
   })
 }
 
 test "a missing or mistaken description is refused" with scenarios {
   with_tool(() => {
-    expect run_command("x")
+    expect run_command("x out.svg")
       == CommandResult { exit_code: 2, stderr: "pullouts: \"x\": no such file or folder\n" }
-    expect run_command("steep.json") == CommandResult {
+    expect run_command("steep.json out.svg") == CommandResult {
       exit_code: 2,
       stderr: "pullouts: \"road[0].grade_percent\": must be -50 to 50\n",
     }
@@ -42,7 +42,7 @@ test "a missing or mistaken description is refused" with scenarios {
 
 test "the record has the same arrivals on both roads, and a finish for each" with scenarios {
   with_tool(() => {
-    expect run_command("hill.json --events log.csv").exit_code == 0
+    expect run_command("hill.json out.svg --events log.csv").exit_code == 0
     rows = csv.rows(read_file("log.csv") else panic("not saved"), ',')
     arrivals = ["present", "best"].map(road => {
       rows.filter(row => row[0] == road and row[7] == "enters").map(row => row[1..].join(","))
@@ -60,9 +60,33 @@ test "the record has the same arrivals on both roads, and a finish for each" wit
 test "an output never replaces the description, and one that can't be saved is reported"
     with scenarios {
   with_tool(() => {
-    expect run_command("hill.json --events ./hill.json")
+    expect run_command("hill.json out.svg --events ./hill.json")
       == CommandResult { exit_code: 2, stderr: "pullouts: --events needs a file of its own\n" }
+    expect run_command("hill.json hill.json").exit_code == 2
+    expect run_command("hill.json new.svg --events new.svg").exit_code == 2
+    expect run_command("hill.json missing/out.svg").exit_code == 3
     expect read_file("hill.json") == hill
-    expect run_command("hill.json --events missing/log.csv").exit_code == 3
+    expect run_command("hill.json out.svg --events missing/log.csv").exit_code == 3
+  })
+}
+
+test "the picture animates both roads, and shows names as text" with scenarios {
+  with_tool(() => {
+    write_file("odd.json", hill.replace("Barn", "<Ox> & Cart"))
+    expect run_command("odd.json out.svg").exit_code == 0
+    picture = read_file("out.svg") else panic("not saved")
+    expect picture.contains("The present road") and picture.contains("<animateTransform")
+    expect picture.contains("With a pullout at &lt;Ox&gt; &amp; Cart")
+      and not picture.contains("<Ox>")
+  })
+}
+
+test "a road with no traffic is refused" with scenarios {
+  with_tool(() => {
+    write_file("empty.json", hill.replace(`"cars": 400, "campers": 40`, ""))
+    expect run_command("empty.json out.svg") == CommandResult {
+      exit_code: 2,
+      stderr: "pullouts: no vehicle ever arrives: give more traffic, minutes or days\n",
+    }
   })
 }

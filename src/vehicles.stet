@@ -10,6 +10,10 @@ pub table Kind | length: Int | acceleration: Int | top_kmh: F64 | watts_per_kg: 
   tractor      | 5_000       | 200               | 30.0         | 8.0               | 1.4
 }
 
+pub fn Kind.noun(self) -> Str {
+  if self is :camper { "camper van" } else { @name }
+}
+
 const gravity = 9.81
 const rolling_resistance = 0.015
 

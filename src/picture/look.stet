@@ -1,0 +1,61 @@
+// What the parts of the picture have in common.
+import unicode
+import /src/lane { Whereabouts }
+import /src/scenario { Direction, Scenario }
+import ./film { Track }
+
+pub const panel_width = 764.0
+
+pub const ink = "#22303a"
+pub const faint_ink = "#5d6a70"
+pub const grass = "#dfe8cb"
+pub const tarmac = "#4b535b"
+
+pub const free_colour = "#8fd6ff"
+pub const queue_colour = "#ff5d47"
+pub const slow_colour = "#ffd23f"
+
+pub const present_colour = "#b8402f"
+pub const new_colour = "#0b7f6b"
+
+// 1 if this direction's traffic is on the right of someone who's facing `facing`, or else -1.
+pub fn side(plan: Scenario, direction: Direction, facing: Direction = :outbound) -> F64 {
+  if (plan.drive_on is :right) == (direction == facing) { 1.0 } else { -1.0 }
+}
+
+// A vehicle's colour in each of its frames.
+pub fn colours(track: Track) -> List<Text> {
+  track.shots.map(shot => {
+    if track.kind is not :car {
+      slow_colour
+    } else if shot.is_queuing {
+      queue_colour
+    } else {
+      free_colour
+    }
+  })
+}
+
+table lanes_from_centre(state: Whereabouts) -> F64 {
+  :in_lane or :finished => 0.5
+  :overtaking           => -0.5
+  :aside                => 1.55
+}
+
+// How many lane widths a vehicle is toward its own side of the road, in each of its frames. The
+// simulation changes lane at once, so this spreads the change over the next few metres.
+pub fn lane_offsets(track: Track) -> List<F64> {
+  var offsets = List<F64>(), last = track.shots[0], offset = lanes_from_centre(last.state)
+  for shot in track.shots {
+    metres_per_lane = if offset > 0.5 or shot.state is :aside { 12.0 } else { 24.0 }
+    reach = (shot.at_m - last.at_m).abs() / metres_per_lane
+    offset = lanes_from_centre(shot.state).clamp(offset - reach, offset + reach)
+    offsets.push(offset)
+    last = shot
+  }
+
+  offsets
+}
+
+// About how wide a text is. The viewer chooses the font, so this errs on the wide side.
+pub fn text_width(text: Str, size: F64) -> F64 { F64(unicode.display_width(text)) * size * 0.58 }

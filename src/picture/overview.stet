@@ -1,0 +1,86 @@
+// The map of the whole road, with every vehicle on it.
+import markup
+import /src/scenario { Scenario, Site }
+import ./animation { Timeline }
+import ./film { Reel, Track }
+import ./geometry { Area, Point, point_list }
+import ./look { ink, new_colour, panel_width, tarmac }
+import ./route { Route }
+
+pub const height = 350.0
+const lane_width = 7.0
+const centre = Point(panel_width / 2.0, height / 2.0)
+
+pub fn fit_route(plan: Scenario) -> Route {
+  Route(plan.road, Area.around(centre, panel_width - 90.0, height - 90.0))
+}
+
+// What both maps share. It's drawn once, and each of them refers to it.
+pub fn backdrop(way: Route) -> Html {
+  line = point_list(way.centre_line())
+  """
+    <g id="map">
+      <rect width="{panel_width}" height="{height}" fill="{look.grass}"/>
+      <g fill="none" stroke-linejoin="round" stroke-linecap="round">
+        <polyline points="{line}" stroke="#fbf8ee" stroke-width="{2.0 * lane_width + 5.0}"/>
+        <polyline points="{line}" stroke="{tarmac}" stroke-width="{2.0 * lane_width + 1.0}"/>
+        <polyline points="{line}" stroke="#8b9299" stroke-width="0.6"/>
+      </g>
+    </g>
+    """
+}
+
+pub fn draw(plan: Scenario, way: Route, reel: Reel, timeline: Timeline) -> Html {
+  var sites = List<Html>()
+  for index, site in plan.sites {
+    sites.push(site_mark(plan, way, site, reel.built.has(index)))
+  }
+
+  traffic = reel.tracks.map(track => vehicle(plan, way, track, timeline))
+  "<use href='#map'/>{sites}\n{traffic}"
+}
+
+fn site_point(plan: Scenario, way: Route, site: Site) -> Point {
+  way.pose(site.at_m).beside(1.7 * lane_width * look.side(plan, site.direction))
+}
+
+fn site_mark(plan: Scenario, way: Route, site: Site, is_new: Bool) -> Html {
+  edge = if is_new { new_colour } else { ink }
+  shape: Html = if is_new or site.exists {
+    "<rect x='-12' y='-6' width='24' height='12' rx='6' fill='#fff' stroke='{edge}' stroke-width='3'/>"
+  } else {
+    "<circle r='3.5' fill='#fff' stroke='{look.faint_ink}' stroke-width='1.2'/>"
+  }
+
+  degrees = way.pose(site.at_m).heading.to_degrees().round()
+  "<g transform='translate({site_point(plan, way, site).svg()}) rotate({degrees})'>{shape}</g>"
+}
+
+// Vehicles are drawn far larger than life, or they couldn't be seen.
+fn vehicle(plan: Scenario, way: Route, track: Track, timeline: Timeline) -> Html {
+  poses = track.shots.map(shot => way.pose(shot.at_m))
+  offsets = look.lane_offsets(track)
+  lane = lane_width * look.side(plan, track.direction)
+  points = List.filled_by(poses.size, index => poses[index].beside(offsets[index] * lane))
+
+  first = track.first_frame
+  shape: Html = if track.kind is :car {
+    "<circle r='3.2'/>"
+  } else {
+    degrees = poses.map(pose => pose.heading.to_degrees())
+    timeline.turn(
+      first,
+      degrees,
+      "<rect x='-5.5' y='-3.5' width='11' height='7' rx='2' stroke='{ink}'/>",
+    )
+  }
+
+  ring: Html = if track.is_star {
+    "<circle r='14' fill-opacity='0.3' stroke='{ink}' stroke-width='2'/>"
+  } else {
+    ""
+  }
+
+  painted = timeline.paint(first, look.colours(track), "{ring}{shape}")
+  timeline.show(first, first + points.size, timeline.slide(first, points, painted))
+}

@@ -1,0 +1,100 @@
+// The whole picture: the present road on the left, and the best arrangement tried on the right.
+import markup
+import /src/report
+import /src/scenario { Scenario }
+import /src/study { Study }
+import /src/units
+import ./animation { Timeline }
+import ./film { Film, Reel }
+import ./look { faint_ink, ink, panel_width }
+import ./overview
+import ./route { Route }
+
+const width = 1600.0
+const height = 1000.0
+const margin = 24.0
+const panel_top = 100.0
+const heading_height = 42.0
+
+// `speed` is how many times faster than life the film plays.
+pub fn draw(plan: Scenario, findings: Study, footage: Film, speed: F64) -> Html {
+  way = overview.fit_route(plan)
+  timeline = Timeline {
+    frames: footage.frames,
+    seconds: units.to_seconds(footage.frames) / speed,
+    still: footage.still_frame(),
+  }
+
+  title = "Behind the {footage.star.kind.noun()}: {plan.name}"
+  verdict = report.verdict(plan, findings)
+  pullouts = if footage.best.built.size == 1 { "a pullout" } else { "pullouts" }
+  proposal = "With {pullouts} at {report.site_names(plan, findings.best())}"
+  full_width = width - 2.0 * margin
+  """
+    <svg xmlns="http://www.w3.org/2000/svg" viewBox="0 0 {width} {height}" role="img" fill="{ink}"
+      font-family="Helvetica, Arial, 'Liberation Sans', sans-serif" font-size="14">
+    <title>{title}</title>
+    <desc>{verdict}</desc>
+    <defs>{overview.backdrop(way)}</defs>
+    <rect width="{width}" height="{height}" fill="#f6f3ea"/>
+    <g transform="translate({margin} 48)" font-weight="bold">{fitted(title, 32.0, full_width)}</g>
+    <g transform="translate({margin} 81)">{fitted(verdict, 21.0, full_width)}</g>
+    <g transform="translate({margin} {panel_top})">
+      {heading("The present road", look.present_colour)}
+      {panel(plan, way, footage.present, timeline)}
+    </g>
+    <g transform="translate({width - margin - panel_width} {panel_top})">
+      {heading(proposal, look.new_colour)}
+      {panel(plan, way, footage.best, timeline)}
+    </g>
+    <g transform="translate({margin} 675)">{legend()}</g>
+    <g transform="translate({width - margin} 675)" text-anchor="end" fill="{faint_ink}">
+      {fitted(caption(plan, footage, speed), 15.0, 1050.0)}
+    </g>
+    </svg>
+
+    """
+}
+
+// A line of text, in smaller type if it would be too wide.
+fn fitted(text: Str, size: F64, room: F64) -> Html {
+  "<text font-size='{min(size, room / look.text_width(text, 1.0)).round_to(1)}'>{text}</text>"
+}
+
+fn heading(text: Str, colour: Str) -> Html {
+  """
+    <rect width="{panel_width}" height="{heading_height + 10.0}" rx="8" fill="{colour}"/>
+    <g transform="translate(16 28)" fill="#fff" font-weight="bold">
+      {fitted(text, 21.0, panel_width - 32.0)}
+    </g>
+    """
+}
+
+fn panel(plan: Scenario, way: Route, reel: Reel, timeline: Timeline) -> Html {
+  """
+    <svg y="{heading_height}" width="{panel_width}" height="{overview.height}">
+      {overview.draw(plan, way, reel, timeline)}
+    </svg>
+    """
+}
+
+fn legend() -> Html {
+  """
+    <g stroke="{ink}">
+      <circle cx="7" cy="-5" r="6" fill="{look.free_colour}"/>
+      <circle cx="152" cy="-5" r="6" fill="{look.queue_colour}"/>
+      <rect x="285" y="-11" width="20" height="12" rx="3" fill="{look.slow_colour}"/>
+    </g>
+    <g font-size="15">
+      <text x="20">Car driving freely</text>
+      <text x="165">Car in a queue</text>
+      <text x="312">Camper, lorry or tractor</text>
+    </g>
+    """
+}
+
+fn caption(plan: Scenario, footage: Film, speed: F64) -> Text {
+  star = footage.star
+  "Both sides follow the same {star.kind.noun()} to {plan.destination(star.direction)} "
+    + "(day {star.day + 1}, vehicle {star.vehicle}) among the same drivers, at {speed}× real speed."
+}
