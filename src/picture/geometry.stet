@@ -9,6 +9,11 @@ pub fn Point.moved(self, heading: F64, distance: F64) -> Point {
   Point(@x + distance * heading.cos(), @y + distance * heading.sin())
 }
 
+// The point that's this share of the way to the other.
+pub fn Point.toward(self, other: Point, share: F64) -> Point {
+  Point(@x + (other.x - @x) * share, @y + (other.y - @y) * share)
+}
+
 pub fn Point.distance(self, other: Point) -> F64 { (@x - other.x).hypot(@y - other.y) }
 
 // A number for the file, where a tenth of a pixel is fine enough.

@@ -4,15 +4,17 @@ import /src/scenario { Scenario, Site }
 import ./animation { Timeline }
 import ./film { Reel, Track }
 import ./geometry { Area, Point, point_list }
+import ./labels { Label }
 import ./look { ink, new_colour, panel_width, tarmac }
 import ./route { Route }
+import ./terrain
 
 pub const height = 350.0
 const lane_width = 7.0
-const centre = Point(panel_width / 2.0, height / 2.0)
+const frame = Area { left: 0.0, top: 0.0, right: panel_width, bottom: height }
 
 pub fn fit_route(plan: Scenario) -> Route {
-  Route(plan.road, Area.around(centre, panel_width - 90.0, height - 90.0))
+  Route(plan.road, Area.around(frame.centre(), panel_width - 90.0, height - 90.0))
 }
 
 // What both maps share. It's drawn once, and each of them refers to it.
@@ -20,7 +22,7 @@ pub fn backdrop(way: Route) -> Html {
   line = point_list(way.centre_line())
   """
     <g id="map">
-      <rect width="{panel_width}" height="{height}" fill="{look.grass}"/>
+      {terrain.ground(way, frame)}{terrain.trees(way)}
       <g fill="none" stroke-linejoin="round" stroke-linecap="round">
         <polyline points="{line}" stroke="#fbf8ee" stroke-width="{2.0 * lane_width + 5.0}"/>
         <polyline points="{line}" stroke="{tarmac}" stroke-width="{2.0 * lane_width + 1.0}"/>
@@ -37,7 +39,32 @@ pub fn draw(plan: Scenario, way: Route, reel: Reel, timeline: Timeline) -> Html 
   }
 
   traffic = reel.tracks.map(track => vehicle(plan, way, track, timeline))
-  "<use href='#map'/>{sites}\n{traffic}"
+  "<use href='#map'/>{sites}{place_names(plan, way, reel.built)}\n{traffic}"
+}
+
+// The new pullouts come first, so that they're the last to go unnamed on a crowded map.
+fn place_names(plan: Scenario, way: Route, built: [Int]) -> Html {
+  var names: List<Label> = [
+    Label { text: plan.from, anchor: way.pose(0.0).point, colour: ink, is_bold: true },
+    Label { text: plan.to, anchor: way.pose(way.length_m).point, colour: ink, is_bold: true },
+  ]
+
+  var taken = way.centre_line().map(point => Area.around(point, 18.0, 18.0))
+  for index, site in plan.sites {
+    anchor = site_point(plan, way, site)
+    is_open = built.has(index) or site.exists
+    mark_size = if is_open { 20.0 } else { 8.0 }
+    taken.push(Area.around(anchor, mark_size, mark_size))
+
+    label = Label { text: site.name, anchor, colour: look.faint_ink, is_bold: is_open }
+    if built.has(index) {
+      names.insert(0, Label { ..label, colour: new_colour })
+    } else {
+      names.push(label)
+    }
+  }
+
+  labels.draw(names, frame, taken)
 }
 
 fn site_point(plan: Scenario, way: Route, site: Site) -> Point {

@@ -73,6 +73,13 @@ pub fn Route.poses(self, steps: Size) -> List<Pose> {
 
 pub fn Route.centre_line(self) -> List<Point> { @poses(600).map(pose => pose.point) }
 
+// The lowest and highest that the road goes.
+pub fn Route.height_range(self) -> (F64, F64) {
+  heights =
+    (@arcs.map(arc => arc.start.height_m) + [@pose(@length_m).height_m]).sorted_by(height => height)
+  (heights[0], heights[heights.size - 1])
+}
+
 test "a left turn goes up the page, and a climb gains height" {
   quarter = Section { length_m: 50.0 * pi, sight_m: 50.0, turn_degrees: 90.0, grade_percent: 10.0 }
   end = lay_out([quarter], Point(0.0, 0.0), 0.0, 1.0).pose(quarter.length_m)

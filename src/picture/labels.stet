@@ -1,0 +1,55 @@
+// Finds room for names on a drawing, so that they cover neither the drawing nor each other.
+import markup
+import math { pi }
+import ./geometry { Area, Point, short }
+import ./look
+
+pub data Label { text: Text, anchor: Point, colour: Text, is_bold: Bool }
+
+const font_size = 14.0
+
+// Where to try, in eighths of a turn from straight up.
+const bearings = [0.0, 4.0, 1.0, -1.0, 3.0, -3.0, 2.0, -2.0]
+
+// Earlier labels get the first choice, and one with no room is left out.
+pub fn draw(labels: [Label], frame: Area, take taken: List<Area>) -> Html {
+  var drawn = List<Html>()
+  for label in labels {
+    spot = find_room(label, frame, taken) else continue
+    taken.push(spot)
+
+    (x, y) = (short(spot.centre().x), short(spot.bottom - 3.0))
+    weight = if label.is_bold { 700 } else { 400 }
+    drawn.push(
+      "<text x='{x}' y='{y}' fill='{label.colour}' font-weight='{weight}'>{label.text}</text>"
+    )
+  }
+
+  """
+    <g font-size="{font_size}" text-anchor="middle" stroke="#fff" stroke-opacity="0.85"
+      stroke-width="4" stroke-linejoin="round" paint-order="stroke">{drawn}</g>
+    """
+}
+
+fn find_room(label: Label, frame: Area, taken: [Area]) -> Area? {
+  (width, height) = (look.text_width(label.text, font_size), font_size + 2.0)
+  for distance in [7.0, 14.0, 22.0] {
+    for bearing in bearings {
+      heading = (bearing - 2.0) * pi / 4.0
+      edge = label.anchor.moved(heading, distance)
+      centre = Point(edge.x + heading.cos() * width / 2.0, edge.y + heading.sin() * height / 2.0)
+      spot = Area.around(centre, width, height)
+      if frame.contains(spot) and not taken.any(other => other.overlaps(spot)) { return spot }
+    }
+  }
+
+  none
+}
+
+test "a label goes above its anchor, or else below, or else nowhere" {
+  frame = Area.around(Point(0.0, 0.0), 400.0, 400.0)
+  label = Label { text: "Mill", anchor: frame.centre(), colour: look.ink, is_bold: false }
+  expect find_room(label, frame, [])?.bottom == -7.0
+  expect find_room(label, frame, [Area { ..frame, bottom: 0.0 }])?.top == 7.0
+  expect find_room(label, frame, [frame]) is none
+}
