@@ -5,6 +5,7 @@ import /src/scenario { Scenario }
 import /src/study { Study }
 import /src/units
 import ./animation { Timeline }
+import ./close_up { CloseUp }
 import ./film { Film, Reel }
 import ./look { faint_ink, ink, panel_width }
 import ./overview
@@ -19,6 +20,7 @@ const heading_height = 42.0
 // `speed` is how many times faster than life the film plays.
 pub fn draw(plan: Scenario, findings: Study, footage: Film, speed: F64) -> Html {
   way = overview.fit_route(plan)
+  view = CloseUp(plan, footage.star)
   timeline = Timeline {
     frames: footage.frames,
     seconds: units.to_seconds(footage.frames) / speed,
@@ -35,20 +37,20 @@ pub fn draw(plan: Scenario, findings: Study, footage: Film, speed: F64) -> Html 
       font-family="Helvetica, Arial, 'Liberation Sans', sans-serif" font-size="14">
     <title>{title}</title>
     <desc>{verdict}</desc>
-    <defs>{overview.backdrop(way)}</defs>
+    <defs>{overview.backdrop(way)}{view.backdrop(way)}</defs>
     <rect width="{width}" height="{height}" fill="#f6f3ea"/>
     <g transform="translate({margin} 48)" font-weight="bold">{fitted(title, 32.0, full_width)}</g>
     <g transform="translate({margin} 81)">{fitted(verdict, 21.0, full_width)}</g>
     <g transform="translate({margin} {panel_top})">
       {heading("The present road", look.present_colour)}
-      {panel(plan, way, footage.present, timeline)}
+      {panel(plan, way, view, footage.present, timeline)}
     </g>
     <g transform="translate({width - margin - panel_width} {panel_top})">
       {heading(proposal, look.new_colour)}
-      {panel(plan, way, footage.best, timeline)}
+      {panel(plan, way, view, footage.best, timeline)}
     </g>
-    <g transform="translate({margin} 675)">{legend()}</g>
-    <g transform="translate({width - margin} 675)" text-anchor="end" fill="{faint_ink}">
+    <g transform="translate({margin} 682)">{legend()}</g>
+    <g transform="translate({width - margin} 682)" text-anchor="end" fill="{faint_ink}">
       {fitted(caption(plan, footage, speed), 15.0, 1050.0)}
     </g>
     </svg>
@@ -70,10 +72,13 @@ fn heading(text: Str, colour: Str) -> Html {
     """
 }
 
-fn panel(plan: Scenario, way: Route, reel: Reel, timeline: Timeline) -> Html {
+fn panel(plan: Scenario, way: Route, view: CloseUp, reel: Reel, timeline: Timeline) -> Html {
   """
     <svg y="{heading_height}" width="{panel_width}" height="{overview.height}">
       {overview.draw(plan, way, reel, timeline)}
+    </svg>
+    <svg y="{heading_height + overview.height}" width="{panel_width}" height="{close_up.height}">
+      {view.draw(reel, timeline)}
     </svg>
     """
 }
