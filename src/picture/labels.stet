@@ -9,7 +9,7 @@ pub data Label { text: Text, anchor: Point, colour: Text, is_bold: Bool }
 const font_size = 14.0
 
 // Where to try, in eighths of a turn from straight up.
-const bearings = [0.0, 4.0, 1.0, -1.0, 3.0, -3.0, 2.0, -2.0]
+const bearings = [0.0, 4.0, 1.0, -1.0, 3.0, -3.0, 2.0, -2.0, 0.5, -0.5, 3.5, -3.5]
 
 // Earlier labels get the first choice, and one with no room is left out.
 pub fn draw(labels: [Label], frame: Area, take taken: List<Area>) -> Html {
@@ -33,7 +33,7 @@ pub fn draw(labels: [Label], frame: Area, take taken: List<Area>) -> Html {
 
 fn find_room(label: Label, frame: Area, taken: [Area]) -> Area? {
   (width, height) = (look.text_width(label.text, font_size), font_size + 2.0)
-  for distance in [7.0, 14.0, 22.0] {
+  for distance in [7.0, 14.0, 22.0, 28.0] {
     for bearing in bearings {
       heading = (bearing - 2.0) * pi / 4.0
       edge = label.anchor.moved(heading, distance)

@@ -5,9 +5,10 @@ import /src/scenario { Scenario }
 import /src/study { Study }
 import /src/units
 import ./animation { Timeline }
+import ./charts
 import ./close_up { CloseUp }
 import ./film { Film, Reel }
-import ./look { faint_ink, ink, panel_width }
+import ./look { faint_ink, fitted, ink, panel_width }
 import ./overview
 import ./route { Route }
 
@@ -53,14 +54,12 @@ pub fn draw(plan: Scenario, findings: Study, footage: Film, speed: F64) -> Html 
     <g transform="translate({width - margin} 682)" text-anchor="end" fill="{faint_ink}">
       {fitted(caption(plan, footage, speed), 15.0, 1050.0)}
     </g>
+    <g transform="translate({margin} 702)">{charts.draw(plan, way, findings)}</g>
+    <text x="{margin}" y="984" fill="{faint_ink}">The figures cover {report.basis(plan, findings)}.
+      Time is lost against the same trip on an empty road. This is a model, not a survey.</text>
     </svg>
 
     """
-}
-
-// A line of text, in smaller type if it would be too wide.
-fn fitted(text: Str, size: F64, room: F64) -> Html {
-  "<text font-size='{min(size, room / look.text_width(text, 1.0)).round_to(1)}'>{text}</text>"
 }
 
 fn heading(text: Str, colour: Str) -> Html {

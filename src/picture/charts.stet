@@ -1,0 +1,165 @@
+// The figures under the film. They cover every simulated day, and not just the trip that's shown.
+import markup
+import /src/report { seconds }
+import /src/scenario { Scenario }
+import /src/study { Study }
+import /src/tally { Tally }
+import ./geometry { Area, Point, point_list, short }
+import ./labels { Label }
+import ./look { faint_ink, fitted, ink, new_colour, present_colour }
+import ./route { Route }
+
+const width = 501.0
+const height = 258.0
+const spacing = 525.5
+const padding = 16.0
+const ranking_rows = 6
+
+pub fn draw(plan: Scenario, way: Route, findings: Study) -> List<Html> {
+  tried = findings.tried.size.with_noun("arrangement", "arrangements")
+  [
+    card(
+      0,
+      "Now (red) and with pullouts (green)",
+      figures(findings.present.total, findings.best().total),
+    ),
+    card(1, "Time saved per trip by each site alone", profile(plan, way, findings)),
+    card(2, "Time saved per trip: best of {tried}", ranking(plan, findings)),
+  ]
+}
+
+fn card(column: Int, title: Str, content: Html) -> Html {
+  """
+    <g transform="translate({F64(column) * spacing})">
+      <rect width="{width}" height="{height}" rx="8" fill="#fff"/>
+      <g transform="translate({padding} 29)" font-weight="bold">{fitted(title, 18.0, width)}</g>
+      {content}
+    </g>
+    """
+}
+
+// A bar that's `room` long if its amount is `most`. An amount below zero has only its words.
+fn bar(amount: F64, most: F64, room: F64, colour: Str, words: Str) -> Html {
+  length = if amount > 0.0 { short(room * amount / most) } else { 0.0 }
+  """
+    <rect y="-13" width="{length}" height="16" rx="2" fill="{colour}"/>
+    <text x="{length + 6.0}" fill="{colour}" font-size="15" font-weight="bold">{words}</text>
+    """
+}
+
+data Figure { name: Str, before: F64, after: F64, is_time: Bool = true }
+
+fn Figure.words(self, amount: F64) -> Text {
+  if @is_time { seconds(amount) } else { "{amount}" }
+}
+
+fn figures(before: Tally, after: Tally) -> Html {
+  rows = [
+    Figure {
+      name: "Time queuing, per trip",
+      before: before.queued_seconds_each(),
+      after: after.queued_seconds_each(),
+    },
+    Figure {
+      name: "Time lost, per car",
+      before: before.cars.seconds_each(),
+      after: after.cars.seconds_each(),
+    },
+    Figure {
+      name: "Time lost, per slow vehicle",
+      before: before.slow_vehicles.seconds_each(),
+      after: after.slow_vehicles.seconds_each(),
+    },
+    Figure {
+      name: "Longest queue, in vehicles",
+      before: F64(before.longest_queue),
+      after: F64(after.longest_queue),
+      is_time: false,
+    },
+  ]
+
+  var drawn = List<Html>()
+  for index, row in rows {
+    // The times share a scale, so that they can be compared with each other.
+    var most = 0.0
+    for other in rows {
+      if other.is_time == row.is_time { most = max(most, max(other.before, other.after)) }
+    }
+
+    drawn.push("""
+      <g transform="translate(215 {66 + 50 * index})">
+        <text x="{padding - 215.0}" y="10" font-size="15">{row.name}</text>
+        {bar(row.before, most, 205.0, present_colour, row.words(row.before))}
+        <g transform="translate(0 19)">{bar(row.after, most, 205.0, new_colour, row.words(row.after))}</g>
+      </g>
+      """)
+  }
+
+  "{drawn}"
+}
+
+// The road from the side, with each candidate site on it.
+fn profile(plan: Scenario, way: Route, findings: Study) -> Html {
+  line = List.filled_by(201, step => profile_point(way, way.length_m * F64(step) / 200.0))
+  var marks = List<Html>(), names = List<Label>()
+  var taken = line.map(point => Area.around(point, 3.0, 3.0))
+  for trial in findings.tried {
+    [index] = trial.built else continue
+    site = plan.sites[index]
+    anchor = profile_point(way, site.at_m)
+    is_bold = findings.best().built.has(index)
+    colour = if is_bold { new_colour } else { faint_ink }
+    marks.push(
+      "<circle transform='translate({anchor.svg()})' r='6' fill='{colour}' stroke='#fff'/>"
+    )
+    names.push(Label {
+      text: "{site.name} {seconds(findings.seconds_saved(trial))}",
+      anchor,
+      colour,
+      is_bold,
+    })
+
+    taken.push(Area.around(anchor, 11.0, 11.0))
+  }
+
+  (low, high) = way.height_range()
+  (right, base) = (width - padding, height - 30.0)
+  extent = "{plan.from} to {plan.to}: {report.kilometres(way.length_m)}, "
+    + "with {(high - low).round()} m from lowest to highest"
+  """
+    <polygon points="{padding},{base} {point_list(line)} {right},{base}" fill="{look.grass}"/>
+    <polyline points="{point_list(line)}" fill="none" stroke="{ink}" stroke-width="2"/>
+    {marks}
+    {labels.draw(names, Area { left: 4.0, top: 38.0, right: width - 4.0, bottom: base }, taken)}
+    <g transform="translate({padding} {height - 11.0})" fill="{faint_ink}">{fitted(extent, 14.0, width)}</g>
+    """
+}
+
+// A road that's nearly level is drawn that way.
+fn profile_point(way: Route, at_m: F64) -> Point {
+  (low, high) = way.height_range()
+  rise = (way.pose(at_m).height_m - (low + high) / 2.0) / max(high - low, way.length_m / 50.0)
+  Point(padding + (width - 2.0 * padding) * at_m / way.length_m, 132.0 - 150.0 * rise)
+}
+
+fn ranking(plan: Scenario, findings: Study) -> Html {
+  most = findings.seconds_saved(findings.best())
+  var rows = List<Html>()
+  for index, trial in findings.tried.first_items(ranking_rows) {
+    saved = findings.seconds_saved(trial)
+    colour = if index == 0 { new_colour } else { faint_ink }
+    rows.push("""
+      <g transform="translate({padding} {66 + 34 * index})">
+        {fitted(report.site_names(plan, trial), 15.0, 240.0)}
+        <g transform="translate(240)">{bar(saved, most, 170.0, colour, seconds(saved))}</g>
+      </g>
+      """)
+  }
+
+  "{rows}"
+}
+
+test "a bar is in proportion, and a loss or an empty chart has none" {
+  expect bar(1.0, 4.0, 200.0, ink, "").text().contains(`width="50"`)
+  expect bar(each(-3.0, 0.0), 0.0, 200.0, ink, "").text().contains(`width="0"`)
+}
