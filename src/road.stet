@@ -91,19 +91,23 @@ pub fn Road.sight(self, position: Int) -> Int {
 
 // The speed that a driver would choose next tick, with the road to themselves.
 pub fn Road.free_speed(self, kind: Kind, pace: Int, position: Int, speed: Int) -> Int {
-  (hill, bend) = @speed_limits(kind, pace, position)
-  min(bend, hill.clamp(speed - hill_fade, speed + kind.acceleration))
+  (hill, bend) = @typical_speeds(kind, position)
+  on_hill = (hill * pace / 100).clamp(speed - hill_fade, speed + kind.acceleration)
+
+  // A driver who's above their own pace, after overtaking, comes down to it by ordinary braking.
+  in_bend = min(max(bend * pace / 100, speed - following.braking), bend * top_pace / 100)
+  min(on_hill, in_bend)
 }
 
 // The speed that a driver would like to be doing here.
 pub fn Road.cruising_speed(self, kind: Kind, pace: Int, position: Int) -> Int {
-  (hill, bend) = @speed_limits(kind, pace, position)
-  min(hill, bend)
+  (hill, bend) = @typical_speeds(kind, position)
+  min(hill, bend) * pace / 100
 }
 
 // What the hill allows, and what this bend and those ahead allow. The last stretch carries on past
 // the end of the road.
-fn Road.speed_limits(self, kind: Kind, pace: Int, position: Int) -> (Int, Int) {
+fn Road.typical_speeds(self, kind: Kind, position: Int) -> (Int, Int) {
   stretch = @stretches[@stretches.partition_point(each => each.start <= position) - 1]
   var bend = stretch.bend_speeds[Int(kind)]
   exit = stretch.exit_speeds[Int(kind)]
@@ -111,5 +115,5 @@ fn Road.speed_limits(self, kind: Kind, pace: Int, position: Int) -> (Int, Int) {
     bend = min(bend, approach_speed(stretch.end - position, exit))
   }
 
-  (stretch.hill_speeds[Int(kind)] * pace / 100, bend * pace / 100)
+  (stretch.hill_speeds[Int(kind)], bend)
 }

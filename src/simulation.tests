@@ -4,6 +4,7 @@ import ./samples { climb, convoy }
 import ./scenario { Flow, GapRange, QueueRange, Section, Site, Traffic }
 import ./units { metre, second }
 import ./vehicles { Kind }
+import ./following
 
 fn uphill_only(plan: Scenario, kinds: [Kind]) -> Day {
   Day { outbound: convoy(plan, kinds), inbound: [] }
@@ -46,6 +47,22 @@ test "a car overtakes a camper only where it can see far enough" {
   (sight_m, order) = each((250.0, [0, 1]), (600.0, [1, 0]))
   plan = climb(sight_m)
   expect finishing_order(watch(plan, uphill_only(plan, [:camper, :car])).outbound) == order
+}
+
+test "an unhurried driver eases off after overtaking, and doesn't stamp on the brakes" {
+  plan = climb(900.0)
+  var day = uphill_only(plan, [:camper, :car])
+  day.outbound[1].pace = 90
+  var traffic = Simulation(plan, day, [])
+  while not traffic.is_over() {
+    speeds = traffic.outbound.trips.map(trip => trip.speed)
+    traffic.step()
+    for vehicle, speed in speeds {
+      expect speed - traffic.outbound.trips[vehicle].speed <= following.braking
+    }
+  }
+
+  expect finishing_order(traffic.outbound) == [1, 0]
 }
 
 test "a car passes two slow vehicles together when there's no room between them" {
