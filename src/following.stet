@@ -20,6 +20,13 @@ pub fn approach_speed(distance: Int, final_speed: Int, delay_ms: Int = 0) -> Int
   if room <= 0 { 0 } else { (lag * lag + room).isqrt() - lag }
 }
 
+// One obstacle that stands for both. It's as near as either, and could stop as soon as either.
+pub fn Obstacle.together_with(self, other: Obstacle) -> Obstacle {
+  gap = min(@gap, other.gap)
+  speed = min(approach_speed(@gap - gap, @speed), approach_speed(other.gap - gap, other.speed))
+  Obstacle { gap, speed }
+}
+
 // The speed that leaves a driver their own gap, in time, even if the obstacle brakes. This is the
 // safe speed of Gipps's and Krauss's car-following models.
 pub fn Obstacle.comfortable_speed(self, gap_ms: Int) -> Int {
@@ -63,4 +70,11 @@ test "a driver stops just short of a standing vehicle, with ordinary braking" {
   }
 
   expect standing_gap <= gap < standing_gap + metre / 10
+}
+
+test "two obstacles slow a driver as much as the worse one does, and no more" {
+  passer = Obstacle { gap: 12 * metre, speed: 6 * metre }
+  tractor = Obstacle { gap: each(20, 40, 80) * metre, speed: metre }
+  worse = min(passer.comfortable_speed(1000), tractor.comfortable_speed(1000))
+  expect worse - 1 <= passer.together_with(tractor).comfortable_speed(1000) <= worse
 }

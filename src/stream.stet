@@ -83,8 +83,7 @@ fn Stream.obstacle(self, place: Int, position: Int, is_overtaken: Bool = false) 
     if is_overtaken and @is_overtaking(ahead) { continue }
 
     next = Obstacle { gap: @rear(ahead) - position, speed: @trips[ahead].speed }
-    nearer = found else next
-    found = Obstacle { gap: min(nearer.gap, next.gap), speed: min(nearer.speed, next.speed) }
+    found = if found is some(nearer) { nearer.together_with(next) } else { next }
     if not @is_overtaking(ahead) { break }
   }
 
