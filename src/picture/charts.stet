@@ -113,7 +113,7 @@ fn profile(plan: Scenario, way: Route, findings: Study) -> Html {
       "<circle transform='translate({anchor.svg()})' r='6' fill='{colour}' stroke='#fff'/>"
     )
     names.push(Label {
-      text: "{site.name} {seconds(findings.seconds_saved(trial))}",
+      text: "{site.name}: {seconds(findings.seconds_saved(trial))}",
       anchor,
       colour,
       is_bold,

@@ -11,11 +11,15 @@ const font_size = 14.0
 // Where to try, in eighths of a turn from straight up.
 const bearings = [0.0, 4.0, 1.0, -1.0, 3.0, -3.0, 2.0, -2.0, 0.5, -0.5, 3.5, -3.5]
 
-// Earlier labels get the first choice, and one with no room is left out.
+// Earlier labels get the first choice. One with no room is left out, unless it's bold, and then it
+// may cover the drawing.
 pub fn draw(labels: [Label], frame: Area, take taken: List<Area>) -> Html {
+  first_label = taken.size
   var drawn = List<Html>()
   for label in labels {
-    spot = find_room(label, frame, taken) else continue
+    var room = find_room(label, frame, taken)
+    if room is none and label.is_bold { room = find_room(label, frame, taken[first_label..]) }
+    spot = room else continue
     taken.push(spot)
 
     (x, y) = (short(spot.centre().x), short(spot.bottom - 3.0))
@@ -52,4 +56,11 @@ test "a label goes above its anchor, or else below, or else nowhere" {
   expect find_room(label, frame, [])?.bottom == -7.0
   expect find_room(label, frame, [Area { ..frame, bottom: 0.0 }])?.top == 7.0
   expect find_room(label, frame, [frame]) is none
+}
+
+test "a crowded drawing still gets its bold labels" {
+  frame = Area.around(Point(0.0, 0.0), 400.0, 400.0)
+  is_bold = each(false, true)
+  label = Label { text: "Mill", anchor: frame.centre(), colour: look.ink, is_bold }
+  expect draw([label], frame, [frame]).text().contains("Mill") == is_bold
 }
