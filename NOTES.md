@@ -15,3 +15,34 @@
 5. No two vehicles are ever on the same piece of road.
 6. No arrangement that was tried beats the one shown as the best, and one that doesn't help is never
    said to.
+
+## Other rules
+- Each day starts with an empty road, and runs until its last driver has left. Time moves in half
+  seconds.
+- Each kind of vehicle arrives at random, at its average rate. A driver who has to wait to get on to
+  the road counts that wait as lost time.
+- A driver's pace is 90% to 110% of the typical speed for their vehicle, so some exceed the limit.
+  Hills slow heavy vehicles going down as well as up.
+- A driver is queuing when they're in an unbroken line behind someone who would take at least 15%
+  longer over the whole empty road. Only such drivers count toward pulling aside.
+- A driver sees as far as their section's sight distance, but no further into a later section than
+  they could from its start, and never past the end of the road.
+- A driver overtakes only to gain 10 km/h or more, passes one or two vehicles, takes at most 20
+  seconds, and won't pass into a bend or a hill that would slow them. Those being passed don't speed
+  up.
+- Enough clear road means the length of the pass, plus what the fastest oncoming driver could cover
+  meanwhile, plus two seconds. There also has to be room to move back in, short of where the next
+  vehicle ahead is now. Real drivers take more chances, so this may flatter pullouts a little.
+- A driver pulls aside only on their own side, if there's a space, they can brake for it in comfort,
+  and they aren't queuing themselves. They come to a full stop, and rejoin when there's a gap and
+  nobody is overtaking nearby.
+- A pullout is 25 m long, plus 15 m for each space. A site that sticks out past an end of the road,
+  or overlaps another on its side, is refused. So is a road on which nobody ever arrives.
+- Every candidate is tried alone. The best 30 arrangements of each size are then tried with each
+  other site added, which covers every pair of up to 31 candidates.
+- If nothing helps, the verdict says so, and the picture still shows the best that was tried.
+- The film follows a vehicle that uses the new pullouts and gathers a queue, a camper van if there
+  is one. Of those that use the most of them, it's the one whose queue on the present road is the
+  median.
+- The map's hillside and trees are a sketch, from the road's heights and sight distances. On a
+  crowded map, the names of sites that weren't chosen may be left out.
