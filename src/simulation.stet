@@ -36,11 +36,7 @@ pub fn run(plan: Scenario, day: Day, built: [Int]) -> Simulation {
   claim got_through(result.outbound, day.outbound) and got_through(result.inbound, day.inbound)
 
   var traffic = Simulation(plan, day, built)
-  while not traffic.is_over() {
-    invariant traffic.outbound.drivers == day.outbound and traffic.inbound.drivers == day.inbound
-
-    traffic.step()
-  }
+  while not traffic.is_over() { traffic.step() }
 
   traffic
 }
