@@ -44,5 +44,5 @@ pub fn run(plan: Scenario, day: Day, built: [Int]) -> Simulation {
 spec fn got_through(traffic: Stream, arrivals: [Driver]) -> Bool {
   traffic.drivers == arrivals
     and traffic.lane.positions.size == arrivals.size
-    and every position in traffic.lane.positions { position >= traffic.lane.length }
+    and every position in traffic.lane.positions { position >= traffic.road.length }
 }
