@@ -23,8 +23,14 @@ fn bodies(traffic: Stream) -> List<Body> {
 // One direction's vehicles before and after a tick, and what was recorded during it.
 data Change { before: List<Body>, after: List<Body>, events: List<Event> }
 
+// In metres a second.
+fn Change.speed(self, vehicle: Int) -> F64 {
+  (@after[vehicle].front - @before[vehicle].front) * 2.0
+}
+
 pub fn watch(plan: Scenario, day: Day, built: [Int] = []) -> Simulation {
   var traffic = Simulation(plan, day, built)
+  var passes = Direction.all.map(_ => Map<Int, PassStart>())
   while not traffic.is_over() {
     tick = traffic.tick
     before = Direction.all.map(direction => bodies(traffic.stream(direction)))
@@ -39,7 +45,8 @@ pub fn watch(plan: Scenario, day: Day, built: [Int] = []) -> Simulation {
       check_nobody_vanishes(plan, change)
       check_pairs(change)
       check_stops(plan, Direction.all[index], built, change)
-      check_passes(plan, Direction.all[index], change, changes[1 - index])
+      check_passers_meet_nobody(plan, change, changes[1 - index])
+      check_clear_road(plan, Direction.all[index], change, changes[1 - index], edit passes[index])
     }
   }
 
@@ -49,10 +56,9 @@ pub fn watch(plan: Scenario, day: Day, built: [Int] = []) -> Simulation {
 }
 
 fn check_nobody_vanishes(plan: Scenario, change: Change) {
-  for vehicle, was in change.before {
+  for vehicle in 0..change.before.size {
     now = change.after[vehicle]
-    kmh = (now.front - was.front) * 2.0 * 3.6
-    expect 0.0 <= kmh <= plan.speed_limit_kmh * 1.101
+    expect 0.0 <= change.speed(vehicle) * 3.6 <= plan.speed_limit_kmh * 1.101
     if now.state is :finished { expect now.front >= plan.length_m() }
   }
 }
@@ -102,15 +108,9 @@ fn check_stops(plan: Scenario, direction: Direction, built: [Int], change: Chang
   expect housed == aside.size
 }
 
-// A pass starts within the sight that the planner gave, and never meets anyone.
-fn check_passes(plan: Scenario, direction: Direction, change: Change, oncoming: Change) {
+// Someone on the wrong side of the road is always two seconds from meeting anyone.
+fn check_passers_meet_nobody(plan: Scenario, change: Change, oncoming: Change) {
   length = plan.length_m()
-  for event in change.events {
-    :pulled_out(needed, _) = event.action else continue
-    from = change.before[event.vehicle].front
-    expect F64(needed) / 1000.0 <= min(described_sight(plan, direction, from), length - from)
-  }
-
   for vehicle, was in change.before {
     now = change.after[vehicle]
     if was.state is not :overtaking and now.state is not :overtaking { continue }
@@ -118,19 +118,73 @@ fn check_passes(plan: Scenario, direction: Direction, change: Change, oncoming: 
       other_now = oncoming.after[other]
       if other_was.is_on_road() or other_now.is_on_road() {
         had_gone_by = length - other_was.rear <= was.rear
-        expect had_gone_by or now.front < length - other_now.front
+        closing = 2.0 * (change.speed(vehicle) + oncoming.speed(other))
+        expect had_gone_by or now.front + closing < length - other_now.front
       }
     }
   }
 }
 
-fn described_sight(plan: Scenario, direction: Direction, position: F64) -> F64 {
-  sections = if direction is :outbound { plan.road } else { plan.road.reversed() }
-  var end = 0.0
-  for section in sections {
-    end += section.length_m
-    if position < end { return section.sight_m }
+// The simulation's speeds are whole millimetres a tick, which adds up to this over a long pass.
+const rounding_m = 0.07
+
+// When and where a driver pulled out, and how much road the record says that they needed.
+data PassStart { tick: Int, front: F64, recorded_need: F64 }
+
+// The road that a pass is said to need is in sight and empty when it begins. When it ends, this
+// measures what it really needed.
+fn check_clear_road(
+  plan: Scenario,
+  direction: Direction,
+  change: Change,
+  oncoming: Change,
+  edit passes: Map<Int, PassStart>,
+) {
+  for event in change.events {
+    if event.action is :pulled_out(needed, _) {
+      was = change.before[event.vehicle]
+      clear = min(described_sight(plan, direction, was.front), empty_road(plan, was, oncoming))
+      recorded_need = F64(needed) / 1000.0
+      expect recorded_need <= clear.round_to(3)
+      passes[event.vehicle] = PassStart { tick: event.tick, front: was.front, recorded_need }
+    }
+
+    if event.action is :moved_back {
+      start = passes.swap_remove(event.vehicle) else panic("moved back without pulling out")
+      top_speed = 1.1 * plan.speed_limit_kmh / 3.6
+      needed = change.after[event.vehicle].front
+        - start.front
+        + top_speed * F64(event.tick + 1 - start.tick) / 2.0
+        + 2.0 * (change.speed(event.vehicle) + top_speed)
+      expect needed.is_near(start.recorded_need, rounding_m)
+    }
+  }
+}
+
+// How far it is to the nearest oncoming vehicle, counting any that's just leaving a pullout, or
+// else to the end of the road.
+fn empty_road(plan: Scenario, passer: Body, oncoming: Change) -> F64 {
+  length = plan.length_m()
+  var nearest = length
+  for other, was in oncoming.before {
+    is_coming = was.is_on_road() or oncoming.after[other].is_on_road()
+    if is_coming and length - was.rear > passer.rear { nearest = min(nearest, length - was.front) }
   }
 
-  0.0
+  nearest - passer.front
+}
+
+fn described_sight(plan: Scenario, direction: Direction, position: F64) -> F64 {
+  sections = if direction is :outbound { plan.road } else { plan.road.reversed() }
+  var sight = F64.infinity(), start = 0.0
+  for section in sections {
+    end = start + section.length_m
+    if position < end {
+      sight = min(sight, max(start - position, 0.0) + section.sight_m)
+    }
+
+    start = end
+  }
+
+  sight
 }

@@ -80,6 +80,27 @@ test "a steady stream of oncoming traffic keeps a car behind a camper" {
   expect finishing_order(watch(plan, day).outbound) == [0, 1]
 }
 
+// The fastest oncoming driver sets off a little later each time, so one of these is a close call.
+test "a car waits for an oncoming driver, unless it would have two seconds to spare" {
+  plan = samples.bare([Section { length_m: 800.0, grade_percent: 9.0, sight_m: 800.0 }])
+  var goes_at_once = List<Bool>()
+  for head_start in 0..20 * second {
+    var day = uphill_only(plan, [:camper, :car])
+    for edit driver in day.outbound { driver.arrival += head_start }
+    day.inbound = convoy(plan, [:car], direction: :inbound)
+    day.inbound[0].pace = 110
+    events = watch(plan, day).outbound.lane.events
+    goes_at_once.push(
+      events.any(
+        event => event.action is :pulled_out(_, _) and event.tick < head_start + 10 * second
+      )
+    )
+  }
+
+  goes_at_once.dedup()
+  expect goes_at_once == [true, false]
+}
+
 fn blind_climb_with(site: Site) -> Scenario { Scenario { ..climb(100.0), sites: [site] } }
 
 const halfway = Site { name: "Halfway", at_m: 1000.0, direction: :outbound }
