@@ -30,6 +30,12 @@ pub type Pass {
 }
   claim @needed <= @clear
 
+// The length of the pass, what someone oncoming at `top_speed` covers meanwhile, and what both of
+// them cover in two seconds more.
+pub spec fn Pass.closing_distance(self, top_speed: Int) -> Int {
+  @speeds.sum() + top_speed * @speeds.size + ((@speeds.last() else 0) + top_speed) * 2 * second
+}
+
 // Returns none if the driver should stay where they are.
 pub fn plan(way: Road, kind: Kind, view: View) -> Pass? {
   // The pass takes the driver right past, even if the other keeps up their speed.
@@ -40,7 +46,7 @@ pub fn plan(way: Road, kind: Kind, view: View) -> Pass? {
   // Someone who's just out of sight, and coming as fast as anyone drives, is still two seconds away
   // when the pass ends. So is anyone who's in sight.
   claim if result is some(pass) {
-    closing = pass.speeds.sum() + way.top_speed * (pass.speeds.size + 2 * second)
+    closing = pass.closing_distance(way.top_speed)
     closing <= way.sight(view.position)
       and if view.oncoming is some(distance) { closing <= distance }
   }
@@ -55,7 +61,7 @@ pub fn plan(way: Road, kind: Kind, view: View) -> Pass? {
   to_gain = view.target + kind.length + max(view.target_speed * second, 5 * metre)
   var speeds = List<Size>(), speed = view.speed, distance = 0
   loop {
-    invariant distance == speeds.sum()
+    invariant distance == speeds.sum() and speed == (speeds.last() else view.speed)
 
     needed = distance + way.top_speed * speeds.size + (speed + way.top_speed) * spare_ticks
     if needed > clear or speeds.size > longest_pass { return none }

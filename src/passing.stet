@@ -36,7 +36,26 @@ fn Stream.cruising_speed(self, vehicle: Int) -> Int {
   @road.cruising_speed(@drivers[vehicle].kind, @drivers[vehicle].pace, @front(vehicle))
 }
 
+// Whether all the road that this pass needs is in the driver's sight, with no oncoming vehicle on
+// it or alongside.
+spec fn Stream.has_clear_road(self, vehicle: Int, pass: Pass, oncoming: Stream) -> Bool {
+  needed = pass.closing_distance(@road.top_speed)
+  needed <= @road.sight(@front(vehicle)) and @is_empty_for(needed, vehicle, oncoming)
+}
+
+spec fn Stream.is_empty_for(self, distance: Int, vehicle: Int, oncoming: Stream) -> Bool {
+  every other in oncoming.lane.order {
+    @rear(vehicle) + oncoming.rear(other) >= @road.length
+      or @front(vehicle) + distance + oncoming.front(other) <= @road.length
+  }
+}
+
 fn Stream.start_overtakes(edit self, oncoming: Stream, tick: Int) {
+  // Nobody starts overtaking without enough visible clear road.
+  claim before Lane.pull_out(own_lane, place, pass, _) {
+    (old self).has_clear_road(own_lane.order[place], pass, oncoming)
+  }
+
   for place in 1..@lane.order.size {
     overtake = @chance_to_overtake(place, oncoming) else continue
     @lane.pull_out(place, overtake.pass, tick)
@@ -45,6 +64,11 @@ fn Stream.start_overtakes(edit self, oncoming: Stream, tick: Int) {
 }
 
 fn Stream.chance_to_overtake(self, place: Int, oncoming: Stream) -> Overtake? {
+  claim if result is some(overtake) {
+    overtake.vehicle == @lane.order[place]
+      and @has_clear_road(overtake.vehicle, overtake.pass, oncoming)
+  }
+
   vehicle = @lane.order[place]
   if not @is_close_behind(place) or @is_in_a_pass(vehicle) { return none }
   if @bay_signalled(vehicle) is not none { return none }
@@ -78,6 +102,12 @@ fn Stream.chance_to_overtake(self, place: Int, oncoming: Stream) -> Overtake? {
 
 // The distance to the first oncoming vehicle that hasn't gone completely by.
 fn Stream.distance_to_oncoming(self, vehicle: Int, oncoming: Stream) -> Int? {
+  claim every other in oncoming.lane.order {
+    @rear(vehicle) + oncoming.rear(other) >= @road.length
+      or (result is some(distance)
+        and @front(vehicle) + distance + oncoming.front(other) <= @road.length)
+  }
+
   nearest = try oncoming.lane.order.first_where(
     other => @road.length - oncoming.rear(other) > @rear(vehicle)
   )

@@ -1,5 +1,6 @@
 // One day's traffic in both directions, from the first arrival until the last driver has left.
 import ./drivers { Day, Driver }
+import ./lane { Lane }
 import ./scenario { Direction, Scenario }
 import ./stream { Stream }
 
@@ -24,6 +25,16 @@ pub fn Simulation.stream(self, direction: Direction) -> read Stream {
 pub fn Simulation.is_over(self) -> Bool { @outbound.is_over() and @inbound.is_over() }
 
 pub fn Simulation.step(edit self) {
+  // There's no way to pull out but the one that's proved to have clear road.
+  claim never uses Lane.pull_out except [Stream.start_overtakes]
+
+  // Drivers judge that against the traffic in the other direction, before either has moved.
+  claim before Stream.start_overtakes(own, oncoming, _) {
+    seen = (own.lane.positions, oncoming.lane.positions)
+    (outbound, inbound) = (old @outbound.lane.positions, old @inbound.lane.positions)
+    seen == (outbound, inbound) or seen == (inbound, outbound)
+  }
+
   @outbound.decide(@inbound, @tick)
   @inbound.decide(@outbound, @tick)
   @outbound.advance(@tick)
