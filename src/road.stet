@@ -29,9 +29,24 @@ pub type Road {
     every earlier in 0..later { @stretches[earlier].start <= @stretches[later].start }
   }
 
+spec fn Stretch.is_laid_from(self, section: Section) -> Bool {
+  @end - @start == units.from_metres(section.length_m)
+    and @sight == units.from_metres(section.sight_m)
+}
+
 fn radius_m(section: Section) -> F64 { section.length_m / section.turn_degrees.abs().to_radians() }
 
 pub fn Road.new(plan: Scenario, direction: Direction) -> Road {
+  // The stretches are the planner's sections, end to end, in the order that drivers meet them.
+  claim result.stretches.size == plan.road.size
+  claim every index, stretch in result.stretches {
+    section = plan.road[if direction is :outbound { index } else { plan.road.size - 1 - index }]
+    stretch.is_laid_from(section)
+      and stretch.end == (result.stretches.get(index + 1)?.start else result.length)
+  }
+
+  claim (result.stretches.first()?.start else result.length) == 0
+
   limit = plan.speed_limit_kmh
   sections = if direction is :outbound { plan.road } else { plan.road.reversed() }
   uphill = if direction is :outbound { 1.0 } else { -1.0 }
@@ -40,7 +55,15 @@ pub fn Road.new(plan: Scenario, direction: Direction) -> Road {
   // This goes from the far end, because the speed out of a stretch depends on what follows it.
   var stretches = List<Stretch>(), end = length
   var exit_speeds = Kind.all.map(_ => units.from_kmh(limit))
-  for section in reverse sections {
+  for index, section in reverse sections {
+    invariant stretches.size == sections.size - index
+    invariant end == sections[..index].sum(each => units.from_metres(each.length_m))
+    invariant end == (stretches.last()?.start else length)
+    invariant every rank, stretch in stretches {
+      stretch.is_laid_from(sections[sections.size - 1 - rank])
+        and stretch.end == (stretches.get(rank - 1)?.start else length)
+    }
+
     invariant every stretch in stretches { end <= stretch.start }
     invariant every nearer in 0..stretches.size {
       every further in 0..nearer { stretches[nearer].start <= stretches[further].start }

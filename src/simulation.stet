@@ -1,6 +1,7 @@
 // One day's traffic in both directions, from the first arrival until the last driver has left.
 import ./drivers { Day, Driver }
 import ./lane { Lane }
+import ./road { Road }
 import ./scenario { Direction, Scenario }
 import ./stream { Stream }
 
@@ -45,6 +46,10 @@ pub fn Simulation.step(edit self) {
 pub fn run(plan: Scenario, day: Day, built: [Int]) -> Simulation {
   // Every one of the day's drivers gets to the far end.
   claim got_through(result.outbound, day.outbound) and got_through(result.inbound, day.inbound)
+
+  // Each of them drives the planner's road, in their own direction.
+  claim result.outbound.road == Road(plan, :outbound)
+    and result.inbound.road == Road(plan, :inbound)
 
   var traffic = Simulation(plan, day, built)
   while not traffic.is_over() { traffic.step() }
