@@ -95,6 +95,8 @@ pub fn Lane.drive(edit self, place: Int, to: Int) {
   require to >= @position_at(place)
   require place == 0 or to <= @position_at(place - 1)
 
+  claim @position_at(place) == to
+
   @positions[@order[place]] = to
 }
 
@@ -116,6 +118,8 @@ pub fn Lane.move_back(edit self, vehicle: Int, tick: Int) {
 // A vehicle that has pulled out draws level with the one ahead, and takes its place.
 pub fn Lane.overtake(edit self, place: Int, tick: Int) {
   require @whereabouts[@order[place]] is :overtaking
+
+  claim @order.get(place - 1) == old @order[place]
 
   vehicle = @order[place]
   other = @order[place - 1]

@@ -54,6 +54,11 @@ pub fn plan(way: Road, kind: Kind, view: View) -> Pass? {
   // There's room to move back in, even if the next vehicle ahead stops dead.
   claim if result is some(pass) and view.beyond is some(next) { pass.speeds.sum() < next.gap }
 
+  // It keeps to the top speed that drivers in the other direction count on.
+  claim if result is some(pass) {
+    every each in pass.speeds { each <= way.top_speed }
+  }
+
   sight = way.sight(view.position)
   clear = min(sight, view.oncoming else sight)
 

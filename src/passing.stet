@@ -116,6 +116,12 @@ fn Stream.distance_to_oncoming(self, vehicle: Int, oncoming: Stream) -> Int? {
 
 // Makes the next move of the pass that the driver planned.
 fn Stream.continue_overtake(edit self, place: Int, tick: Int) {
+  spec passer = old @lane.order[place]
+  claim if (old @overtakes).find_where(each => each.vehicle == passer) is some(listed) {
+    planned = (old @overtakes)[listed]
+    @front(passer) == old @front(passer) + planned.pass.speeds[planned.ticks_done]
+  }
+
   vehicle = @lane.order[place]
   index = @overtakes.find_where(each => each.vehicle == vehicle) else panic("each pass is listed")
   edit overtake = @overtakes[index]
@@ -126,12 +132,15 @@ fn Stream.continue_overtake(edit self, place: Int, tick: Int) {
   to = @front(vehicle) + speed
   var new_place = place
   while new_place > 0 and @lane.position_at(new_place - 1) < to {
+    invariant new_place < @lane.order.size and @lane.order[new_place] == vehicle
+
     @lane.overtake(new_place, tick)
     new_place -= 1
   }
 
   @trips[vehicle].speed = speed
   @lane.drive(new_place, to)
+  prove @front(vehicle) == to
   if is_done {
     @lane.move_back(vehicle, tick)
     _ = @overtakes.remove(index)

@@ -28,6 +28,9 @@ pub type Road {
   claim every later in 0..@stretches.size {
     every earlier in 0..later { @stretches[earlier].start <= @stretches[later].start }
   }
+  claim every stretch in @stretches {
+    every speed in stretch.bend_speeds { speed * top_pace / 100 <= @top_speed }
+  }
 
 spec fn Stretch.is_laid_from(self, section: Section) -> Bool {
   @end - @start == units.from_metres(section.length_m)
@@ -62,6 +65,10 @@ pub fn Road.new(plan: Scenario, direction: Direction) -> Road {
     invariant every rank, stretch in stretches {
       stretch.is_laid_from(sections[sections.size - 1 - rank])
         and stretch.end == (stretches.get(rank - 1)?.start else length)
+    }
+
+    invariant every stretch in stretches {
+      every speed in stretch.bend_speeds { speed <= units.from_kmh(limit) }
     }
 
     invariant every stretch in stretches { end <= stretch.start }
@@ -114,6 +121,8 @@ pub fn Road.sight(self, position: Int) -> Int {
 
 // The speed that a driver would choose next tick, with the road to themselves.
 pub fn Road.free_speed(self, kind: Kind, pace: Int, position: Int, speed: Int) -> Int {
+  claim result <= @top_speed
+
   (hill, bend) = @typical_speeds(kind, position)
   on_hill = (hill * pace / 100).clamp(speed - hill_fade, speed + kind.acceleration)
 

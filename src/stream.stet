@@ -78,6 +78,12 @@ pub fn Stream.advance(edit self, tick: Int) {
 // What a driver at this place and position has to stay behind. That includes anyone ahead who has
 // pulled out, unless this driver is the one being overtaken.
 fn Stream.obstacle(self, place: Int, position: Int, is_overtaken: Bool = false) -> Obstacle? {
+  claim every next in 0..place {
+    if @is_next_in_lane(next, place) {
+      result is some(nearest) and position + nearest.gap <= @rear(@lane.order[next])
+    }
+  }
+
   var found: Obstacle? = none
   for ahead in reverse @lane.order[..place] {
     if is_overtaken and @is_overtaking(ahead) { continue }
@@ -95,7 +101,25 @@ fn Stream.free_speed(self, vehicle: Int) -> Int {
   @road.free_speed(driver.kind, driver.pace, @front(vehicle), @trips[vehicle].speed)
 }
 
+// Whether the place `ahead` has the nearest vehicle in front of `place` that hasn't pulled out.
+spec fn Stream.is_next_in_lane(self, ahead: Int, place: Int) -> Bool {
+  not @is_overtaking(@lane.order[ahead])
+    and every between in ahead + 1..place { @is_overtaking(@lane.order[between]) }
+}
+
 fn Stream.follow(edit self, place: Int) {
+  spec follower = old @lane.order[place]
+
+  // Anyone overtaking in the other direction counts on this.
+  claim @front(follower) <= old @front(follower) + @road.top_speed
+
+  // A driver who moves at all stays 2 m short of the next vehicle in their lane.
+  claim every ahead in 0..place {
+    if (old self).is_next_in_lane(ahead, place) and @front(follower) > old @front(follower) {
+      @front(follower) + 2 * metre <= @rear(@lane.order[ahead])
+    }
+  }
+
   vehicle = @lane.order[place]
   driver = @drivers[vehicle]
   position = @front(vehicle)

@@ -13,6 +13,18 @@ pub fn from_seconds(seconds: F64) -> Int { nearest(seconds * F64(second)) }
 pub fn from_kmh(kmh: F64) -> Int { from_metres(kmh / 3.6 / F64(second)) }
 pub fn milliseconds(seconds: F64) -> Int { nearest(seconds * 1000.0) }
 
+pub proof fn from_kmh_keeps_order(low: F64, high: F64) {
+  require 0.0 <= low <= high <= 1000.0
+  claim from_kmh(low) <= from_kmh(high)
+
+  prove low / 3.6 <= high / 3.6
+
+  (low_m, high_m) = (low / 3.6 / F64(second), high / 3.6 / F64(second))
+  prove low_m <= high_m
+  prove low_m * F64(metre) <= high_m * F64(metre)
+  prove (low_m * F64(metre)).round() <= (high_m * F64(metre)).round()
+}
+
 pub fn to_metres(distance: Int) -> F64 { F64(distance) / F64(metre) }
 pub fn to_seconds(ticks: Int) -> F64 { F64(ticks) / F64(second) }
 

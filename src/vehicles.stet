@@ -1,4 +1,5 @@
 // What each kind of vehicle can do.
+import ./scenario { SpeedLimit }
 import ./units
 
 // `acceleration` is in millimetres a tick, each tick, so 250 is 1 m/s². `watts_per_kg` is the power
@@ -28,8 +29,14 @@ pub fn Kind.hill_speed(self, grade_percent: F64, limit_kmh: F64) -> Int {
 }
 
 // The speed at which a typical driver takes a bend. A straight has an infinite radius.
-pub fn Kind.bend_speed(self, radius_m: F64, limit_kmh: F64) -> Int {
-  units.from_kmh(min(3.6 * (@grip * radius_m).sqrt(), limit_kmh))
+pub fn Kind.bend_speed(self, radius_m: F64, limit_kmh: SpeedLimit) -> Int {
+  require radius_m >= 0.0
+
+  claim result <= units.from_kmh(limit_kmh)
+
+  kmh = min(3.6 * (@grip * radius_m).sqrt(), limit_kmh)
+  proof units.from_kmh_keeps_order(kmh, limit_kmh)
+  units.from_kmh(kmh)
 }
 
 test "a hill slows a camper, more going up than down, but not a car" {
