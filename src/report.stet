@@ -20,6 +20,15 @@ pub fn basis(plan: Scenario, findings: Study) -> Text {
 }
 
 pub fn verdict(plan: Scenario, findings: Study) -> Text {
+  // An arrangement is put forward exactly when it loses less time than the present road.
+  claim result.starts_with(
+    if findings.best().lost_ticks() < findings.present.lost_ticks() {
+      "Best tried"
+    } else {
+      "No arrangement"
+    }
+  )
+
   best = findings.best()
   if not findings.helps(best) {
     return "No arrangement that was tried improves on the present road."

@@ -13,7 +13,12 @@ pub data Trial { built: List<Int>, days: List<Tally>, total: Tally }
 
 pub data Study { present: Trial, tried: List<Trial> }
 
-pub fn Trial.lost_ticks(self) -> Int { @total.everyone().ticks }
+pub fn Trial.lost_ticks(self) -> Int {
+  // The slow drivers' waits count against an arrangement.
+  claim result == @total.cars.ticks + @total.slow_vehicles.ticks
+
+  @total.everyone().ticks
+}
 
 fn try_out(plan: Scenario, days: [Day], built: [Int]) -> Trial {
   claim result.built == built and result.days.size == days.size
@@ -21,8 +26,14 @@ fn try_out(plan: Scenario, days: [Day], built: [Int]) -> Trial {
     result.days[index] == tally.of_day(simulation.run(plan, day, built))
   }
 
+  claim result.total.is_total_of(result.days)
+
   tallies = days.map(day => tally.of_day(simulation.run(plan, day, built)))
   Trial { built, total: tally.sum(tallies), days: tallies }
+}
+
+spec fn is_arrangement(plan: Scenario, built: [Int], most: Int) -> Bool {
+  built.size <= most and every index in built { plan.sites.get(index)?.exists == false }
 }
 
 // Tries each candidate alone, and then adds one site at a time, up to `most` pullouts. The best
@@ -32,12 +43,22 @@ pub fn compare(plan: Scenario, days: [Day], most: Int, shortlist: Size = shortli
   claim result.present == try_out(plan, days, [])
   claim every trial in result.tried { trial == try_out(plan, days, trial.built) }
 
-  // Nothing that was tried loses less time than the first.
-  claim every trial in result.tried { result.tried[0].lost_ticks() <= trial.lost_ticks() }
+  // Nothing that was tried loses less time than the best, or than any that's ranked above it.
+  claim every trial in result.tried { result.best().lost_ticks() <= trial.lost_ticks() }
+  claim every lower in 0..result.tried.size {
+    every higher in 0..lower {
+      result.tried[higher].lost_ticks() <= result.tried[lower].lost_ticks()
+    }
+  }
+
+  // The village is never offered more pullouts than it asked for, or one that it already has.
+  claim every trial in result.tried { is_arrangement(plan, trial.built, most) }
 
   present = try_out(plan, days, [])
   var tried = List<Trial>(), latest: List<Trial> = [present]
-  for _ in 0..most {
+  for size in 0..most {
+    invariant every trial in tried { is_arrangement(plan, trial.built, most) }
+    invariant every trial in latest { is_arrangement(plan, trial.built, size) }
     invariant every trial in tried { trial == try_out(plan, days, trial.built) }
 
     arrangements = with_one_more(plan, latest.first_items(shortlist))
@@ -50,6 +71,14 @@ pub fn compare(plan: Scenario, days: [Day], most: Int, shortlist: Size = shortli
 }
 
 fn with_one_more(plan: Scenario, trials: [Trial]) -> List<List<Int>> {
+  claim every built in result {
+    any trial in trials {
+      built.size == trial.built.size + 1 and every index in built {
+        trial.built.has(index) or plan.sites.get(index)?.exists == false
+      }
+    }
+  }
+
   var arrangements = Set<List<Int>>()
   for trial in trials {
     for index, site in plan.sites {

@@ -29,9 +29,25 @@ pub fn Tally.everyone(self) -> Loss { @cars.plus(@slow_vehicles) }
 
 pub fn Tally.queued_seconds_each(self) -> F64 { average_seconds(@queued_ticks, @everyone().trips) }
 
+pub spec fn Tally.is_total_of(self, parts: [Tally]) -> Bool {
+  @cars.trips == parts.sum(each => each.cars.trips)
+    and @cars.ticks == parts.sum(each => each.cars.ticks)
+    and @slow_vehicles.trips == parts.sum(each => each.slow_vehicles.trips)
+    and @slow_vehicles.ticks == parts.sum(each => each.slow_vehicles.ticks)
+    and @queued_ticks == parts.sum(each => each.queued_ticks)
+    and @overtakes == parts.sum(each => each.overtakes)
+    and @stops == parts.sum(each => each.stops)
+    and parts.all(each => each.longest_queue <= @longest_queue)
+    and (@longest_queue == 0 or parts.any(each => each.longest_queue == @longest_queue))
+}
+
 pub fn sum(tallies: [Tally]) -> Tally {
+  claim result.is_total_of(tallies)
+
   var total = Tally {}
-  for tally in tallies {
+  for index, tally in tallies {
+    invariant total.is_total_of(tallies[..index])
+
     total.cars = total.cars.plus(tally.cars)
     total.slow_vehicles = total.slow_vehicles.plus(tally.slow_vehicles)
     total.queued_ticks += tally.queued_ticks
