@@ -29,7 +29,25 @@ test "the summary ranks the arrangements, and says how clear the win is" {
 }
 
 test "an arrangement that ties with the present road, or is worse, isn't said to help" {
-  findings = Study { present: trial([], [400]), tried: [trial([1], [each(400, 401)])] }
+  findings = Study {
+    present: trial([], [400]),
+    tried: [trial([1], [each(400, 401)]), trial([2], [500])],
+  }
+
   expect verdict(samples.larch_pass(), findings)
     == "No arrangement that was tried improves on the present road."
+  expect not summary(samples.larch_pass(), findings).contains("beats")
+}
+
+test "each figure is in its own column, averaged over the drivers that it's about" {
+  total = Tally {
+    cars: Loss { trips: 8, ticks: 160 },
+    slow_vehicles: Loss { trips: 2, ticks: 12 },
+    queued_ticks: 450,
+    longest_queue: 5,
+    overtakes: 7,
+    stops: 3,
+  }
+
+  expect row("Barn", total) == ["Barn", "8.6 s", "10.0 s", "3.0 s", "22.5 s", "5", "7", "3"]
 }

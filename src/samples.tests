@@ -1,8 +1,9 @@
 // Roads and drivers that several modules' tests share.
+import random
 import ./drivers { Driver }
 import ./road { Road }
-import ./scenario { Direction, Scenario, Section, Traffic }
-import ./units { second }
+import ./scenario { Direction, Flow, GapRange, QueueRange, Scenario, Section, Site, Traffic }
+import ./units { metre, second }
 import ./vehicles { Kind }
 
 const example_source: Str = embed "../examples/larch-pass.json"
@@ -41,4 +42,42 @@ pub fn convoy(
     pull_aside_queue: 2,
     alone_ticks: drivers.time_alone(way, kinds[index], 100),
   })
+}
+
+// A road with open straights, blind bends, pullouts on both sides and many slow vehicles.
+pub fn random_road(seed: Int) -> Scenario {
+  var rng = random.new(seed)
+  var plan = bare(List.filled_by(rng.between(1, 5), _ => Section {
+    length_m: F64(rng.between(140, 800)),
+    sight_m: F64(rng.between(20, 1500)),
+    grade_percent: F64(rng.between(-20, 20)),
+    turn_degrees: if rng.chance(0.3) { F64(rng.between(-360, 360)) } else { 0.0 },
+  }))
+
+  flows = List.filled_by(2, _ => Flow {
+    cars: F64(rng.between(0, 25).pow(2)),
+    campers: F64(rng.between(0, 60)),
+    lorries: F64(rng.between(0, 40)),
+    tractors: F64(rng.between(0, 30)),
+  })
+
+  plan.speed_limit_kmh = F64(rng.between(30, 120))
+  plan.traffic = Traffic {
+    outbound: flows[0],
+    inbound: flows[1],
+    minutes: 4,
+    days: 1,
+    seed,
+    gap_seconds: GapRange { min: 0.5, max: 3.0 },
+    pull_aside_queue: QueueRange { min: 1, max: 2 },
+  }
+
+  for slot in 0..units.from_metres(plan.length_m()) / (70 * metre) {
+    for direction in Direction.all {
+      site = Site { name: "Site", at_m: F64(35 + 70 * slot), direction, spaces: rng.between(1, 3) }
+      if rng.chance(0.15) { plan.sites.push(Site { ..site, exists: true }) }
+    }
+  }
+
+  plan
 }

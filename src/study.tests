@@ -42,3 +42,13 @@ test "a pullout that nobody uses changes nothing, and isn't part of the best" {
   expect after.cars.seconds_each() < 40.0 and after.slow_vehicles.seconds_each() > 5.0
   expect (before.stops, after.stops) == (0, 1)
 }
+
+test "every pair of 31 candidates is tried" {
+  sites = List.filled_by(31, index => Site {
+    name: "Site {index}",
+    at_m: F64(50 + 50 * index),
+    direction: :outbound,
+  })
+
+  expect compare(Scenario { ..climb(100.0), sites }, [], 2).tried.size == 31 + 31 * 30 / 2
+}
