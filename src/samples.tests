@@ -81,3 +81,17 @@ pub fn random_road(seed: Int) -> Scenario {
 
   plan
 }
+
+// A random road over two days, and the sites to build on it. Of every three sites, one is built,
+// one exists already, and one stays a candidate.
+pub fn random_proposal(seed: Int) -> (Scenario, List<Int>) {
+  var plan = random_road(seed), built = List<Int>()
+  plan.traffic.days = 2
+  for index, edit site in plan.sites {
+    site.name = "Site {index}"
+    site.exists = index % 3 == 1
+    if index % 3 == 0 { built.push(index) }
+  }
+
+  (plan, built)
+}
