@@ -1,0 +1,92 @@
+import /src/samples
+import /src/study { Trial }
+import /src/tally { Loss }
+import ./overview
+import ./viewer { Drawing, Mark }
+
+// Eight cars and two slow vehicles, which each lose and queue for these numbers of seconds.
+fn trial(built: [Int], car: Int, slow: Int, queuing: Int, longest_queue: Int) -> Trial {
+  total = Tally {
+    cars: Loss { trips: 8, ticks: 16 * car },
+    slow_vehicles: Loss { trips: 2, ticks: 4 * slow },
+    queued_ticks: 20 * queuing,
+    longest_queue,
+  }
+
+  Trial { built, days: [total], total }
+}
+
+// Everything on one card, from the top down.
+fn card_marks(column: Int) -> List<Mark> {
+  plan = samples.larch_pass()
+  findings = Study {
+    present: trial([], 40, 5, 100, 10),
+    tried: [trial([0, 2], 10, 25, 60, 4), trial([2], 30, 20, 70, 8), trial([0], 40, 10, 90, 11)],
+  }
+
+  charts: Html = "<svg>{draw(plan, overview.fit_route(plan), findings)}</svg>"
+  marks = Drawing(charts.xml()).marks()
+  marks
+    .filter(mark => (mark.point.x / spacing).floor() == F64(column))
+    .sorted_by(mark => mark.point.y)
+}
+
+fn words(marks: [Mark]) -> List<Text> {
+  marks.filter(mark => mark.tag.name == "text").map(mark => {
+    if mark.fill == present_colour { return "red {mark.text}" }
+    if mark.fill == new_colour { "green {mark.text}" } else { mark.text }
+  })
+}
+
+fn bar_lengths(marks: [Mark]) -> List<F64> {
+  marks
+    .filter(mark => mark.has("height", "16"))
+    .filter_map(mark => mark.tag.get("width")?.to_float())
+}
+
+test "each figure has the present road in red, above the best arrangement in green" {
+  marks = card_marks(0)
+  expect words(marks) == [
+    "Now (red) and with pullouts (green)",
+    "red 100.0 s",
+    "Time queuing, per trip",
+    "green 60.0 s",
+    "red 40.0 s",
+    "Time lost, per car",
+    "green 10.0 s",
+    "red 5.0 s",
+    "Time lost, per slow vehicle",
+    "green 25.0 s",
+    "red 10",
+    "Longest queue, in vehicles",
+    "green 4",
+  ]
+  expect bar_lengths(marks) == [205.0, 123.0, 82.0, 20.5, 10.3, 51.3, 205.0, 82.0]
+}
+
+test "each site is shown at its place on the hill, with what it saves alone" {
+  marks = card_marks(1)
+  expect words(marks)[1..] == [
+    "green Chapel: 5.0 s",
+    "green Sawmill: -1.0 s",
+    "Village to Larch Pass: 3.8 km, with 252 m from lowest to highest",
+  ]
+
+  dots = marks.filter(mark => mark.tag.name == "circle")
+  shares = dots.map(dot => (dot.point.x - spacing - padding) / (width - 2.0 * padding))
+  expect shares.map(share => (3.8 * share).round_to(2)) == [1.52, 0.28]
+}
+
+test "the ranking gives each arrangement's saving, and no bar for a loss" {
+  marks = card_marks(2)
+  expect words(marks) == [
+    "Time saved per trip: best of 3 arrangements",
+    "Sawmill + Chapel",
+    "green 20.0 s",
+    "Chapel",
+    "5.0 s",
+    "Sawmill",
+    "-1.0 s",
+  ]
+  expect bar_lengths(marks) == [170.0, 42.5, 0.0]
+}

@@ -1,0 +1,109 @@
+// Plays an SVG as a browser would, so that tests can ask what's shown where, and when. It knows
+// translations, fills and visibility, and calls none of the code that wrote them.
+import html
+import ./geometry { Point }
+
+// An element that's showing. Its point is on the whole page.
+pub data Mark {
+  tag: html.Tag,
+  text: Text,
+  point: Point,
+  fill: Text,
+  window: Point,  // the corner of the innermost <svg> around it
+}
+
+pub fn Mark.has(self, attribute: Str, value: Str) -> Bool { @tag.get(attribute) == value }
+
+data Animation { times: List<F64>, values: List<Text> }
+
+data Element {
+  tag: html.Tag,
+  parent: Int?,
+  text: Text = "",
+  animations: Map<Text, Animation> = Map(),
+}
+
+pub type Drawing { elements: List<Element>, pub readonly seconds: F64 }
+
+// A frame, out of all those in the loop.
+pub data Frame { index: Int, count: Int }
+
+fn number(text: Str) -> F64 { text.to_float() else panic("{text} isn't a number") }
+
+fn required(tag: html.Tag, name: Str) -> Text { tag.get(name) else panic("no {name}") }
+
+fn read_point(text: Str) -> Point {
+  numbers = text.replace(",", " ").words().map(word => number(word))
+  Point(numbers[0], numbers.get(1) else 0.0)
+}
+
+pub fn Drawing.new(source: Str) -> Drawing {
+  var elements = List<Element>(), open = List<Int>(), seconds = 0.0
+  for token in html.tokens(source) {
+    match token {
+      :start(tag) if tag.name.starts_with("animate") => {
+        seconds = number(required(tag, "dur").trim_suffix("s"))
+        name = required(tag, if tag.name == "animate" { "attributename" } else { "type" })
+        elements[open[open.size - 1]].animations[name] = Animation {
+          times: required(tag, "keytimes").split(';').map(time => number(time)),
+          values: required(tag, "values").split(';').map(value => copy value),
+        }
+      }
+      :start(tag) => {
+        elements.push(Element { tag, parent: open.last() })
+        if not tag.is_self_closing { open.push(elements.size - 1) }
+      }
+      :end(_) => _ = open.pop()
+      :text(text) => if open.last() is some(inner) { elements[inner].text.add(text) }
+      :comment(_) => {}
+    }
+  }
+
+  Drawing { elements, seconds }
+}
+
+// A value that changes in steps is read in the middle of the frame, since key times are rounded.
+fn Element.value(self, name: Str, frame: Frame?) -> Text? {
+  (some(now), some(keys)) = (frame, @animations.get(name)) else return @tag.get(name)
+  time = (F64(now.index) + 0.5) / F64(now.count)
+  keys.values[keys.times.partition_point(key => key <= time) - 1]
+}
+
+fn Element.shift(self, frame: Frame?) -> Point {
+  (some(now), some(keys)) = (frame, @animations.get("translate")) else {
+    fixed = (@tag.get("transform") else "").strip_prefix("translate(") else "0"
+    return read_point(fixed.cut(')').0)
+  }
+
+  time = F64(now.index) / F64(now.count)
+  next = keys.times.partition_point(key => key <= time)
+  share = (time - keys.times[next - 1]) / (keys.times[next] - keys.times[next - 1])
+  read_point(keys.values[next - 1]).toward(read_point(keys.values[next]), share)
+}
+
+// With no frame, this is what a viewer that can't animate shows.
+pub fn Drawing.marks(self, frame: Frame? = none) -> List<Mark> {
+  corner = Point(0.0, 0.0)
+  page = Mark { tag: html.Tag { name: "" }, text: "", point: corner, fill: "", window: corner }
+  var marks = List<Mark?>()
+  for element in @elements {
+    marks.push(match element.parent {
+      some(parent) => if marks[parent] is some(outer) { element.mark(outer, frame) } else { none }
+      none => element.mark(page, frame)
+    })
+  }
+
+  marks.filter_map(mark => mark)
+}
+
+fn Element.mark(self, outer: Mark, frame: Frame?) -> Mark? {
+  if @tag.name == "defs" or @value("display", frame) == "none" { return none }
+
+  shift = @shift(frame)
+  point = Point(
+    outer.point.x + shift.x + number(@tag.get("x") else "0"),
+    outer.point.y + shift.y + number(@tag.get("y") else "0"),
+  )
+  window = if @tag.name == "svg" { point } else { outer.window }
+  Mark { tag: @tag, text: @text, point, fill: @value("fill", frame) else outer.fill, window }
+}
