@@ -1,6 +1,9 @@
 // These tests run the real main on a simulated machine.
 import csv
+import json
 import server/scenarios { CommandResult, read_file, run_command, write_file }
+import ./picture/audience
+import ./samples
 
 const hill = """
   \{
@@ -54,6 +57,27 @@ test "the record has the same arrivals on both roads, and a finish for each" wit
     stops = rows.filter(row => row[7] == "pulls aside")
     expect not stops.is_empty() and stops.all(row => row[0] == "best" and row[8] == "Barn")
     expect rows.count(row => row[7] == "rejoins") == stops.size
+  })
+}
+
+test "the report, the picture and the record are all about the same traffic" with scenarios {
+  with_tool(() => {
+    plan = samples.larch_pass(days: 3)
+    write_file("pass.json", json.encode(plan))
+    printed = run_command("pass.json out.svg --speed 4 --events log.csv").stdout
+    built = audience.watch(plan, read_file("out.svg") else panic("not saved"), 4.0)
+    names = built.map(index => plan.sites[index].name).join(" + ")
+    expect built.size == 2 and printed.contains("Best tried: {names}. ")
+
+    // The table's first two rows end with their overtakes and stops.
+    rows = csv.rows(read_file("log.csv") else panic("not saved"), ',')
+    for index, road in ["present", "best"] {
+      counts = ["overtakes", "pulls aside"].map(
+        event => rows.count(row => row[0] == road and row[7] == event)
+      )
+      expect printed.lines()[5 + index].words().filter_map(word => word.to_int()).last_items(2)
+        == counts
+    }
   })
 }
 

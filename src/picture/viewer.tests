@@ -3,7 +3,7 @@
 import html
 import ./geometry { Point }
 
-// An element that's showing. Its point is on the whole page.
+// An element that's showing. Its point is a text's anchor or a shape's origin, on the whole page.
 pub data Mark {
   tag: html.Tag,
   text: Text,
@@ -100,10 +100,12 @@ fn Element.mark(self, outer: Mark, frame: Frame?) -> Mark? {
   if @tag.name == "defs" or @value("display", frame) == "none" { return none }
 
   shift = @shift(frame)
-  point = Point(
-    outer.point.x + shift.x + number(@tag.get("x") else "0"),
-    outer.point.y + shift.y + number(@tag.get("y") else "0"),
-  )
+  var point = Point(outer.point.x + shift.x, outer.point.y + shift.y)
+  if @tag.name is "svg" | "text" {
+    point.x += number(@tag.get("x") else "0")
+    point.y += number(@tag.get("y") else "0")
+  }
+
   window = if @tag.name == "svg" { point } else { outer.window }
   Mark { tag: @tag, text: @text, point, fill: @value("fill", frame) else outer.fill, window }
 }
