@@ -54,6 +54,11 @@ pub fn plan(way: Road, kind: Kind, view: View) -> Pass? {
   // There's room to move back in, even if the next vehicle ahead stops dead.
   claim if result is some(pass) and view.beyond is some(next) { pass.speeds.sum() < next.gap }
 
+  // The record never makes a pass look shorter than it is, and none takes over 20 seconds.
+  claim if result is some(pass) {
+    pass.closing_distance(way.top_speed) <= pass.needed and pass.speeds.size <= 20 * second
+  }
+
   // It keeps to the top speed that drivers in the other direction count on.
   claim if result is some(pass) {
     every each in pass.speeds { each <= way.top_speed }

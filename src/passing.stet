@@ -50,6 +50,12 @@ spec fn Stream.is_empty_for(self, distance: Int, vehicle: Int, oncoming: Stream)
   }
 }
 
+// Whether the driver ends up wholly in front of the other, even if that one keeps up their speed.
+spec fn Stream.gets_past(self, overtake: Overtake, other: Int) -> Bool {
+  speeds = overtake.pass.speeds
+  @rear(overtake.vehicle) + speeds.sum() > @front(other) + @trips[other].speed * speeds.size
+}
+
 fn Stream.start_overtakes(edit self, oncoming: Stream, tick: Int) {
   // Nobody starts overtaking without enough visible clear road.
   claim before Lane.pull_out(own_lane, place, pass, _) {
@@ -69,6 +75,23 @@ fn Stream.chance_to_overtake(self, place: Int, oncoming: Stream) -> Overtake? {
       and @has_clear_road(overtake.vehicle, overtake.pass, oncoming)
   }
 
+  // All of that road is kept for the pass, so that nobody comes out of a pullout on to it.
+  claim if result is some(overtake) {
+    overtake.start <= @rear(overtake.vehicle)
+      and overtake.end >= @front(overtake.vehicle) + overtake.pass.closing_distance(@road.top_speed)
+  }
+
+  // The pass gets right past the next one or two vehicles, which aren't part of any other pass, and
+  // ends short of where the one beyond them is now.
+  claim if result is some(overtake) {
+    first = place - overtake.passed.size
+    end = @front(overtake.vehicle) + overtake.pass.speeds.sum()
+    max(place - 2, 0) <= first < place
+      and overtake.passed == @lane.order[first..place]
+      and overtake.passed.all(other => not @is_in_a_pass(other) and @gets_past(overtake, other))
+      and @has_room(first, end, 0)
+  }
+
   vehicle = @lane.order[place]
   if not @is_close_behind(place) or @is_in_a_pass(vehicle) { return none }
   if @bay_signalled(vehicle) is not none { return none }
@@ -77,6 +100,10 @@ fn Stream.chance_to_overtake(self, place: Int, oncoming: Stream) -> Overtake? {
   slow = @cruising_speed(vehicle) - worthwhile_gain
   var target_speed = 0
   for target_place in reverse max(place - most_passed_at_once, 0)..place {
+    invariant every other in @lane.order[target_place..place] {
+      @trips[other].speed <= target_speed and not @is_in_a_pass(other)
+    }
+
     target = @lane.order[target_place]
     target_speed = max(target_speed, @trips[target].speed)
     if target_speed > slow or @cruising_speed(target) > slow or @is_in_a_pass(target) {

@@ -100,6 +100,20 @@ fn Stream.leave_pullouts(edit self, oncoming: Stream, tick: Int) {
 // A driver stops, and then waits until nobody is overtaking nearby and the next driver could
 // comfortably slow down for them from cruising speed.
 fn Stream.place_to_rejoin(self, vehicle: Int, oncoming: Stream) -> Int? {
+  // Nobody comes out on to road that a pass in either direction is counting on.
+  claim if result is not none {
+    @overtakes.all(pass => @front(vehicle) < pass.start or pass.end < @rear(vehicle))
+      and oncoming.overtakes.all(
+        pass => pass.end + @front(vehicle) < @road.length
+          or pass.start + @rear(vehicle) > @road.length
+      )
+  }
+
+  // They come out from a full stop, and at least 2 m behind the next vehicle.
+  claim if result is some(gap) {
+    @trips[vehicle].speed <= 0 and @has_room(gap, @front(vehicle), 2 * metre)
+  }
+
   (front, rear) = (@front(vehicle), @rear(vehicle))
   if @trips[vehicle].speed > 0 or @has_pass_over(rear, front) { return none }
   if oncoming.has_pass_over(@road.length - front, @road.length - rear) { return none }

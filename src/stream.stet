@@ -107,6 +107,13 @@ spec fn Stream.is_next_in_lane(self, ahead: Int, place: Int) -> Bool {
     and every between in ahead + 1..place { @is_overtaking(@lane.order[between]) }
 }
 
+// Whether a front bumper at this place and position is at least `gap` short of that vehicle.
+spec fn Stream.has_room(self, place: Int, position: Int, gap: Int) -> Bool {
+  every ahead in 0..place {
+    if @is_next_in_lane(ahead, place) { position + gap <= @rear(@lane.order[ahead]) }
+  }
+}
+
 fn Stream.follow(edit self, place: Int) {
   spec follower = old @lane.order[place]
 
@@ -114,10 +121,14 @@ fn Stream.follow(edit self, place: Int) {
   claim @front(follower) <= old @front(follower) + @road.top_speed
 
   // A driver who moves at all stays 2 m short of the next vehicle in their lane.
-  claim every ahead in 0..place {
-    if (old self).is_next_in_lane(ahead, place) and @front(follower) > old @front(follower) {
-      @front(follower) + 2 * metre <= @rear(@lane.order[ahead])
-    }
+  claim @front(follower) == old @front(follower)
+    or (old self).has_room(place, @front(follower), 2 * metre)
+
+  // One who's being overtaken doesn't speed up.
+  claim if (old self).is_being_overtaken(follower) {
+    @front(follower) - old @front(follower)
+      == @trips[follower].speed
+      <= (old @trips)[follower].speed
   }
 
   vehicle = @lane.order[place]
@@ -142,6 +153,12 @@ fn Stream.follow(edit self, place: Int) {
 // The next driver comes on once there's room to keep up with the traffic. Any wait counts as part
 // of their trip.
 fn Stream.admit(edit self, tick: Int) {
+  // Nobody comes on before they've arrived, or on top of the last vehicle.
+  claim before Lane.enter(own_lane, _) {
+    (old @drivers)[old @trips.size].arrival <= tick
+      and (old self).has_room(own_lane.order.size, 0, 2 * metre)
+  }
+
   driver = @drivers.get(@trips.size) else return
   if driver.arrival > tick { return }
 
