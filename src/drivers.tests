@@ -17,6 +17,14 @@ test "drivers arrive in order, at about the given rates, with their own habits" 
   expect drivers.all(driver => 1200 <= driver.gap_ms <= 2400)
   expect Set.of(drivers.map(driver => driver.gap_ms)).size > 500
   expect Set.of(drivers.map(driver => driver.pull_aside_queue)) == Set.of([2, 3, 4])
+  expect Set.of(drivers.map(driver => driver.pace)) == Set.of(List.filled_by(21, step => 90 + step))
+}
+
+test "the two directions have their own drivers, even at the same rates" {
+  var plan = samples.larch_pass()
+  plan.traffic.inbound = plan.traffic.outbound
+  day = draw_days(plan)[0]
+  expect day.outbound.map(driver => driver.arrival) != day.inbound.map(driver => driver.arrival)
 }
 
 test "adding tractors leaves the other drivers as they were" {

@@ -45,6 +45,7 @@ pub fn watch(plan: Scenario, day: Day, built: [Int] = []) -> Simulation {
       check_nobody_vanishes(plan, change)
       check_pairs(change)
       check_stops(plan, Direction.all[index], built, change)
+      check_rejoins(plan, change, passes[index].values(), passes[1 - index].values())
       check_passers_meet_nobody(plan, change, changes[1 - index])
       check_clear_road(plan, Direction.all[index], change, changes[1 - index], edit passes[index])
     }
@@ -159,6 +160,22 @@ fn check_clear_road(
       expect needed.is_near(start.recorded_need, rounding_m)
     }
   }
+}
+
+// Nobody comes out of a pullout on to road that a pass under way needs.
+fn check_rejoins(plan: Scenario, change: Change, passes: [PassStart], oncoming: [PassStart]) {
+  for event in change.events {
+    if event.action is not :rejoined(_) { continue }
+
+    body = change.before[event.vehicle]
+    (near, far) = (plan.length_m() - body.front, plan.length_m() - body.rear)
+    expect not passes.any(pass => pass.needs_any_of(body.rear, body.front))
+    expect not oncoming.any(pass => pass.needs_any_of(near, far))
+  }
+}
+
+fn PassStart.needs_any_of(self, from: F64, to: F64) -> Bool {
+  @front < to and from < @front + @recorded_need
 }
 
 // How far it is to the nearest oncoming vehicle, counting any that's just leaving a pullout, or

@@ -1,6 +1,7 @@
 import ./observer { watch }
 import ./samples { climb, convoy, random_road }
 import ./scenario { Section, Site }
+import ./tally
 import ./units { metre, second }
 import ./vehicles { Kind }
 import ./following
@@ -18,6 +19,22 @@ test "a driver with the road to themselves loses no time" {
   day = uphill_only(plan, [each(Kind.all)])
   expect watch(plan, day).outbound.lane.events.map(event => event.tick)
     == [0, day.outbound[0].alone_ticks]
+}
+
+test "each of the day's drivers would lose no time alone, in either direction" {
+  plan = samples.larch_pass(minutes: 3)
+  day = drivers.draw_days(plan)[0]
+  alone = day.outbound.map(driver => Day { outbound: [driver], inbound: [] })
+    + day.inbound.map(driver => Day { outbound: [], inbound: [driver] })
+  for lone_day in alone {
+    expect tally.of_day(run(plan, lone_day, [])).everyone() == tally.Loss { trips: 1, ticks: 0 }
+  }
+}
+
+test "drivers who are well apart come on as they arrive" {
+  plan = climb(100.0)
+  events = watch(plan, uphill_only(plan, [:car, :car, :car])).outbound.lane.events
+  expect events.filter(event => event.action is :entered).map(event => event.tick) == [0, 8, 16]
 }
 
 test "cars queue behind a camper, each at their own gap" {
@@ -48,11 +65,9 @@ test "a car overtakes a camper only where it can see far enough" {
   expect finishing_order(watch(plan, uphill_only(plan, [:camper, :car])).outbound) == order
 }
 
-test "an unhurried driver eases off after overtaking, and doesn't stamp on the brakes" {
-  plan = climb(900.0)
-  var day = uphill_only(plan, [:camper, :car])
-  day.outbound[1].pace = 90
-  var traffic = Simulation(plan, day, [])
+// Runs the day, and expects nobody going outbound to brake harder than usual.
+fn drive_gently(plan: Scenario, day: Day, built: [Int] = []) -> Stream {
+  var traffic = Simulation(plan, day, built)
   while not traffic.is_over() {
     speeds = traffic.outbound.trips.map(trip => trip.speed)
     traffic.step()
@@ -61,7 +76,14 @@ test "an unhurried driver eases off after overtaking, and doesn't stamp on the b
     }
   }
 
-  expect finishing_order(traffic.outbound) == [1, 0]
+  traffic.outbound
+}
+
+test "an unhurried driver eases off after overtaking, and doesn't stamp on the brakes" {
+  plan = climb(900.0)
+  var day = uphill_only(plan, [:camper, :car])
+  day.outbound[1].pace = 90
+  expect finishing_order(drive_gently(plan, day)) == [1, 0]
 }
 
 test "a car passes two slow vehicles together when there's no room between them" {
@@ -124,6 +146,69 @@ test "a site is used only if it's built or exists, and is on the driver's side" 
   expect finishing_order(watch(across, day, [0]).outbound) == [0, 1, 2]
   existing = blind_climb_with(Site { ..halfway, exists: true })
   expect finishing_order(watch(existing, day).outbound) == [1, 2, 0]
+}
+
+fn who_stopped(traffic: Stream) -> List<Int> {
+  traffic.lane.events.filter(event => event.action is :pulled_in(_)).map(event => event.vehicle)
+}
+
+test "a driver pulls aside for the queue that they mind, and doesn't count a car that's far behind" {
+  plan = blind_climb_with(halfway)
+  (minds, cars) = (each(1..5), each(1..5))
+  var day = uphill_only(plan, List.filled(1, Kind.camper) + List.filled(cars + 1, Kind.car))
+  day.outbound[0].pull_aside_queue = minds
+  day.outbound[cars + 1].arrival = 80 * second
+  expect who_stopped(watch(plan, day, [0]).outbound).has(0) == (cars >= minds)
+}
+
+test "two campers share a pullout if it has room" {
+  spaces = each(1, 2)
+  plan = blind_climb_with(Site { ..halfway, spaces })
+  up = watch(plan, uphill_only(plan, [:camper, :camper, :car, :car]), [0]).outbound
+  expect who_stopped(up) == [0, 1][..spaces]
+}
+
+test "a camper that's queuing itself doesn't pull aside" {
+  plan = blind_climb_with(halfway)
+  var day = uphill_only(plan, [:tractor, :camper, :car, :car])
+  day.outbound[0].pull_aside_queue = 4
+  expect who_stopped(watch(plan, day, [0]).outbound).is_empty()
+}
+
+// The last car catches up before the pullout, or at it, or after the camper has come out again.
+test "nobody has to brake hard for a pullout, however late the last car comes" {
+  plan = blind_climb_with(halfway)
+  cars = each(2, 3)
+  var day = uphill_only(plan, List.filled(1, Kind.camper) + List.filled(cars, Kind.car))
+  var camper_places = List<Int?>()
+  for arrival in 30 * second..80 * second {
+    day.outbound[cars].arrival = arrival
+    camper_places.push(finishing_order(drive_gently(plan, day, [0])).find(0))
+  }
+
+  camper_places.dedup()
+  expect camper_places == [cars, if cars == 2 { 0 } else { 2 }]
+}
+
+// Going down, a tractor takes so long to stop in a long pullout that its queue has left the road.
+// Coming up, a little later each time, a car passes a camper toward it.
+test "a driver waits in a pullout while someone oncoming overtakes" {
+  var plan = samples.bare([
+    Section { length_m: 500.0, grade_percent: 9.0, sight_m: 500.0 },
+    Section { length_m: 400.0, sight_m: 100.0 },
+  ])
+  plan.sites = [Site { name: "Long", at_m: 460.0, direction: :inbound, spaces: 20 }]
+  var day = Day { outbound: [], inbound: convoy(plan, [:tractor, :car], 4, :inbound) }
+  day.inbound[0].pull_aside_queue = 1
+  var rejoin_ticks = Set<Int?>()
+  for delay in 55..85 {
+    day.outbound = convoy(plan, [:camper, :car])
+    for edit driver in day.outbound { driver.arrival += delay * second }
+    events = watch(plan, day, [0]).inbound.lane.events
+    rejoin_ticks.add(events.first_where(event => event.action is :rejoined(_))?.tick)
+  }
+
+  expect rejoin_ticks.size > 1 and not rejoin_ticks.has(none)
 }
 
 test "the rules hold on any road" (seed: u32) {

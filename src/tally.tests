@@ -46,6 +46,8 @@ fn count_by_hand(plan: Scenario, day: Day) -> Tally {
 
 fn count_tick(edit count: Tally, before: Stream, after: Stream, tick: Int) {
   for line in lines(after) {
+    expect line.count(vehicle => after.trips[vehicle].held_up_by is not none)
+      == queue_in(after, line)
     count.queued_ticks += queue_in(after, line)
     count.longest_queue = max(count.longest_queue, queue_in(after, line))
   }
