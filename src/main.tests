@@ -62,10 +62,13 @@ test "the record has the same arrivals on both roads, and a finish for each" wit
 
 test "the report, the picture and the record are all about the same traffic" with scenarios {
   with_tool(() => {
-    plan = samples.larch_pass(days: 3)
+    plan = samples.larch_pass(days: 4)
     write_file("pass.json", json.encode(plan))
     printed = run_command("pass.json out.svg --speed 4 --events log.csv").stdout
-    built = audience.watch(plan, read_file("out.svg") else panic("not saved"), 4.0)
+    picture = read_file("out.svg") else panic("not saved")
+    expect not picture.contains("(day 1,")  // The first day could be filmed by accident.
+
+    built = audience.watch(plan, picture, 4.0)
     names = built.map(index => plan.sites[index].name).join(" + ")
     expect built.size == 2 and printed.contains("Best tried: {names}. ")
 

@@ -17,6 +17,26 @@ test "the star has the middling queue of those who pull aside" {
   expect choose_star(climb_with_a_site(), [Day { outbound: [], inbound: [] }], [0]) is none
 }
 
+test "the star is a camper with a queue, rather than a lorry or a camper without one" {
+  plan = climb_with_a_site()
+  lorry = Day { outbound: convoy(plan, [:lorry, :car]), inbound: [] }
+  days = [lorry, camper_and_cars(0), camper_and_cars(1), camper_and_cars(0), lorry]
+  expect choose_star(plan, days, [0])?.day == 2
+}
+
+test "the star uses the most new pullouts, and one that exists already doesn't count" {
+  var plan = climb_with_a_site()
+  exists = each(false, true)
+  plan.sites.push(Site { name: "Top", at_m: 1800.0, direction: :outbound, exists })
+
+  // On the first day, a second queue forms after the camper's first stop.
+  var days = [4, 2, 3].map(cars => camper_and_cars(cars))
+  for edit driver in days[0].outbound[3..] { driver.arrival += 90 * second }
+  days.push(camper_and_cars(6))
+  star = choose_star(plan, days, [0, 1][..if exists { 1 } else { 2 }])
+  expect star?.day == if exists { 2 } else { 0 }
+}
+
 test "the film shows the queue build on both roads, and clear on one" {
   (plan, day) = (climb_with_a_site(), camper_and_cars(2))
   film = shoot(plan, day, choose_star(plan, [day], [0]) else panic("no star"), [0])
