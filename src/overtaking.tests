@@ -45,3 +45,14 @@ test "nobody overtakes off the end of the road, or into an open hairpin" {
 
   expect plan(Road(hairpin, :outbound), :car, behind_camper) is none
 }
+
+test "nobody overtakes into a bend that would slow them even a little" {
+  (turn_degrees, is_allowed) = each((20.0, true), (40.0, false))
+  bend = samples.bare([
+    Section { length_m: 190.0, sight_m: 900.0 },
+    Section { length_m: 70.0, sight_m: 900.0, turn_degrees },
+    Section { length_m: 900.0, sight_m: 900.0 },
+  ])
+
+  expect (plan(Road(bend, :outbound), :car, behind_camper) is not none) == is_allowed
+}

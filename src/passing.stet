@@ -75,7 +75,11 @@ fn Stream.chance_to_overtake(self, place: Int, oncoming: Stream) -> Overtake? {
       and @has_clear_road(overtake.vehicle, overtake.pass, oncoming)
   }
 
-  // All of that road is kept for the pass, so that nobody comes out of a pullout on to it.
+  // A pass can't be broken off, so it would carry a driver beyond a pullout that's waiting for
+  // them.
+  claim if result is some(overtake) { not @bays.any(bay => bay.signalling.has(overtake.vehicle)) }
+
+  // The road that it needs is kept for the pass, so that nobody comes out of a pullout on to it.
   claim if result is some(overtake) {
     overtake.start <= @rear(overtake.vehicle)
       and overtake.end >= @front(overtake.vehicle) + overtake.pass.closing_distance(@road.top_speed)

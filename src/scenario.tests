@@ -24,6 +24,9 @@ test "sites have to fit the road and each other" {
   expect complaint("3420", "3790")
     == "Viewpoint would run from 3770 m to 3810 m, but the road runs from 0 m to 3800 m"
   expect complaint("3420", "3780") == "accepted"
+  expect complaint("3420", "19")
+    == "Viewpoint would run from -1 m to 39 m, but the road runs from 0 m to 3800 m"
+  expect complaint("3420", "20") == "accepted"
   expect complaint("Spring", "Chapel") == "two sites are named Chapel"
   expect complaint("2030", "1550") == "Chapel and Spring overlap on the same side of the road"
   expect complaint("1780", "1520") == "accepted"

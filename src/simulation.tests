@@ -190,6 +190,20 @@ test "nobody has to brake hard for a pullout, however late the last car comes" {
   expect camper_places == [cars, if cars == 2 { 0 } else { 2 }]
 }
 
+test "a fast camper drives on if its queue forms too late to brake for the pullout" {
+  var plan = blind_climb_with(halfway)
+  plan.road[0].grade_percent = 0.0
+  plan.speed_limit_kmh = 120.0
+  var day = uphill_only(plan, [:camper, :car, :car]), stops = List<Int>()
+  for arrival in 10 * second..30 * second {
+    day.outbound[2].arrival = arrival
+    stops.push(who_stopped(drive_gently(plan, day, [0])).size)
+  }
+
+  stops.dedup()
+  expect stops == [1, 0]
+}
+
 // Going down, a tractor takes so long to stop in a long pullout that its queue has left the road.
 // Coming up, a little later each time, a car passes a camper toward it.
 test "a driver waits in a pullout while someone oncoming overtakes" {

@@ -60,7 +60,11 @@ fn count_tick(edit count: Tally, before: Stream, after: Stream, tick: Int) {
     }
 
     if now == was { continue }
-    if now is :aside { count.stops += 1 }
+    if now is :aside {
+      expect after.trips[vehicle].held_up_by is none
+      count.stops += 1
+    }
+
     if now is :finished {
       driver = after.drivers[vehicle]
       edit loss = if driver.kind is :car { count.cars } else { count.slow_vehicles }
