@@ -1,6 +1,7 @@
+import random
 import ./observer { watch }
 import ./samples { climb, convoy, random_road }
-import ./scenario { Section, Site }
+import ./scenario { Flow, Section, Site }
 import ./tally
 import ./units { metre, second }
 import ./vehicles { Kind }
@@ -240,4 +241,29 @@ test "the random roads have plenty of overtakes and stops to check" {
   }
 
   expect overtakes >= 20 and stops >= 20
+}
+
+// A random road with speeds, habits, traffic and hills at the ends of what a planner may write, and
+// a pullout right at each end.
+fn harsh_road(seed: Int) -> Scenario {
+  var plan = random_road(seed), rng = random.stream(seed, 1)
+  plan.speed_limit_kmh = [5.0, 25.0, 60.0, 200.0][rng.below(4)]
+  plan.traffic.minutes = 1
+  plan.traffic.gap_seconds.max = [0.5, 10.0][rng.below(2)]
+  plan.traffic.outbound = Flow { cars: 1800.0, campers: 300.0, lorries: 300.0, tractors: 200.0 }
+  plan.road.truncate(2)
+  for edit section in plan.road {
+    section.grade_percent = [-50.0, 0.0, 20.0, 50.0][rng.below(4)]
+    section.sight_m = 1_000_000.0
+  }
+
+  length = plan.length_m()
+  plan.sites.retain(site => 40.0 <= site.start_m() and site.end_m() <= length - 40.0)
+  for at_m in [20.0, length - 20.0] { plan.sites.push(Site { ..halfway, at_m, exists: true }) }
+  plan
+}
+
+test "the rules hold on a harsh road" (seed: u32) {
+  plan = harsh_road(seed)
+  _ = watch(plan, drivers.draw_days(plan)[0])
 }
