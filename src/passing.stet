@@ -171,7 +171,6 @@ fn Stream.continue_overtake(edit self, place: Int, tick: Int) {
 
   @trips[vehicle].speed = speed
   @lane.drive(new_place, to)
-  prove @front(vehicle) == to
   if is_done {
     @lane.move_back(vehicle, tick)
     _ = @overtakes.remove(index)

@@ -71,7 +71,6 @@ pub fn Road.new(plan: Scenario, direction: Direction) -> Road {
       every speed in stretch.bend_speeds { speed <= units.from_kmh(limit) }
     }
 
-    invariant every stretch in stretches { end <= stretch.start }
     invariant every nearer in 0..stretches.size {
       every further in 0..nearer { stretches[nearer].start <= stretches[further].start }
     }

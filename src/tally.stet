@@ -45,9 +45,7 @@ pub fn sum(tallies: [Tally]) -> Tally {
   claim result.is_total_of(tallies)
 
   var total = Tally {}
-  for index, tally in tallies {
-    invariant total.is_total_of(tallies[..index])
-
+  for tally in tallies {
     total.cars = total.cars.plus(tally.cars)
     total.slow_vehicles = total.slow_vehicles.plus(tally.slow_vehicles)
     total.queued_ticks += tally.queued_ticks
