@@ -80,20 +80,40 @@ NOTES.md says how the drivers behave. The model hasn't been calibrated against a
 ## What's proved, and what isn't
 
 - **The same drivers.** It's proved that the results for the present road and for every arrangement
-  come from the same drivers, arriving at the same times.
-- **Overtaking.** It's proved that a driver only pulls out with a planned pass, and that the plan
-  gets right past, within sight, with two seconds to spare from anyone oncoming at the top speed,
-  whether seen or just out of sight. Sight is proved to stay within each stretch's distance. Laying
-  out the stretches, finding the nearby vehicles, and keeping to the plan and to the top speed are
-  only tested.
+  come from the same drivers, arriving at the same times. That the film and the CSV show those
+  drivers too is only tested.
+- **Starting to overtake.** It's proved that a driver only pulls out if all the road that their plan
+  needs is in sight, and has no oncoming vehicle on it. That road allows two seconds to spare from
+  anyone coming at the top speed. Sight is proved to stay within the distances that you gave for the
+  sections. Converting your units, the value of the top speed, and that drivers do overtake when
+  they can are only tested.
+- **Finishing an overtake.** It's proved that the plan gets right past one or two vehicles within 20
+  seconds, and ends short of the next. It's also proved that a passer's move is the next in their
+  plan, that a driver being passed doesn't speed up, and that no plan or move in the lane exceeds the
+  top speed. Those proofs are each about one decision or move. That a whole pass goes to plan, and
+  that nobody comes out of a pullout into it, are only tested.
 - **Order.** It's proved that replaying the record gives the order of the vehicles on the road. This
   rests on a check of every move as the program runs, which would stop it if one vehicle got past
-  another without overtaking. Writing the record as CSV is only tested.
+  another without overtaking. That the saved CSV gives the same order is only tested.
 - **Nobody vanishes.** It's proved that each vehicle that entered is on the road exactly once, pulled
   aside, or past the far end, and that a day ends only when all of its drivers have reached that end.
-  That each day does end is only tested.
-- **No collisions.** It's proved that the following speed never takes a driver into what they're
-  following. That no two vehicles ever touch is only tested, by an observer that checks each half
-  second of traffic on random roads.
-- **The best.** It's proved that nothing that was tried is counted as losing less time than the
-  winner. Counting that time, the verdict's wording and the picture are only tested.
+  That each day does end, and that the picture shows every vehicle, are only tested.
+- **No collisions.** It's proved that a driver who follows, comes on to the road or picks a gap to
+  leave a pullout stays 2 m short of the next vehicle in their lane. That no two vehicles ever
+  touch, which also depends on those behind, overtaking or parked, is only tested.
+- **The best.** It's proved that the totals add up the days' figures, that the ranking goes by the
+  time that all drivers lose, and that the verdict names a best exactly when the winner loses less
+  than the present road. No arrangement has more new pullouts than you asked for. Counting each
+  day's figures, averaging them, and which arrangements get tried are only tested.
+- **The report and the picture** are otherwise only tested.
+
+The main tests use random roads, and check the results in a second way:
+
+| In src/ | What it does |
+|-|-|
+| observer.tests | Watches each half second of traffic, and measures each pass |
+| tally.tests | Counts the figures again, without the record |
+| event_log.tests | Works out the order on the road from the CSV alone |
+| picture/audience.tests | Plays the SVG, and compares each frame of both sides with the traffic |
+
+The SVG is played by a small viewer in the tests, and not by a browser.
