@@ -47,7 +47,12 @@ pub fn Stream.is_over(self) -> Bool {
 
 pub fn Stream.front(self, vehicle: Int) -> Int { @lane.positions[vehicle] }
 
-pub fn Stream.rear(self, vehicle: Int) -> Int { @front(vehicle) - @drivers[vehicle].kind.length }
+pub fn Stream.rear(self, vehicle: Int) -> Int {
+  // The claims about gaps and clear road all measure by this.
+  claim result + @drivers[vehicle].kind.length == @lane.positions[vehicle] == @front(vehicle)
+
+  @front(vehicle) - @drivers[vehicle].kind.length
+}
 
 // Lets each driver decide what to start doing, before anyone in either direction moves.
 pub fn Stream.decide(edit self, oncoming: Stream, tick: Int) {
@@ -125,7 +130,7 @@ fn Stream.follow(edit self, place: Int) {
     or (old self).has_room(place, @front(follower), 2 * metre)
 
   // One who's being overtaken doesn't speed up.
-  claim if (old self).is_being_overtaken(follower) {
+  claim if (old @overtakes).any(overtake => overtake.passed.has(follower)) {
     @front(follower) - old @front(follower)
       == @trips[follower].speed
       <= (old @trips)[follower].speed
