@@ -123,6 +123,23 @@ test "a car waits for an oncoming driver, unless it would have two seconds to sp
   expect goes_at_once == [true, false]
 }
 
+// A trip ends when the front bumper reaches the end, and a slow lorry's tail takes a while to
+// follow.
+test "a car that has just come on doesn't pull out into the side of a lorry that's leaving" {
+  plan = samples.bare([Section { length_m: 800.0, grade_percent: 12.0, sight_m: 800.0 }])
+  lorry = convoy(plan, [:lorry], direction: :inbound)
+  var day = Day { outbound: convoy(plan, [:camper, :car], 3), inbound: lorry }
+  head_start = lorry[0].alone_ticks - each(0..6 * second)
+  for edit driver in day.outbound { driver.arrival += head_start }
+
+  traffic = watch(plan, day)
+  pass = traffic.outbound.lane.events.first_where(event => event.action is :pulled_out(_, _))
+    else panic("the car never overtakes")
+  ticks_since_finish = pass.tick - 1 - lorry[0].alone_ticks
+  tail = traffic.inbound.rear(0) + traffic.inbound.trips[0].speed * ticks_since_finish
+  expect 800 * metre - tail <= pass.position - Kind.car.length
+}
+
 fn blind_climb_with(site: Site) -> Scenario { Scenario { ..climb(100.0), sites: [site] } }
 
 const halfway = Site { name: "Halfway", at_m: 1000.0, direction: :outbound }
