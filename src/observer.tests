@@ -178,13 +178,13 @@ fn PassStart.needs_any_of(self, from: F64, to: F64) -> Bool {
   @front < to and from < @front + @recorded_need
 }
 
-// How far it is to the nearest oncoming vehicle, counting any that's just leaving a pullout, or
-// else to the end of the road.
+// How far it is to the nearest oncoming vehicle, counting any that's just leaving a pullout or the
+// road, or else to the end of the road.
 fn empty_road(plan: Scenario, passer: Body, oncoming: Change) -> F64 {
   length = plan.length_m()
   var nearest = length
   for other, was in oncoming.before {
-    is_coming = was.is_on_road() or oncoming.after[other].is_on_road()
+    is_coming = was.state is not :aside or oncoming.after[other].is_on_road()
     if is_coming and length - was.rear > passer.rear { nearest = min(nearest, length - was.front) }
   }
 

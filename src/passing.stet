@@ -40,13 +40,22 @@ fn Stream.cruising_speed(self, vehicle: Int) -> Int {
 // it or alongside.
 spec fn Stream.has_clear_road(self, vehicle: Int, pass: Pass, oncoming: Stream) -> Bool {
   needed = pass.closing_distance(@road.top_speed)
-  needed <= @road.sight(@front(vehicle)) and @is_empty_for(needed, vehicle, oncoming)
+  needed <= @road.sight(@front(vehicle))
+    and @is_empty_for(needed, vehicle, oncoming)
+    and @is_clear_of_finished(vehicle, oncoming)
 }
 
 spec fn Stream.is_empty_for(self, distance: Int, vehicle: Int, oncoming: Stream) -> Bool {
   every other in oncoming.lane.order {
     @rear(vehicle) + oncoming.rear(other) >= @road.length
       or @front(vehicle) + distance + oncoming.front(other) <= @road.length
+  }
+}
+
+// A trip ends at the front bumper, so the rest of the vehicle may still be on the road.
+spec fn Stream.is_clear_of_finished(self, vehicle: Int, oncoming: Stream) -> Bool {
+  every other, state in oncoming.lane.whereabouts {
+    if state is :finished { @rear(vehicle) + oncoming.rear(other) >= oncoming.lane.length }
   }
 }
 
