@@ -29,7 +29,8 @@
   they could from its start, and never past the end of the road.
 - A driver overtakes only to gain 10 km/h or more, passes one or two vehicles, takes at most 20
   seconds, and won't pass into a bend or a hill that would slow them. Those being passed don't speed
-  up. A driver who has decided to pull aside doesn't overtake.
+  up. A driver who has decided to pull aside doesn't overtake, and nor does one who's still on the
+  first 12 m of the road, where an oncoming lorry may be leaving.
 - Enough clear road means the length of the pass, plus what the fastest oncoming driver could cover
   meanwhile, plus two seconds. There also has to be room to move back in, short of where the next
   vehicle ahead is now. Real drivers take more chances, so this may flatter pullouts a little.

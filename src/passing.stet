@@ -55,7 +55,9 @@ spec fn Stream.is_empty_for(self, distance: Int, vehicle: Int, oncoming: Stream)
 // A trip ends at the front bumper, so the rest of the vehicle may still be on the road.
 spec fn Stream.is_clear_of_finished(self, vehicle: Int, oncoming: Stream) -> Bool {
   every other, state in oncoming.lane.whereabouts {
-    if state is :finished { @rear(vehicle) + oncoming.rear(other) >= oncoming.lane.length }
+    if state is :finished and oncoming.drivers.get(other) is some(driver) {
+      @rear(vehicle) + oncoming.lane.positions[other] - driver.kind.length >= oncoming.lane.length
+    }
   }
 }
 
@@ -108,6 +110,9 @@ fn Stream.chance_to_overtake(self, place: Int, oncoming: Stream) -> Overtake? {
   vehicle = @lane.order[place]
   if not @is_close_behind(place) or @is_in_a_pass(vehicle) { return none }
   if @bay_signalled(vehicle) is not none { return none }
+
+  // This near the start, the tail of someone who has just finished could still be alongside.
+  if @rear(vehicle) < vehicles.max_length { return none }
 
   position = @front(vehicle)
   slow = @cruising_speed(vehicle) - worthwhile_gain

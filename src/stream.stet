@@ -8,6 +8,7 @@ import ./overtaking { Pass, View }
 import ./road { Road }
 import ./scenario { Direction, Scenario }
 import ./units { metre, second }
+import ./vehicles
 
 pub data Trip {
   speed: Int,

@@ -11,6 +11,8 @@ pub table Kind | length: Int | acceleration: Int | top_kmh: F64 | watts_per_kg: 
   tractor      | 5_000       | 200               | 30.0         | 8.0               | 1.4
 }
 
+pub const max_length = Kind.lorry.length
+
 pub fn Kind.noun(self) -> Str {
   if self is :camper { "camper van" } else { @name }
 }
