@@ -179,6 +179,13 @@ test "a driver pulls aside for the queue that they mind, and doesn't count a car
   expect who_stopped(watch(plan, day, [0]).outbound).has(0) == (cars >= minds)
 }
 
+test "a camper pulls aside on a hill, although the rest of a long road is level" {
+  var plan = blind_climb_with(halfway)
+  plan.speed_limit_kmh = 60.0
+  plan.road.push(Section { length_m: 9000.0, sight_m: 100.0 })
+  expect who_stopped(watch(plan, uphill_only(plan, [:camper, :car, :car]), [0]).outbound) == [0]
+}
+
 test "two campers share a pullout if it has room" {
   spaces = each(1, 2)
   plan = blind_climb_with(Site { ..halfway, spaces })
