@@ -186,6 +186,23 @@ test "a camper pulls aside on a hill, although the rest of a long road is level"
   expect who_stopped(watch(plan, uphill_only(plan, [:camper, :car, :car]), [0]).outbound) == [0]
 }
 
+test "a crawl up a hill is counted as a queue, and let by, whatever road follows" (seed: u32) {
+  var plan = blind_climb_with(halfway), rng = random.new(seed)
+  plan.speed_limit_kmh = F64(rng.between(50, 100))
+  plan.road[0].grade_percent = F64(rng.between(8, 15))
+  plan.road.push(Section { length_m: F64(rng.between(1, 30_000)), sight_m: 100.0 })
+  plan.road.extend(random_road(seed).road)
+
+  slow = [Kind.camper, Kind.lorry, Kind.tractor][rng.below(3)]
+  var traffic = Simulation(plan, uphill_only(plan, [slow, :car, :car]), [0])
+  while traffic.tick < 60 * second { traffic.step() }
+  expect traffic.outbound.trips.map(trip => trip.held_up_by) == [none, 0, 0]
+  expect traffic.outbound.queue_behind(0) == 2
+
+  while traffic.outbound.front(0) < 1100 * metre { traffic.step() }
+  expect traffic.outbound.lane.order == [1, 2, 0]
+}
+
 test "two campers share a pullout if it has room" {
   spaces = each(1, 2)
   plan = blind_climb_with(Site { ..halfway, spaces })
