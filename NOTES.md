@@ -24,7 +24,8 @@
 - A driver's pace is 90% to 110% of the typical speed for their vehicle, so some exceed the limit.
   Hills slow heavy vehicles going down as well as up.
 - A driver is queuing when they're in an unbroken line behind someone who would take at least 15%
-  longer over the whole empty road. Only such drivers count toward pulling aside.
+  longer over the whole empty road, or when they'd go at least 15% faster than the line's leader on
+  the hill or bend that it's on. A driver pulls aside only for those who are that much quicker.
 - A driver sees as far as their section's sight distance, but no further into a later section than
   they could from its start, and never past the end of the road.
 - A driver overtakes only to gain 10 km/h or more, passes one or two vehicles, takes at most 20

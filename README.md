@@ -10,9 +10,9 @@ ranking, and saves an animated SVG of the present road beside the best arrangeme
 ```
                               Lost per  Lost by  Lost by   Queuing  Longest
 New pullouts                      trip     cars   others  per trip    queue  Overtakes  Stops
-None (the present road)         34.7 s   37.4 s    2.3 s    78.2 s       21        241      0
-Chapel + High meadow            22.3 s   23.0 s   15.1 s    49.7 s       15        234    238
-Chapel + Spring                 22.6 s   23.5 s   12.5 s    49.6 s       16        189    195
+None (the present road)         34.7 s   37.4 s    2.3 s    78.7 s       21        241      0
+Chapel + High meadow            22.4 s   23.0 s   15.1 s    50.3 s       15        232    243
+Chapel + Spring                 22.7 s   23.5 s   12.5 s    50.2 s       16        188    198
 ...
 Best tried: Chapel + High meadow. It saves 12.3 s a trip, and beats the present road on 10 of 10 days.
 It beats the runner-up, Chapel + Spring, on 6 of 10 days.

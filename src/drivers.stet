@@ -19,9 +19,12 @@ pub data Driver {
 // One day's drivers in each direction, in order of arrival.
 pub data Day { outbound: List<Driver>, inbound: List<Driver> }
 
-// Whether this driver would mind being behind the other. A small difference doesn't count.
+// Whether two times or speeds differ by enough for a driver to mind.
+pub fn is_clearly_more(amount: Int, other: Int) -> Bool { amount * 100 >= other * 115 }
+
+// Whether this driver is clearly quicker than the other, over the whole road.
 pub fn Driver.is_quicker_than(self, other: Driver) -> Bool {
-  @alone_ticks * 115 <= other.alone_ticks * 100
+  is_clearly_more(other.alone_ticks, @alone_ticks)
 }
 
 pub fn time_alone(way: Road, kind: Kind, pace: Int) -> Int {

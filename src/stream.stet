@@ -1,7 +1,7 @@
 // The traffic in one direction: what its drivers see, and what they do about it each tick.
 part passing, pullouts
 
-import ./drivers { Driver }
+import ./drivers { Driver, is_clearly_more }
 import ./following { Obstacle, standing_gap }
 import ./lane { Lane }
 import ./overtaking { Pass, View }
@@ -188,24 +188,39 @@ fn Stream.is_close_behind(self, place: Int) -> Bool {
   @rear(ahead) - @front(vehicle) <= own_gap * 3 / 2 + 15 * metre
 }
 
+// Whether a driver would be clearly quicker than the other, where the other is now.
+fn Stream.is_quicker_here(self, vehicle: Int, other: Int) -> Bool {
+  driver = @drivers[vehicle]
+  own_speed = @road.cruising_speed(driver.kind, driver.pace, @front(other))
+  is_clearly_more(own_speed, @cruising_speed(other))
+}
+
 // A driver is queuing if they're in an unbroken line with a clearly slower vehicle further up it.
+// That's one that's slower over the whole road, or else the line's leader, where it is now.
 fn Stream.mark_queues(edit self) {
-  var slowest = @lane.order.first() else return
-  var queue = 0
+  var leader = @lane.order.first() else return
+  var slowest = leader, queue = 0
   for place, vehicle in @lane.order {
     driver = @drivers[vehicle]
     if not @is_close_behind(place) {
+      leader = vehicle
       slowest = vehicle
       queue = 0
     }
 
     if driver.alone_ticks > @drivers[slowest].alone_ticks { slowest = vehicle }
 
-    is_queuing = driver.is_quicker_than(@drivers[slowest])
-    @trips[vehicle].held_up_by = if is_queuing { slowest } else { none }
-    if is_queuing {
+    @trips[vehicle].held_up_by = if driver.is_quicker_than(@drivers[slowest]) {
+      slowest
+    } else if vehicle != leader and @is_quicker_here(vehicle, leader) {
+      leader
+    } else {
+      none
+    }
+
+    if @trips[vehicle].held_up_by is some(cause) {
       @trips[vehicle].queued_ticks += 1
-      @trips[slowest].holding_ticks += 1
+      @trips[cause].holding_ticks += 1
       queue += 1
       @longest_queue = max(@longest_queue, queue)
     }
@@ -214,11 +229,15 @@ fn Stream.mark_queues(edit self) {
 
 // How many quicker vehicles are in the unbroken line behind this place.
 pub fn Stream.queue_behind(self, place: Int) -> Int {
-  driver = @drivers[@lane.order[place]]
+  vehicle = @lane.order[place]
   var queue = 0
   for behind in place + 1..@lane.order.size {
     if not @is_close_behind(behind) { break }
-    if @drivers[@lane.order[behind]].is_quicker_than(driver) { queue += 1 }
+
+    other = @lane.order[behind]
+    if @drivers[other].is_quicker_than(@drivers[vehicle]) or @is_quicker_here(other, vehicle) {
+      queue += 1
+    }
   }
 
   queue

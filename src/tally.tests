@@ -20,12 +20,19 @@ fn lines(traffic: Stream) -> List<List<Int>> {
   found
 }
 
-// How many in this line are somewhere behind a driver who'd take 15% longer than them.
+// How many in this line are somewhere behind a driver who'd take 15% longer than them, or would go
+// 15% faster than its leader on the leader's piece of road.
 fn queue_in(traffic: Stream, line: [Int]) -> Int {
   times = line.map(vehicle => traffic.drivers[vehicle].alone_ticks)
+  speeds = line.map(vehicle => {
+    driver = traffic.drivers[vehicle]
+    traffic.road.cruising_speed(driver.kind, driver.pace, traffic.front(line[0]))
+  })
+
   var queue = 0
   for rank, own in times {
-    if times[..rank].any(other => 100 * (other - own) >= 15 * own) { queue += 1 }
+    is_faster_here = 100 * (speeds[rank] - speeds[0]) >= 15 * speeds[0]
+    if is_faster_here or times[..rank].any(other => 100 * (other - own) >= 15 * own) { queue += 1 }
   }
 
   queue
