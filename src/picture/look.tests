@@ -1,3 +1,7 @@
+import /src/drivers { Day }
+import /src/samples
+import /src/scenario { Site }
+import /src/vehicles { Kind }
 import ./film { Shot }
 
 test "a vehicle eases over to the wrong side to overtake, and back again" {
@@ -10,4 +14,38 @@ test "a vehicle eases over to the wrong side to overtake, and back again" {
 
   track = Track { direction: :outbound, kind: :car, is_star: false, first_frame: 0, shots }
   expect lane_offsets(track) == [0.5, 0.0, -0.5, -0.5, 0.0, 0.5]
+}
+
+// In lanes, as shapes.html draws it in a close-up.
+table drawn_width(kind: Kind) -> F64 {
+  :car              => 8.4 / 17.0
+  :camper or :lorry => 11.6 / 17.0
+  :tractor          => 12.8 / 17.0
+}
+
+// Films the day, and expects no two vehicles to be drawn on top of each other in any frame.
+fn check_nobody_touches(plan: Scenario, day: Day, built: [Int]) {
+  star = film.choose_star(plan, [day], built) else return
+  tracks = film.shoot(plan, day, star, built).best.tracks
+  lanes = tracks.map(track => lane_offsets(track).map(lane => lane * side(plan, track.direction)))
+  for first, a in tracks {
+    for second, b in tracks[..first] {
+      for index, shot in a.shots {
+        b_index = index + a.first_frame - b.first_frame
+        b_shot = b.shots.get(b_index) else continue
+        expect (shot.at_m - b_shot.at_m).abs() >= F64(a.kind.length + b.kind.length) / 2000.0
+          or (lanes[first][index] - lanes[second][b_index]).abs()
+            >= (drawn_width(a.kind) + drawn_width(b.kind)) / 2.0
+      }
+    }
+  }
+}
+
+test "a camper that moves up in a pullout doesn't run into the lorry that's just leaving" {
+  var plan = samples.climb(100.0)
+  plan.road[0].grade_percent = 0.0
+  plan.speed_limit_kmh = 100.0
+  plan.sites = [Site { name: "Halfway", at_m: 1500.0, direction: :outbound, spaces: 2 }]
+  day = Day { outbound: samples.convoy(plan, [:lorry, :camper, :car, :car], 2), inbound: [] }
+  check_nobody_touches(plan, day, [0])
 }
