@@ -49,3 +49,8 @@ test "a camper that moves up in a pullout doesn't run into the lorry that's just
   day = Day { outbound: samples.convoy(plan, [:lorry, :camper, :car, :car], 2), inbound: [] }
   check_nobody_touches(plan, day, [0])
 }
+
+test "no two vehicles are drawn on top of each other, on any road" (seed: u32) {
+  plan = samples.random_road(seed)
+  check_nobody_touches(plan, drivers.draw_days(plan)[0], [])
+}
