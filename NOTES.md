@@ -37,7 +37,7 @@
   vehicle ahead is now. Real drivers take more chances, so this may flatter pullouts a little.
 - A driver pulls aside only on their own side, if there's a space, they can brake for it in comfort,
   and they aren't queuing themselves. They come to a full stop, and rejoin when there's a gap and
-  nobody is overtaking nearby.
+  nobody is overtaking nearby. They leave a shared pullout one at a time, in the order that they came.
 - A pullout is 25 m long, plus 15 m for each space. A site that sticks out past an end of the road,
   or overlaps another on its side, is refused. So is a road on which nobody ever arrives.
 - Every candidate is tried alone. The best 30 arrangements of each size are then tried with each

@@ -12,6 +12,7 @@ pub data Bay {
   spaces: Int,
   signalling: List<Int> = [],  // those who are on their way in, and have a space waiting
   parked: List<Int> = [],      // from the front
+  leaving: Int? = none,        // one who has rejoined, and whose tail isn't out yet
 }
 
 // The pullouts in one direction, in the order that drivers meet them: those that exist already, and
@@ -81,7 +82,8 @@ fn Stream.pull_in(edit self, tick: Int) {
 fn Stream.roll_parked(edit self) {
   for bay in @bays {
     for rank, vehicle in bay.parked {
-      speed = min(@free_speed(vehicle), @speed_into(bay, bay.parked[..rank], vehicle))
+      var speed = min(@free_speed(vehicle), @speed_into(bay, bay.parked[..rank], vehicle))
+      if bay.leaving is some(leaver) { speed = min(speed, @speed_into(bay, [leaver], vehicle)) }
       @trips[vehicle].speed = speed
       @lane.roll(vehicle, speed)
     }
@@ -90,11 +92,19 @@ fn Stream.roll_parked(edit self) {
 
 fn Stream.leave_pullouts(edit self, oncoming: Stream, tick: Int) {
   for index in 0..@bays.size {
+    if @bays[index].leaving is some(leaver) and not @is_beyond(leaver, @bays[index]) { continue }
+    @bays[index].leaving = none
+
     vehicle = @bays[index].parked.first() else continue
     place = @place_to_rejoin(vehicle, oncoming) else continue
     _ = @bays[index].parked.remove(0)
+    @bays[index].leaving = vehicle
     @lane.rejoin(vehicle, place, tick)
   }
+}
+
+fn Stream.is_beyond(self, vehicle: Int, bay: Bay) -> Bool {
+  @rear(vehicle) >= bay.end or @lane.whereabouts[vehicle] is :finished
 }
 
 // A driver stops, and then waits until nobody is overtaking nearby and the next driver could
