@@ -50,6 +50,14 @@ test "a camper that moves up in a pullout doesn't run into the lorry that's just
   check_nobody_touches(plan, day, [0])
 }
 
+test "a car that overtakes from a crawl isn't drawn through the tractor" {
+  var plan = samples.climb(900.0)
+  plan.road[0].grade_percent = 25.0
+  var day = Day { outbound: samples.convoy(plan, [:tractor, :car], 0), inbound: [] }
+  day.outbound[1].gap_ms = 500
+  check_nobody_touches(plan, day, [])
+}
+
 test "no two vehicles are drawn on top of each other, on any road" (seed: u32) {
   plan = samples.random_road(seed)
   check_nobody_touches(plan, drivers.draw_days(plan)[0], [])
