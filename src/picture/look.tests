@@ -59,6 +59,12 @@ test "a car that overtakes from a crawl isn't drawn through the tractor" {
 }
 
 test "no two vehicles are drawn on top of each other, on any road" (seed: u32) {
-  plan = samples.random_road(seed)
+  var plan = samples.random_road(seed)
+  is_crawling = each(false, true)
+  if is_crawling {
+    plan.traffic.gap_seconds.max = 0.8
+    for edit section in plan.road { section.grade_percent *= 2.5 }
+  }
+
   check_nobody_touches(plan, drivers.draw_days(plan)[0], [])
 }
