@@ -43,13 +43,23 @@ table lanes_from_centre(state: Whereabouts) -> F64 {
   :aside                => 1.55
 }
 
+const min_lanes_per_frame = 0.25
+
 // How many lane widths a vehicle is toward its own side of the road, in each of its frames. The
 // simulation changes lane at once, so this spreads the change over the next few metres.
 pub fn lane_offsets(track: Track) -> List<F64> {
   var offsets = List<F64>(), last = track.shots[0], offset = lanes_from_centre(last.state)
   for shot in track.shots {
+    // One who overtakes straight out of a pullout has no time to ease into their own lane first.
+    if shot.state is :overtaking { offset = min(offset, 0.5) }
+
     metres_per_lane = if offset > 0.5 or shot.state is :aside { 12.0 } else { 24.0 }
-    reach = (shot.at_m - last.at_m).abs() / metres_per_lane
+    var reach = (shot.at_m - last.at_m).abs() / metres_per_lane
+
+    // At a crawl, those metres would take too long to get out of the other vehicle's way.
+    is_rejoining = offset > 0.5 and shot.state is :in_lane
+    if not is_rejoining { reach = max(reach, min_lanes_per_frame) }
+
     offset = lanes_from_centre(shot.state).clamp(offset - reach, offset + reach)
     offsets.push(offset)
     last = shot
