@@ -1,3 +1,4 @@
+import /src/road { Road }
 import /src/samples { climb, convoy }
 import /src/scenario { Site }
 
@@ -8,6 +9,18 @@ fn climb_with_a_site() -> Scenario {
 fn camper_and_cars(cars: Size) -> Day {
   kinds = List.filled(1, Kind.camper) + List.filled(cars, Kind.car)
   Day { outbound: convoy(climb_with_a_site(), kinds), inbound: [] }
+}
+
+// The slowest driver of this kind, who pulls aside for two of the quickest cars.
+fn unhurried(kind: Kind) -> Day {
+  plan = climb_with_a_site()
+  var line = convoy(plan, [kind, :car, :car])
+  for index, edit driver in line {
+    driver.pace = if index == 0 { 90 } else { 110 }
+    driver.alone_ticks = drivers.time_alone(Road(plan, :outbound), driver.kind, driver.pace)
+  }
+
+  Day { outbound: line, inbound: [] }
 }
 
 test "the star has the middling queue of those who pull aside" {
@@ -22,6 +35,12 @@ test "the star is a camper with a queue, rather than a lorry or a camper without
   lorry = Day { outbound: convoy(plan, [:lorry, :car]), inbound: [] }
   days = [lorry, camper_and_cars(0), camper_and_cars(1), camper_and_cars(0), lorry]
   expect choose_star(plan, days, [0])?.day == 2
+}
+
+test "the star is a tractor that pulls aside, although more unhurried cars do" {
+  plan = climb_with_a_site()
+  days = [unhurried(:car), unhurried(:tractor), unhurried(:car)]
+  expect choose_star(plan, days, [0])?.kind == :tractor
 }
 
 test "the star uses the most new pullouts, and one that exists already doesn't count" {
