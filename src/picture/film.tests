@@ -43,6 +43,13 @@ test "the star is a tractor that pulls aside, although more unhurried cars do" {
   expect choose_star(plan, days, [0])?.kind == :tractor
 }
 
+test "the star is a car only if nothing slower pulls aside" {
+  kinds = [each(Kind.all), each(Kind.all), each(Kind.all)]
+  star = choose_star(climb_with_a_site(), kinds.map(kind => unhurried(kind)), [0])
+  expect (star?.kind == :car) == kinds.all(kind => kind is :car)
+  expect (star?.kind == :camper) == kinds.has(:camper)
+}
+
 test "the star uses the most new pullouts, and one that exists already doesn't count" {
   var plan = climb_with_a_site()
   exists = each(false, true)
