@@ -44,7 +44,7 @@
   other site added, which covers every pair of up to 31 candidates.
 - If nothing helps, the verdict says so, and the picture still shows the best that was tried.
 - The film follows a vehicle that uses the new pullouts and gathers a queue, a camper van if there
-  is one. Of those that use the most of them, it's the one whose queue on the present road is the
-  median.
+  is one, and a car only if there's nothing else. Of those that use the most of them, it's the one
+  whose queue on the present road is the median.
 - The map's hillside and trees are a sketch, from the road's heights and sight distances. On a
   crowded map, the names of sites that weren't chosen may be left out.

@@ -35,9 +35,15 @@ pub data Film { star: Star, frames: Int, present: Reel, best: Reel }
 
 data Audition { star: Star, new_stops: Int, holding_ticks: Int }
 
-// The film should show the new pullouts in use, and a queue, behind a camper if there is one.
-fn Audition.merit(self) -> (Bool, Bool, Bool, Int) {
-  (@new_stops > 0, @holding_ticks > 0, @star.kind is :camper, @new_stops)
+table appeal(kind: Kind) -> Int {
+  :camper            => 2
+  :lorry or :tractor => 1
+  :car               => 0
+}
+
+// The film should show the new pullouts in use, and a queue behind a slow vehicle.
+fn Audition.merit(self) -> (Bool, Bool, Int, Int) {
+  (@new_stops > 0, @holding_ticks > 0, appeal(@star.kind), @new_stops)
 }
 
 // Of the most suitable drivers, this picks the one whose queue on the present road is the median,
