@@ -39,6 +39,13 @@ test "an arrangement that ties with the present road, or is worse, isn't said to
   expect not summary(samples.larch_pass(), findings).contains("beats")
 }
 
+test "a saving too small to show isn't given as nothing, and no figure is minus nothing" {
+  findings = Study { present: trial([], [400, 400]), tried: [trial([0], [400, 399])] }
+  expect verdict(samples.larch_pass(), findings)
+    == "Best tried: Sawmill. It saves under 0.1 s a trip, and beats the present road on 1 of 2 days."
+  expect seconds(-0.025) == "0.0 s" and seconds(-0.06) == "-0.1 s"
+}
+
 test "each figure is in its own column, averaged over the drivers that it's about" {
   total = Tally {
     cars: Loss { trips: 8, ticks: 160 },
