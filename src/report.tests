@@ -46,6 +46,13 @@ test "a saving too small to show isn't given as nothing, and no figure is minus 
   expect seconds(-0.025) == "0.0 s" and seconds(-0.06) == "-0.1 s"
 }
 
+test "the verdict never promises nothing, however small the saving" {
+  better = trial([0], [400, 400, 400 - each(1..20)])
+  findings = Study { present: trial([], [400, 400, 400]), tried: [better] }
+  amounts = verdict(samples.larch_pass(), findings).words().filter_map(word => word.to_float())
+  expect amounts[0] > 0.0 and amounts[0].is_near(findings.seconds_saved(better), 0.1)
+}
+
 test "each figure is in its own column, averaged over the drivers that it's about" {
   total = Tally {
     cars: Loss { trips: 8, ticks: 160 },
