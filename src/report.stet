@@ -8,7 +8,8 @@ pub fn site_names(plan: Scenario, trial: Trial) -> Text {
   trial.built.map(index => plan.sites[index].name).join(" + ")
 }
 
-pub fn seconds(amount: F64) -> Text { "{amount.to_fixed(1)} s" }
+// Rounding first keeps a tiny negative amount from being "-0.0".
+pub fn seconds(amount: F64) -> Text { "{amount.round_to(1).to_fixed(1)} s" }
 
 pub fn kilometres(metres: F64) -> Text { "{(metres / 1000.0).round_to(2)} km" }
 
@@ -34,7 +35,9 @@ pub fn verdict(plan: Scenario, findings: Study) -> Text {
     return "No arrangement that was tried improves on the present road."
   }
 
-  "Best tried: {site_names(plan, best)}. It saves {seconds(findings.seconds_saved(best))} a trip, "
+  saved = findings.seconds_saved(best)
+  saving = if saved.round_to(1) > 0.0 { seconds(saved) } else { "under 0.1 s" }
+  "Best tried: {site_names(plan, best)}. It saves {saving} a trip, "
     + "and beats the present road on {days_better(best, findings.present)}."
 }
 
