@@ -32,6 +32,12 @@ test "sites have to fit the road and each other" {
   expect complaint("1780", "1520") == "accepted"
 }
 
+test "a site may end exactly where a road with decimal lengths does" {
+  road = [100.1, 200.2, 300.4].map(length_m => Section { length_m, sight_m: 100.0 })
+  sites: List<Site> = [Site { name: "Top", at_m: 580.7, direction: :outbound }]
+  expect Scenario { ..parse(example), road, sites }.problem() == none
+}
+
 test "there has to be a road, and a site to test" {
   expect complaint(`"at_m"`, `"exists": true, "at_m"`) == "there's no candidate site to test"
   expect Scenario { ..parse(example), road: [] }.problem() == "the road needs at least one section"
