@@ -38,6 +38,19 @@ test "a site may end exactly where a road with decimal lengths does" {
   expect Scenario { ..parse(example), road, sites }.problem() == none
 }
 
+test "sites that just fit are accepted, and a centimetre more is refused" (a: u16, b: u16) {
+  lengths_cm = [4000 + Int(a), 4001 + Int(b)]
+  road = lengths_cm.map(cm => Section { length_m: F64(cm) / 100.0, sight_m: 100.0 })
+  shift_cm = each(-1, 0, 1)
+  sites = [lengths_cm.sum() - 6000, lengths_cm.sum() - 2000 + shift_cm].map(cm => Site {
+    name: "At {cm}",
+    at_m: F64(cm) / 100.0,
+    direction: :outbound,
+  })
+
+  expect (Scenario { ..parse(example), road, sites }.problem() is none) == (shift_cm == 0)
+}
+
 test "there has to be a road, and a site to test" {
   expect complaint(`"at_m"`, `"exists": true, "at_m"`) == "there's no candidate site to test"
   expect Scenario { ..parse(example), road: [] }.problem() == "the road needs at least one section"
