@@ -100,7 +100,10 @@ fn Scenario.problem(self) -> Text? {
   none
 }
 
-pub fn Scenario.length_m(self) -> F64 { @road.sum(section => section.length_m) }
+// Sums of decimals are inexact, so they're rounded to the millimetre before they're compared.
+fn rounded(metres: F64) -> F64 { metres.round_to(3) }
+
+pub fn Scenario.length_m(self) -> F64 { rounded(@road.sum(section => section.length_m)) }
 
 pub fn Scenario.destination(self, direction: Direction) -> Str {
   match direction {
@@ -112,8 +115,8 @@ pub fn Scenario.destination(self, direction: Direction) -> Str {
 // A pullout has room to slow down in, and then a space for each vehicle that fits the longest.
 fn Site.length_m(self) -> F64 { 25.0 + 15.0 * F64(@spaces) }
 
-pub fn Site.start_m(self) -> F64 { @at_m - @length_m() / 2.0 }
-pub fn Site.end_m(self) -> F64 { @at_m + @length_m() / 2.0 }
+pub fn Site.start_m(self) -> F64 { rounded(@at_m - @length_m() / 2.0) }
+pub fn Site.end_m(self) -> F64 { rounded(@at_m + @length_m() / 2.0) }
 
 fn Site.overlaps(self, other: Site) -> Bool {
   @direction == other.direction and @start_m() < other.end_m() and other.start_m() < @end_m()
