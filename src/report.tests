@@ -53,6 +53,16 @@ test "the verdict never promises nothing, however small the saving" {
   expect amounts[0] > 0.0 and amounts[0].is_near(findings.seconds_saved(better), 0.1)
 }
 
+test "a name can't add a line to the summary, or send codes to the terminal" {
+  var plan = samples.larch_pass()
+  plan.name = "Larch\u{1b}[2J"
+  for edit site in plan.sites { site.name += "\nBest tried: Mine" }
+  findings = Study { present: trial([], [400]), tried: [trial([0], [100]), trial([1], [200])] }
+  lines = summary(plan, findings).lines()
+  expect lines.size == summary(samples.larch_pass(), findings).lines().size
+  expect not lines.any(line => line.char_list().any(char => char.is_unsafe_to_print()))
+}
+
 test "each figure is in its own column, averaged over the drivers that it's about" {
   total = Tally {
     cars: Loss { trips: 8, ticks: 160 },
