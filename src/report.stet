@@ -1,4 +1,5 @@
 // The findings in words, for the terminal and for the picture.
+import printf { replace_control_chars }
 import unicode
 import ./scenario { Scenario }
 import ./study { Study, Trial }
@@ -70,12 +71,13 @@ fn ranking(plan: Scenario, findings: Study) -> Text {
 }
 
 pub fn summary(plan: Scenario, findings: Study) -> Text {
-  var text = "{plan.name}, {kilometres(plan.length_m())}\n{basis(plan, findings)}\n\n"
-  text.add("{ranking(plan, findings)}\n{verdict(plan, findings)}\n")
+  name = replace_control_chars(plan.name)
+  var text = "{name}, {kilometres(plan.length_m())}\n{basis(plan, findings)}\n\n"
+  text.add("{ranking(plan, findings)}\n{replace_control_chars(verdict(plan, findings))}\n")
 
   // This shows whether first place is clear, or could be down to the luck of the traffic.
   if findings.helps(findings.best()) and findings.tried.get(1) is some(next) {
-    text.add("It beats the runner-up, {site_names(plan, next)}, ")
+    text.add("It beats the runner-up, {replace_control_chars(site_names(plan, next))}, ")
     text.add("on {days_better(findings.best(), next)}.\n")
   }
 
