@@ -97,6 +97,20 @@ test "an output never replaces the description, and one that can't be saved is r
   })
 }
 
+test "an output that's printed is the same as one that's saved" with scenarios {
+  with_tool(() => {
+    arguments = "hill.json out.svg --events log.csv"
+    summary = run_command(arguments).stdout
+    for file in ["out.svg", "log.csv"] {
+      for stream in ["/dev/stdout", "/dev/fd/1"] {
+        printed = run_command(arguments.replace(file, stream))
+        expect printed.exit_code == 0 and printed.stdout == read_file(file)
+        expect printed.stderr == summary
+      }
+    }
+  })
+}
+
 test "the picture animates both roads, and shows names as text" with scenarios {
   with_tool(() => {
     write_file("odd.json", hill.replace("Barn", "<Ox> & Cart"))
