@@ -27,6 +27,8 @@ above charts of the results. A viewer that can't animate shows a still of the qu
 | `--speed N` | Play N times faster than life. The default is 8. |
 | `--events FILE` | Save every arrival, overtake and stop on both roads, as CSV. |
 
+To print the picture or the CSV, give /dev/stdout as its file. The report then goes to standard error.
+
 Time *lost* is measured against the same driver's trip on an empty road, and the ranking goes by it.
 Time *queuing* is all the time spent behind a slower vehicle. If the winner beats the runner-up on
 only about half the days, as above, treat them as tied, or simulate more days.

@@ -37,6 +37,8 @@ fn keep_apart(option: Str, output: cli.File, other: cli.File) {
   if is_same { fail Failure.bad_input("{option} needs a file of its own") }
 }
 
+fn is_stdout(file: cli.File) -> Bool { file.text() is "/dev/stdout" | "/dev/fd/1" }
+
 fn save(file: cli.File, contents: Str) {
   io.save_or_print(file.path(), add => add(contents)) catch e { fail Failure.write_failed("{e}") }
 }
@@ -60,7 +62,12 @@ fn run(options: Options) {
     save(events, event_log.to_csv(plan, days, best))
   }
 
-  io.write_stdout(report.summary(plan, findings)) catch e { fail Failure.write_failed("{e}") }
+  summary = report.summary(plan, findings)
+  if is_stdout(options.picture) or (options.events is some(events) and is_stdout(events)) {
+    io.print_error(summary.trim_end())
+  } else {
+    io.write_stdout(summary) catch e { fail Failure.write_failed("{e}") }
+  }
 }
 
 fn report_error(exit_code: u8, message: Str) -> u8 {
