@@ -109,8 +109,8 @@ fn Stream.free_speed(self, vehicle: Int) -> Int {
 
 // Whether the place `ahead` has the nearest vehicle in front of `place` that hasn't pulled out.
 spec fn Stream.is_next_in_lane(self, ahead: Int, place: Int) -> Bool {
-  not @is_overtaking(@lane.order[ahead])
-    and every between in ahead + 1..place { @is_overtaking(@lane.order[between]) }
+  @lane.whereabouts[@lane.order[ahead]] is not :overtaking
+    and every between in ahead + 1..place { @lane.whereabouts[@lane.order[between]] is :overtaking }
 }
 
 // Whether a front bumper at this place and position is at least `gap` short of that vehicle.
