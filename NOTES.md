@@ -6,6 +6,15 @@
 - **Are two pullouts exactly two?** Here it's at most two, so one wins if a second does no good.
 - **How do the local drivers behave?** The speeds and habits are plausible guesses, and haven't been
   calibrated against a survey. They suit comparing sites better than forecasting seconds.
+- **Should drivers overtake more boldly?** Here a pass has to end short of where the next vehicle is
+  now, and nobody passes three together. So on a 5 km climb with 40 slow vehicles an hour, perfect
+  sight and nothing coming, a car still loses 43 s. Bolder drivers would gain less from pullouts.
+- **Should anyone let a driver out of a pullout?** Here nobody does. At 1,500 cars an hour, a driver
+  can wait there for an hour. The alternative is a longest wait, after which someone gives way.
+- **Should the road beyond the ends count?** Here it doesn't. Nobody arrives in a queue, and nothing
+  is saved past the end, so a site near either end looks poor unless more road is described.
+- **Should more traffic than the road can carry be refused?** Here the rest wait to come on. That's
+  lost time, but isn't in the queue figures, and the film may open with its vehicle still waiting.
 
 ## Rules that must always hold
 1. Every comparison uses the same drivers, arriving at the same times.
@@ -37,14 +46,15 @@
   vehicle ahead is now. Real drivers take more chances, so this may flatter pullouts a little.
 - A driver pulls aside only on their own side, if there's a space, they can brake for it in comfort,
   and they aren't queuing themselves. They come to a full stop, and rejoin when there's a gap and
-  nobody is overtaking nearby. They leave a shared pullout one at a time, in the order that they came.
+  nobody is overtaking nearby. They leave a shared pullout one at a time, from the front.
 - A pullout is 25 m long, plus 15 m for each space. A site that sticks out past an end of the road,
   or overlaps another on its side, is refused. So is a road on which nobody ever arrives.
 - Every candidate is tried alone. The best 30 arrangements of each size are then tried with each
   other site added, which covers every pair of up to 31 candidates.
-- If nothing helps, the verdict says so, and the picture still shows the best that was tried.
+- If nothing helps, the verdict says so, and the picture still shows the best that was tried. Any
+  saving counts as helping, even one that's given as "under 0.1 s" a trip.
 - The film follows a vehicle that uses the new pullouts and gathers a queue, a camper van if there
   is one, and a car only if there's nothing else. Of those that use the most of them, it's the one
   whose queue on the present road is the median.
 - The map's hillside and trees are a sketch, from the road's heights and sight distances. On a
-  crowded map, the names of sites that weren't chosen may be left out.
+  crowded map or chart, the names of sites that weren't chosen may be left out.

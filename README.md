@@ -27,11 +27,12 @@ above charts of the results. A viewer that can't animate shows a still of the qu
 | `--speed N` | Play N times faster than life. The default is 8. |
 | `--events FILE` | Save every arrival, overtake and stop on both roads, as CSV. |
 
-To print the picture or the CSV, give /dev/stdout as its file. The report then goes to standard error.
+To print the picture or the CSV, name /dev/stdout. The report then goes to standard error.
 
 Time *lost* is measured against the same driver's trip on an empty road, and the ranking goes by it.
-Time *queuing* is all the time spent behind a slower vehicle. If the winner beats the runner-up on
-only about half the days, as above, treat them as tied, or simulate more days.
+Time *queuing* is the time spent on the road in a line behind a clearly slower vehicle. If the winner
+beats the runner-up on only about half the days, as above, treat them as tied, or simulate more
+days. If it does on none, they tie exactly, as when the runner-up adds a pullout that nobody uses.
 
 The example takes a second or two. A 20 km road with 15 candidates takes about a minute on four
 cores. The exit code is 2 for a mistake in the input, and 3 if an output can't be written.
@@ -85,10 +86,10 @@ NOTES.md says how the drivers behave. The model hasn't been calibrated against a
   come from the same drivers, arriving at the same times. That the film and the CSV show those
   drivers too is only tested.
 - **Starting to overtake.** It's proved that a driver only pulls out if all the road that their plan
-  needs is in sight, and has no oncoming vehicle on it. That road allows two seconds to spare from
-  anyone coming at the top speed. Sight is proved to stay within the distances that you gave for the
-  sections. Converting your units, the value of the top speed, and that drivers do overtake when
-  they can are only tested.
+  needs is in sight, and has no oncoming vehicle on it or alongside, even one that's just leaving.
+  That road allows two seconds to spare from anyone coming at the top speed. Sight is proved to stay
+  within the distances that you gave for the sections. Converting your units, the value of the top
+  speed, and that drivers do overtake when they can are only tested.
 - **Finishing an overtake.** It's proved that the plan gets right past one or two vehicles within 20
   seconds, and ends short of the next. It's also proved that a passer's move is the next in their
   plan, that a driver being passed doesn't speed up, and that no plan or move in the lane exceeds the
@@ -97,6 +98,8 @@ NOTES.md says how the drivers behave. The model hasn't been calibrated against a
 - **Order.** It's proved that replaying the record gives the order of the vehicles on the road. This
   rests on a check of every move as the program runs, which would stop it if one vehicle got past
   another without overtaking. That the saved CSV gives the same order is only tested.
+- **Queues and pullouts** are only tested: who counts as queuing, when a driver pulls aside, and that
+  they stop only at a pullout that the arrangement has.
 - **Nobody vanishes.** It's proved that each vehicle that entered is on the road exactly once, pulled
   aside, or past the far end, and that a day ends only when all of its drivers have reached that end.
   That each day does end, and that the picture shows every vehicle, are only tested.
@@ -116,6 +119,7 @@ The main tests use random roads, and check the results in a second way:
 | observer.tests | Watches each half second of traffic, and measures each pass |
 | tally.tests | Counts the figures again, without the record |
 | event_log.tests | Works out the order on the road from the CSV alone |
+| picture/look.tests | Checks that no two vehicles overlap, at their size in the close-up |
 | picture/audience.tests | Plays the SVG, and compares each frame of both sides with the traffic |
 
 The SVG is played by a small viewer in the tests, and not by a browser.
