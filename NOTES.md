@@ -1,20 +1,7 @@
 # Notes
 
 ## Open questions
-- **What makes an arrangement the best?** The spec doesn't say. Here it's the least time lost by all
-  drivers together, in both directions, including the time that slow drivers spend in a pullout.
-- **Are two pullouts exactly two?** Here it's at most two, so one wins if a second does no good.
-- **How do the local drivers behave?** The speeds and habits are plausible guesses, and haven't been
-  calibrated against a survey. They suit comparing sites better than forecasting seconds.
-- **Should drivers overtake more boldly?** Here a pass has to end short of where the next vehicle is
-  now, and nobody passes three together. So on a 5 km climb with 40 slow vehicles an hour, perfect
-  sight and nothing coming, a car still loses 43 s. Bolder drivers would gain less from pullouts.
-- **Should anyone let a driver out of a pullout?** Here nobody does. At 1,500 cars an hour, a driver
-  can wait there for an hour. The alternative is a longest wait, after which someone gives way.
-- **Should the road beyond the ends count?** Here it doesn't. Nobody arrives in a queue, and nothing
-  is saved past the end, so a site near either end looks poor unless more road is described.
-- **Should more traffic than the road can carry be refused?** Here the rest wait to come on. That's
-  lost time, but isn't in the queue figures, and the film may open with its vehicle still waiting.
+None. The owner has settled the earlier ones, and README.md gives them as the model's limits.
 
 ## Rules that must always hold
 1. Every comparison uses the same drivers, arriving at the same times.
@@ -23,7 +10,10 @@
 4. No vehicle vanishes along the way.
 5. No two vehicles are ever on the same piece of road.
 6. No arrangement that was tried beats the one shown as the best, and one that doesn't help is never
-   said to.
+   said to. With periods, both go by the unrounded loss over the year.
+7. Each period has exactly the drivers and figures that it would have as the description's only
+   traffic, whatever other periods there are, in whatever order.
+8. The same pullouts stand in every period, and rules 1 to 5 hold in each.
 
 ## Other rules
 - Each day starts with an empty road, and runs until its last driver has left. Time moves in half
@@ -52,9 +42,18 @@
 - Every candidate is tried alone. The best 30 arrangements of each size are then tried with each
   other site added, which covers every pair of up to 31 candidates.
 - If nothing helps, the verdict says so, and the picture still shows the best that was tried. Any
-  saving counts as helping, even one that's given as "under 0.1 s" a trip.
+  saving counts as helping, even one that's given as "under 0.1 s" a trip or "under 0.1 h" a year.
+- The runner-up "ties" only if it loses exactly as much as the best, before rounding. If nothing
+  helps, no runner-up is named.
+- Periods' names are compared exactly, as sites' are, both for repeats and by `--period`. That option
+  is refused for a description without periods.
+- Whether somebody arrives in a period goes by the simulated days, so a tiny rate can count as nobody.
+- Hours are each rounded from their exact value, with halves away from zero, so the figures that are
+  shown may not add up in the last place.
 - The film follows a vehicle that uses the new pullouts and gathers a queue, a camper van if there
   is one, and a car only if there's nothing else. Of those that use the most of them, it's the one
   whose queue on the present road is the median.
+- On the maps, an arrow at each site points the way that the traffic it serves is driving.
+- The picture grows taller to fit every period, and any "It's worse" line.
 - The map's hillside and trees are a sketch, from the road's heights and sight distances. On a
   crowded map or chart, the names of sites that weren't chosen may be left out.

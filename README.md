@@ -78,7 +78,23 @@ Outbound traffic drives the sections in the order that they're listed.
 | `spaces` | How many vehicles it holds | 1 |
 | `exists` | `true` for a pullout that the present road already has | `false` |
 
-NOTES.md says how the drivers behave. The model hasn't been calibrated against a real road.
+## The model's limits
+
+- **Best means the least time lost by everyone,** in both directions, including the time that slow
+  drivers spend in a pullout. Cost and safety don't count.
+- **Two pullouts means at most two.** One wins if a second does no good.
+- **The drivers are uncalibrated.** Their speeds and habits are plausible guesses, and don't come from
+  a survey. They suit comparing sites better than forecasting seconds or hours.
+- **They overtake cautiously,** which flatters pullouts. On a 5 km climb with 40 slow vehicles an hour,
+  perfect sight and nothing coming, a car still loses 43 s.
+- **Nobody is let out of a pullout.** A driver waits for a gap, which at 1,500 cars an hour can take
+  an hour.
+- **Nothing beyond the ends counts.** Nobody arrives in a queue, and nothing is saved past the end, so
+  a site near either end looks poor unless you describe more road.
+- **Excess traffic waits off the road.** If more arrives than the road can carry, the wait is lost
+  time, but isn't in the queue figures. The film may open with its vehicle still waiting.
+
+NOTES.md says more about how the drivers behave.
 
 ## What's proved, and what isn't
 
