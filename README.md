@@ -32,7 +32,7 @@ To print the picture or the CSV, name /dev/stdout. The report then goes to stand
 Time *lost* is measured against the same driver's trip on an empty road, and the ranking goes by it.
 Time *queuing* is the time spent on the road in a line behind a clearly slower vehicle. If the winner
 beats the runner-up on only about half the days, as above, treat them as tied, or simulate more
-days. If it does on none, they tie exactly, as when the runner-up adds a pullout that nobody uses.
+days. The report says when they tie exactly, as when the runner-up adds a pullout that nobody uses.
 
 The example takes a second or two. A 20 km road with 15 candidates takes about a minute on four
 cores. The exit code is 2 for a mistake in the input, and 3 if an output can't be written.

@@ -46,6 +46,12 @@ fn days_better(trial: Trial, other: Trial) -> Text {
   "{trial.days_better_than(other)} of {trial.days.size.with_noun("day", "days")}"
 }
 
+fn runner_up(plan: Scenario, best: Trial, next: Trial) -> Text {
+  names = site_names(plan, next)
+  if next.lost_ticks() == best.lost_ticks() { return "It ties with the runner-up, {names}." }
+  "It beats the runner-up, {names}, on {days_better(best, next)}."
+}
+
 fn row(name: Str, total: Tally) -> List<Text> {
   [
     name,
@@ -77,8 +83,7 @@ pub fn summary(plan: Scenario, findings: Study) -> Text {
 
   // This shows whether first place is clear, or could be down to the luck of the traffic.
   if findings.helps(findings.best()) and findings.tried.get(1) is some(next) {
-    text.add("It beats the runner-up, {replace_control_chars(site_names(plan, next))}, ")
-    text.add("on {days_better(findings.best(), next)}.\n")
+    text.add("{replace_control_chars(runner_up(plan, findings.best(), next))}\n")
   }
 
   text

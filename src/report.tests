@@ -31,12 +31,27 @@ test "the summary ranks the arrangements, and says how clear the win is" {
 test "an arrangement that ties with the present road, or is worse, isn't said to help" {
   findings = Study {
     present: trial([], [400]),
-    tried: [trial([1], [each(400, 401)]), trial([2], [500])],
+    tried: [trial([1], [each(400, 401)]), trial([2], [each(401, 500)])],
   }
 
   expect verdict(samples.larch_pass(), findings)
     == "No arrangement that was tried improves on the present road."
   expect not summary(samples.larch_pass(), findings).contains("beats")
+  expect not summary(samples.larch_pass(), findings).contains("runner-up")
+}
+
+test "the runner-up ties only if it loses exactly as much, whatever happens on each day" {
+  (second_day, line) = each(
+    (100, "It ties with the runner-up, Chapel."),
+    (101, "It beats the runner-up, Chapel, on 1 of 2 days."),
+  )
+
+  findings = Study {
+    present: trial([], [400, 400]),
+    tried: [trial([0], [100, 300]), trial([2], [300, second_day])],
+  }
+
+  expect summary(samples.larch_pass(days: 2), findings).lines().last() == line
 }
 
 test "a saving too small to show isn't given as nothing, and no figure is minus nothing" {
