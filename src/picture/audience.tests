@@ -79,6 +79,7 @@ pub fn watch(plan: Scenario, picture: Str, speed: F64) -> List<Int> {
       vehicles = on_the_road(plan, traffic, followed)
       if index == 0 {
         check_pullouts(plan, way, built[side], followed, map, close_up)
+        check_arrows(plan, way, map)
       }
 
       check_map(plan, way, vehicles, map)
@@ -223,6 +224,24 @@ fn check_pullouts(
       lanes = close_up_lanes(plan, followed, site.at_m, site.direction, mark)
       mark.text == site.name and lanes is some(across) and across > 1.0
     })
+  }
+}
+
+// Every site has an arrow beside it, which points to where its traffic will be a moment later.
+fn check_arrows(plan: Scenario, way: Route, map: Window) {
+  arrows = map.marks.filter(mark => mark.has("class", "arrow"))
+  expect arrows.size == plan.sites.size
+  for index, site in plan.sites {
+    turn = (arrows[index].tag.get("transform") else "").cut_text("rotate(").1 else panic("no turn")
+    heading = (turn.trim_suffix(")").to_float() else panic("no angle")).to_radians()
+    pose = way.pose(site.at_m)
+    next = way.pose(site.at_m + if site.direction is :outbound { 0.1 } else { -0.1 }).point
+    step = pose.point.distance(next)
+    expect pose.point.moved(heading, step).distance(next) < 0.02 * step
+
+    verge = pose.beside(1.7 * 7.0 * own_side(plan, site.direction))
+    reach = verge.distance(arrows[index].point)
+    expect reach < 25.0 and verge.moved(heading, reach).distance(arrows[index].point) < tolerance
   }
 }
 

@@ -4,6 +4,7 @@ import unicode
 import /src/lane { Whereabouts }
 import /src/scenario { Direction, Scenario }
 import ./film { Track }
+import ./geometry { Point }
 
 pub const panel_width = 764.0
 
@@ -22,6 +23,14 @@ pub const new_colour = "#0b7f6b"
 // 1 if this direction's traffic is on the right of someone who's facing `facing`, or else -1.
 pub fn side(plan: Scenario, direction: Direction, facing: Direction = :outbound) -> F64 {
   if (plan.drive_on is :right) == (direction == facing) { 1.0 } else { -1.0 }
+}
+
+// Shows which direction a site serves. It points `degrees` clockwise from the right.
+pub fn arrow(head: Point, degrees: F64, colour: Str) -> Html {
+  """
+    <path class="arrow" transform="translate({head.svg()}) rotate({degrees})" fill="{colour}"
+      d="M5 0l-9 4.5v-3.5h-6v-2h6v-3.5z" stroke="#fff" stroke-width="2" paint-order="stroke"/>
+    """
 }
 
 // A vehicle's colour in each of its frames.

@@ -1,5 +1,6 @@
 // The map of the whole road, with every vehicle on it.
 import markup
+import math { pi }
 import /src/scenario { Scenario, Site }
 import ./animation { Timeline }
 import ./film { Reel, Track }
@@ -55,6 +56,7 @@ fn place_names(plan: Scenario, way: Route, built: [Int]) -> Html {
     is_open = built.has(index) or site.exists
     mark_size = if is_open { 20.0 } else { 8.0 }
     taken.push(Area.around(anchor, mark_size, mark_size))
+    taken.push(Area.around(arrow_point(plan, way, site, is_open), 8.0, 8.0))
 
     label = Label { text: site.name, anchor, colour: look.faint_ink, is_bold: is_open }
     if built.has(index) {
@@ -71,16 +73,30 @@ fn site_point(plan: Scenario, way: Route, site: Site) -> Point {
   way.pose(site.at_m).beside(1.7 * lane_width * look.side(plan, site.direction))
 }
 
+// The way that the site's own traffic drives past it.
+fn served_heading(way: Route, site: Site) -> F64 {
+  way.pose(site.at_m).heading + if site.direction is :outbound { 0.0 } else { pi }
+}
+
+// The arrow is ahead of the site's mark, where a parked vehicle can't hide it.
+fn arrow_point(plan: Scenario, way: Route, site: Site, is_open: Bool) -> Point {
+  site_point(plan, way, site).moved(served_heading(way, site), if is_open { 22.0 } else { 13.0 })
+}
+
 fn site_mark(plan: Scenario, way: Route, site: Site, is_new: Bool) -> Html {
   edge = if is_new { new_colour } else { ink }
-  shape: Html = if is_new or site.exists {
+  is_open = is_new or site.exists
+  shape: Html = if is_open {
     "<rect x='-12' y='-6' width='24' height='12' rx='6' fill='#fff' stroke='{edge}' stroke-width='3'/>"
   } else {
     "<circle r='3.5' fill='#fff' stroke='{look.faint_ink}' stroke-width='1.2'/>"
   }
 
-  degrees = way.pose(site.at_m).heading.to_degrees().round()
-  "<g transform='translate({site_point(plan, way, site).svg()}) rotate({degrees})'>{shape}</g>"
+  degrees = served_heading(way, site).to_degrees().round()
+  """
+    {look.arrow(arrow_point(plan, way, site, is_open), degrees, edge)}
+    <g transform="translate({site_point(plan, way, site).svg()}) rotate({degrees})">{shape}</g>
+    """
 }
 
 // Vehicles are drawn far larger than life, or they couldn't be seen.

@@ -8,6 +8,7 @@ import ./animation { Timeline }
 import ./charts
 import ./close_up { CloseUp }
 import ./film { Film, Reel }
+import ./geometry { Point }
 import ./look { faint_ink, fitted, ink, panel_width }
 import ./overview
 import ./route { Route }
@@ -52,7 +53,7 @@ pub fn draw(plan: Scenario, findings: Study, footage: Film, speed: F64) -> Html 
     </g>
     <g transform="translate({margin} 682)">{legend()}</g>
     <g transform="translate({width - margin} 682)" text-anchor="end" fill="{faint_ink}">
-      {fitted(caption(plan, footage, speed), 15.0, 1050.0)}
+      {fitted(caption(plan, footage, speed), 15.0, 870.0)}
     </g>
     <g transform="translate({margin} 702)">{charts.draw(plan, way, findings)}</g>
     <text x="{margin}" y="984" fill="{faint_ink}">The figures cover {report.basis(plan, findings)}.
@@ -89,10 +90,12 @@ fn legend() -> Html {
       <circle cx="152" cy="-5" r="6" fill="{look.queue_colour}"/>
       <rect x="285" y="-11" width="20" height="12" rx="3" fill="{look.slow_colour}"/>
     </g>
+    {look.arrow(Point(506.0, -5.0), 0.0, ink)}
     <g font-size="15">
       <text x="20">Car driving freely</text>
       <text x="165">Car in a queue</text>
       <text x="312">Camper, lorry or tractor</text>
+      <text x="518">Direction a site serves</text>
     </g>
     """
 }
