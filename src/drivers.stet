@@ -1,7 +1,7 @@
 // Who arrives, and when. All of the program's chance is here, and none of it depends on the sites.
 import random
 import ./road { Road, top_pace }
-import ./scenario { Direction, Flow, Scenario, Traffic }
+import ./scenario { Direction, Flow, HoursAYear, Scenario, Traffic }
 import ./units
 import ./vehicles { Kind }
 
@@ -18,6 +18,10 @@ pub data Driver {
 
 // One day's drivers in each direction, in order of arrival.
 pub data Day { outbound: List<Driver>, inbound: List<Driver> }
+
+// The simulated days of one period, and how much of the year they stand for. A description without
+// periods has a single sample, whose weight makes no difference.
+pub data Sample { days: List<Day>, hours_a_year: HoursAYear = 1 }
 
 // Whether two times or speeds differ by enough for a driver to mind.
 pub fn is_clearly_more(amount: Int, other: Int) -> Bool { amount * 100 >= other * 115 }

@@ -50,7 +50,7 @@ fn run(options: Options) {
   if options.events is some(events) { keep_apart("--events", events, options.road) }
 
   days = drivers.draw_days(plan)
-  findings = study.compare(plan, days, options.pullouts)
+  findings = study.compare(plan, [drivers.Sample { days }], options.pullouts)
   best = findings.best().built
   star = film.choose_star(plan, days, best)
     else fail Failure.bad_input("no vehicle ever arrives: give more traffic, minutes or days")

@@ -16,19 +16,16 @@ pub fn kilometres(metres: F64) -> Text { "{(metres / 1000.0).round_to(2)} km" }
 
 // What the figures rest on.
 pub fn basis(plan: Scenario, findings: Study) -> Text {
-  trips = findings.present.total.everyone().trips.with_noun("driver", "drivers")
+  trips = findings.present.periods.sum(period => period.total.everyone().trips)
   days = plan.traffic.days.with_noun("simulated day", "simulated days")
-  "{trips} over {days} of {plan.traffic.minutes} min, the same in every comparison"
+  "{trips.with_noun("driver", "drivers")} over {days} of {plan.traffic.minutes} min, "
+    + "the same in every comparison"
 }
 
 pub fn verdict(plan: Scenario, findings: Study) -> Text {
   // An arrangement is put forward exactly when it loses less time than the present road.
   claim result.starts_with(
-    if findings.best().lost_ticks() < findings.present.lost_ticks() {
-      "Best tried"
-    } else {
-      "No arrangement"
-    }
+    if findings.best().loss() < findings.present.loss() { "Best tried" } else { "No arrangement" }
   )
 
   best = findings.best()
@@ -36,19 +33,19 @@ pub fn verdict(plan: Scenario, findings: Study) -> Text {
     return "No arrangement that was tried improves on the present road."
   }
 
-  saved = findings.seconds_saved(best)
+  saved = findings.seconds_saved(best, 0)
   saving = if saved.round_to(1) > 0.0 { seconds(saved) } else { "under 0.1 s" }
   "Best tried: {site_names(plan, best)}. It saves {saving} a trip, "
     + "and beats the present road on {days_better(best, findings.present)}."
 }
 
 fn days_better(trial: Trial, other: Trial) -> Text {
-  "{trial.days_better_than(other)} of {trial.days.size.with_noun("day", "days")}"
+  "{trial.days_better_than(other)} of {trial.day_count().with_noun("day", "days")}"
 }
 
 fn runner_up(plan: Scenario, best: Trial, next: Trial) -> Text {
   names = site_names(plan, next)
-  if next.lost_ticks() == best.lost_ticks() { return "It ties with the runner-up, {names}." }
+  if next.loss() == best.loss() { return "It ties with the runner-up, {names}." }
   "It beats the runner-up, {names}, on {days_better(best, next)}."
 }
 
@@ -69,10 +66,13 @@ fn ranking(plan: Scenario, findings: Study) -> Text {
   var rows: List<List<Text>> = [
     ["", "Lost per", "Lost by", "Lost by", "Queuing", "Longest"],
     ["New pullouts", "trip", "cars", "others", "per trip", "queue", "Overtakes", "Stops"],
-    row("None (the present road)", findings.present.total),
+    row("None (the present road)", findings.present.periods[0].total),
   ]
 
-  for trial in findings.tried { rows.push(row(site_names(plan, trial), trial.total)) }
+  for trial in findings.tried {
+    rows.push(row(site_names(plan, trial), trial.periods[0].total))
+  }
+
   unicode.format_table(rows, [:left, :right, :right, :right, :right, :right, :right, :right])
 }
 

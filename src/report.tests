@@ -1,10 +1,11 @@
 import ./samples
+import ./study { Outcome }
 import ./tally { Loss }
 
 // Ten cars a day, who lose these numbers of ticks between them.
 fn trial(built: [Int], lost_ticks: [Int]) -> Trial {
   days = lost_ticks.map(ticks => Tally { cars: Loss { trips: 10, ticks }, stops: built.size })
-  Trial { built, total: tally.sum(days), days }
+  Trial { built, periods: [Outcome { hours_a_year: 1, total: tally.sum(days), days }] }
 }
 
 test "the summary ranks the arrangements, and says how clear the win is" {
@@ -65,7 +66,7 @@ test "the verdict never promises nothing, however small the saving" {
   better = trial([0], [400, 400, 400 - each(1..20)])
   findings = Study { present: trial([], [400, 400, 400]), tried: [better] }
   amounts = verdict(samples.larch_pass(), findings).words().filter_map(word => word.to_float())
-  expect amounts[0] > 0.0 and amounts[0].is_near(findings.seconds_saved(better), 0.1)
+  expect amounts[0] > 0.0 and amounts[0].is_near(findings.seconds_saved(better, 0), 0.1)
 }
 
 test "a name can't add a line to the summary, or send codes to the terminal" {

@@ -4,6 +4,8 @@
 // whole numbers from overflowing.
 import json { Json }
 
+const hours_in_a_year = 8760
+
 pub type Name = Text where not it.is_blank(), "can't be blank"
 pub type Metres = F64 where 1.0 <= it <= 1_000_000.0, "must be 1 to 1000000"
 pub type Grade = F64 where -50.0 <= it <= 50.0, "must be -50 to 50"
@@ -12,6 +14,7 @@ pub type SpeedLimit = F64 where 5.0 <= it <= 200.0, "must be 5 to 200"
 pub type PerHour = F64 where 0.0 <= it <= 3600.0, "must be 0 to 3600"
 pub type GapSeconds = F64 where 0.5 <= it <= 10.0, "must be 0.5 to 10"
 pub type Count = Int where 1 <= it <= 10_000
+pub type HoursAYear = Int where 1 <= it <= hours_in_a_year
 
 // Outbound traffic drives the road in the order that it's described.
 pub type Direction = outbound | inbound

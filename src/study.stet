@@ -1,35 +1,59 @@
-// Tries arrangements of pullouts on the same days of traffic, and ranks them.
+// Tries arrangements of pullouts on the same days of traffic, and ranks them over the year.
 import parallel
-import ./drivers { Day }
-import ./scenario { Scenario }
+import ./drivers { Sample }
+import ./scenario { HoursAYear, Scenario }
 import ./simulation
 import ./tally { Tally }
 
 // How many of the best arrangements of one size are tried with one more pullout.
 const shortlist_size = 30
 
-// One arrangement's results. `built` has its sites' indexes, in order.
-pub data Trial { built: List<Int>, days: List<Tally>, total: Tally }
+// One arrangement's results in one period.
+pub data Outcome { hours_a_year: HoursAYear, days: List<Tally>, total: Tally }
+
+// One arrangement's results in every period. `built` has its sites' indexes, in order.
+pub data Trial { built: List<Int>, periods: List<Outcome> }
 
 pub data Study { present: Trial, tried: List<Trial> }
 
-pub fn Trial.lost_ticks(self) -> Int {
+// The ticks that all drivers lose, times the period's hours a year. Every period is simulated for
+// equally long, so this is in proportion to its yearly loss, and needs no rounding.
+pub fn Outcome.loss(self) -> i128 {
   // The slow drivers' waits count against an arrangement.
-  claim result == @total.cars.ticks + @total.slow_vehicles.ticks
+  claim result == (@total.cars.ticks + @total.slow_vehicles.ticks) * @hours_a_year
 
-  @total.everyone().ticks
+  @weigh(@total)
 }
 
-fn try_out(plan: Scenario, days: [Day], built: [Int]) -> Trial {
-  claim result.built == built and result.days.size == days.size
-  claim every index, day in days {
+fn Outcome.weigh(self, figures: Tally) -> i128 { i128(figures.everyone().ticks) * @hours_a_year }
+
+// The loss over the whole year, which the ranking goes by.
+pub fn Trial.loss(self) -> i128 {
+  claim result == @periods.sum(period => {
+    (period.total.cars.ticks + period.total.slow_vehicles.ticks) * period.hours_a_year
+  })
+
+  @periods.sum(period => period.loss())
+}
+
+fn try_in_period(plan: Scenario, sample: Sample, built: [Int]) -> Outcome {
+  claim result.hours_a_year == sample.hours_a_year and result.days.size == sample.days.size
+  claim every index, day in sample.days {
     result.days[index] == tally.of_day(simulation.run(plan, day, built))
   }
 
   claim result.total.is_total_of(result.days)
 
-  tallies = days.map(day => tally.of_day(simulation.run(plan, day, built)))
-  Trial { built, total: tally.sum(tallies), days: tallies }
+  tallies = sample.days.map(day => tally.of_day(simulation.run(plan, day, built)))
+  Outcome { hours_a_year: sample.hours_a_year, total: tally.sum(tallies), days: tallies }
+}
+
+fn try_out(plan: Scenario, year: [Sample], built: [Int]) -> Trial {
+  // The same pullouts stand in every period, and no period's figures depend on another's drivers.
+  claim result.built == built and result.periods.size == year.size
+  claim every index, sample in year { result.periods[index] == try_in_period(plan, sample, built) }
+
+  Trial { built, periods: year.map(sample => try_in_period(plan, sample, built)) }
 }
 
 spec fn is_arrangement(plan: Scenario, built: [Int], most: Int) -> Bool {
@@ -38,36 +62,39 @@ spec fn is_arrangement(plan: Scenario, built: [Int], most: Int) -> Bool {
 
 // Tries each candidate alone, and then adds one site at a time, up to `most` pullouts. The best
 // comes first, and a tie goes to the fewest pullouts.
-pub fn compare(plan: Scenario, days: [Day], most: Int, shortlist: Size = shortlist_size) -> Study {
+pub fn compare(
+  plan: Scenario,
+  year: [Sample],
+  most: Int,
+  shortlist: Size = shortlist_size,
+) -> Study {
   // Every result comes from the same drivers, arriving at the same times.
-  claim result.present == try_out(plan, days, [])
-  claim every trial in result.tried { trial == try_out(plan, days, trial.built) }
+  claim result.present == try_out(plan, year, [])
+  claim every trial in result.tried { trial == try_out(plan, year, trial.built) }
 
   // Nothing that was tried loses less time than the best, or than any that's ranked above it.
-  claim every trial in result.tried { result.best().lost_ticks() <= trial.lost_ticks() }
+  claim every trial in result.tried { result.best().loss() <= trial.loss() }
   claim every lower in 0..result.tried.size {
-    every higher in 0..lower {
-      result.tried[higher].lost_ticks() <= result.tried[lower].lost_ticks()
-    }
+    every higher in 0..lower { result.tried[higher].loss() <= result.tried[lower].loss() }
   }
 
   // The village is never offered more pullouts than it asked for, or one that it already has.
   claim every trial in result.tried { is_arrangement(plan, trial.built, most) }
 
-  present = try_out(plan, days, [])
+  present = try_out(plan, year, [])
   var tried = List<Trial>(), latest: List<Trial> = [present]
   for size in 0..most {
     invariant every trial in tried { is_arrangement(plan, trial.built, most) }
     invariant every trial in latest { is_arrangement(plan, trial.built, size) }
-    invariant every trial in tried { trial == try_out(plan, days, trial.built) }
+    invariant every trial in tried { trial == try_out(plan, year, trial.built) }
 
     arrangements = with_one_more(plan, latest.first_items(shortlist))
-    latest = parallel.map(arrangements, built => try_out(plan, days, built))
+    latest = parallel.map(arrangements, built => try_out(plan, year, built))
     tried.extend(latest)
-    latest.sort_by(trial => trial.lost_ticks())
+    latest.sort_by(trial => trial.loss())
   }
 
-  Study { present, tried: tried.sorted_by(trial => trial.lost_ticks()) }
+  Study { present, tried: tried.sorted_by(trial => trial.loss()) }
 }
 
 fn with_one_more(plan: Scenario, trials: [Trial]) -> List<List<Int>> {
@@ -92,18 +119,24 @@ fn with_one_more(plan: Scenario, trials: [Trial]) -> List<List<Int>> {
 
 pub fn Study.best(self) -> read Trial { @tried[0] }
 
-// The average over every trip, which is negative if the arrangement makes things worse.
-pub fn Study.seconds_saved(self, trial: Trial) -> F64 {
-  @present.total.everyone().seconds_each() - trial.total.everyone().seconds_each()
+// The average over one period's trips, which is negative if the arrangement makes things worse.
+pub fn Study.seconds_saved(self, trial: Trial, period: Int) -> F64 {
+  (before, after) = (@present.periods[period].total, trial.periods[period].total)
+  before.everyone().seconds_each() - after.everyone().seconds_each()
 }
 
-pub fn Study.helps(self, trial: Trial) -> Bool { trial.lost_ticks() < @present.lost_ticks() }
+pub fn Study.helps(self, trial: Trial) -> Bool { trial.loss() < @present.loss() }
 
-// On how many days less time was lost with this arrangement than with the other.
+fn Trial.loss_on(self, day: Int) -> i128 { @periods.sum(period => period.weigh(period.days[day])) }
+
+pub fn Trial.day_count(self) -> Int { @periods[0].days.size }
+
+// On how many days less time was lost with this arrangement than with the other. A day is that day
+// of all the periods together.
 pub fn Trial.days_better_than(self, other: Trial) -> Int {
   var better = 0
-  for index, day in @days {
-    if day.everyone().ticks < other.days[index].everyone().ticks { better += 1 }
+  for day in 0..@day_count() {
+    if @loss_on(day) < other.loss_on(day) { better += 1 }
   }
 
   better

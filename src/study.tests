@@ -1,43 +1,49 @@
+import ./drivers { Day }
 import ./samples { climb, convoy }
 import ./scenario { Site }
+import ./tally { Loss }
 
 test "every site and every pair is tried, and every driver is counted in each" {
   plan = samples.larch_pass(days: 2)
   days = drivers.draw_days(plan)
-  study = compare(plan, days, 2)
+  study = compare(plan, [Sample { days }], 2)
   expect Set.of(study.tried.map(trial => trial.built)).size == study.tried.size == 7 + 21
 
   arrivals = days.sum(day => day.outbound.size + day.inbound.size)
-  expect study.tried.all(trial => trial.total.everyone().trips == arrivals)
+  expect study.tried.all(trial => trial.periods[0].total.everyone().trips == arrivals)
   expect study.helps(study.best())
 }
 
 test "only the shortlist is extended, and an existing pullout isn't a candidate" {
   var plan = samples.larch_pass()
   plan.sites[0].exists = true
-  tried = compare(plan, drivers.draw_days(plan), 2, shortlist: 1).tried
+  tried = compare(plan, [Sample { days: drivers.draw_days(plan) }], 2, shortlist: 1).tried
   expect tried.size == 6 + 5 and not tried.any(trial => trial.built.has(0))
 
   best_alone = tried.filter(trial => trial.built.size == 1)[0].built[0]
   expect tried.all(trial => trial.built.size == 1 or trial.built.has(best_alone))
 }
 
-test "a pullout that nobody uses changes nothing, and isn't part of the best" {
-  plan = Scenario {
+fn a_site_each_way() -> Scenario {
+  Scenario {
     ..climb(100.0),
     sites: [
       Site { name: "Down", at_m: 500.0, direction: :inbound },
       Site { name: "Up", at_m: 500.0, direction: :outbound },
     ],
   }
+}
 
-  study = compare(plan, [Day { outbound: convoy(plan, [:camper, :car, :car]), inbound: [] }], 5)
+test "a pullout that nobody uses changes nothing, and isn't part of the best" {
+  plan = a_site_each_way()
+  day = Day { outbound: convoy(plan, [:camper, :car, :car]), inbound: [] }
+  study = compare(plan, [Sample { days: [day] }], 5)
   expect study.tried.map(trial => trial.built) == [[1], [0, 1], [0]]
-  expect study.tried[2].days == study.present.days and not study.helps(study.tried[2])
+  expect study.tried[2].periods == study.present.periods and not study.helps(study.tried[2])
   expect study.tried.map(trial => trial.days_better_than(study.present)) == [1, 1, 0]
 
   // The camper takes 206 s where a car takes 90, and the cars set off 4 s and 8 s after it.
-  (before, after) = (study.present.total, study.best().total)
+  (before, after) = (study.present.periods[0].total, study.best().periods[0].total)
   expect before.cars.seconds_each().is_near(113.0, 1.0) and before.slow_vehicles.ticks == 0
   expect after.cars.seconds_each() < 40.0 and after.slow_vehicles.seconds_each() > 5.0
   expect (before.stops, after.stops) == (0, 1)
@@ -51,4 +57,38 @@ test "every pair of 31 candidates is tried" {
   })
 
   expect compare(Scenario { ..climb(100.0), sites }, [], 2).tried.size == 31 + 31 * 30 / 2
+}
+
+test "the periods' hours decide which site wins, and which gets another added" {
+  var plan = a_site_each_way()
+  plan.sites.push(Site { name: "Useless", at_m: 20.0, direction: :outbound })
+  up = Day { outbound: convoy(plan, [:camper, :car, :car]), inbound: [] }
+  down = Day { outbound: [], inbound: convoy(plan, [:tractor, :car, :car], direction: :inbound) }
+  (hours_up, winner) = each((10, 0), (1000, 1))
+  year = [Sample { days: [up], hours_a_year: hours_up }, Sample { days: [down], hours_a_year: 100 }]
+
+  tried = compare(plan, year, 2, shortlist: 1).tried.map(trial => trial.built)
+  expect tried[..3] == [[0, 1], [winner], [winner, 2]] and tried[3..] == [[1 - winner], [2]]
+}
+
+// The ticks that are lost on each day of a period of 1 hour, and of one of 8,000 hours.
+fn losing(rare: [Int], common: [Int]) -> Trial {
+  var periods = List<Outcome>()
+  for (hours_a_year, lost) in [(1, rare), (8000, common)] {
+    days = lost.map(ticks => Tally { cars: Loss { trips: 1, ticks } })
+    periods.push(Outcome { hours_a_year, total: tally.sum(days), days })
+  }
+
+  Trial { built: [], periods }
+}
+
+test "a day is won by that day of all the periods together, weighted by their hours" {
+  first = losing([7999, 8000, 8001, 0], [0, 0, 0, 0])
+  second = losing([0, 0, 0, 0], [1, 1, 1, 1])
+  expect first.days_better_than(second) == 2 and second.days_better_than(first) == 1
+}
+
+test "a single tick counts, however large the year's loss" {
+  huge = 1 << 60
+  expect losing([1], [huge]).loss() - losing([0], [huge]).loss() == 1
 }

@@ -21,7 +21,7 @@ pub fn draw(plan: Scenario, way: Route, findings: Study) -> List<Html> {
     card(
       0,
       "Now (red) and with pullouts (green)",
-      figures(findings.present.total, findings.best().total),
+      figures(findings.present.periods[0].total, findings.best().periods[0].total),
     ),
     card(1, "Time saved per trip by each site alone", profile(plan, way, findings)),
     card(2, "Time saved per trip: best of {tried}", ranking(plan, findings)),
@@ -113,7 +113,7 @@ fn profile(plan: Scenario, way: Route, findings: Study) -> Html {
       "<circle transform='translate({anchor.svg()})' r='6' fill='{colour}' stroke='#fff'/>"
     )
     names.push(Label {
-      text: "{site.name}: {seconds(findings.seconds_saved(trial))}",
+      text: "{site.name}: {seconds(findings.seconds_saved(trial, 0))}",
       anchor,
       colour,
       is_bold,
@@ -143,10 +143,10 @@ fn profile_point(way: Route, at_m: F64) -> Point {
 }
 
 fn ranking(plan: Scenario, findings: Study) -> Html {
-  most = findings.seconds_saved(findings.best())
+  most = findings.seconds_saved(findings.best(), 0)
   var rows = List<Html>()
   for index, trial in findings.tried.first_items(ranking_rows) {
-    saved = findings.seconds_saved(trial)
+    saved = findings.seconds_saved(trial, 0)
     colour = if index == 0 { new_colour } else { faint_ink }
     rows.push("""
       <g transform="translate({padding} {66 + 34 * index})">

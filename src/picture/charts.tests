@@ -1,5 +1,5 @@
 import /src/samples
-import /src/study { Trial }
+import /src/study { Outcome, Trial }
 import /src/tally { Loss }
 import ./overview
 import ./viewer { Drawing, Mark }
@@ -13,7 +13,7 @@ fn trial(built: [Int], car: Int, slow: Int, queuing: Int, longest_queue: Int) ->
     longest_queue,
   }
 
-  Trial { built, days: [total], total }
+  Trial { built, periods: [Outcome { hours_a_year: 1, days: [total], total }] }
 }
 
 // Everything on one card, from the top down.

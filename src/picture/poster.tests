@@ -1,4 +1,4 @@
-import /src/drivers { Day }
+import /src/drivers { Day, Sample }
 import /src/samples
 import /src/scenario { Site }
 import ./audience
@@ -9,7 +9,7 @@ test "both sides show the traffic that was simulated" {
   var (plan, _) = samples.random_proposal(seed)
   plan.drive_on = if seed % 2 == 0 { :left } else { :right }
   days = drivers.draw_days(plan)
-  findings = study.compare(plan, days, 1)
+  findings = study.compare(plan, [Sample { days }], 1)
   best = findings.best()
   star = film.choose_star(plan, days, best.built) else panic("no traffic")
   picture = draw(plan, findings, film.shoot(plan, days[star.day], star, best.built), 8.0)
@@ -20,7 +20,7 @@ test "a viewer that can't animate shows the queue, the verdict and what the colo
   site = Site { name: "Halfway", at_m: 1000.0, direction: :outbound }
   plan = Scenario { ..samples.climb(100.0), sites: [site] }
   day = Day { outbound: samples.convoy(plan, [:camper, :car, :car]), inbound: [] }
-  findings = study.compare(plan, [day], 1)
+  findings = study.compare(plan, [Sample { days: [day] }], 1)
   footage = film.shoot(plan, day, film.choose_star(plan, [day], [0]) else panic("no star"), [0])
   marks = Drawing(draw(plan, findings, footage, 8.0).xml()).marks().sorted_by(mark => mark.window.x)
   expect marks.any(mark => mark.tag.name == "text" and mark.text == report.verdict(plan, findings))
