@@ -42,6 +42,24 @@ pub fn time_alone(way: Road, kind: Kind, pace: Int) -> Int {
   ticks
 }
 
+// Has a sample for each period, in order.
+pub fn draw_year(plan: Scenario) -> List<Sample> {
+  claim if not plan.has_periods() { result.size == 1 and result[0].days == draw_days(plan) }
+
+  // Each period has its own hours, and the drivers that it would have as the only traffic.
+  claim if plan.has_periods() { result.size == plan.periods().size }
+  claim every index, period in plan.periods() {
+    result[index].hours_a_year == period.hours_a_year
+      and result[index].days == draw_days(plan.during(period))
+  }
+
+  if not plan.has_periods() { return [Sample { days: draw_days(plan) }] }
+  plan.periods().map(period => Sample {
+    days: draw_days(plan.during(period)),
+    hours_a_year: period.hours_a_year,
+  })
+}
+
 pub fn draw_days(plan: Scenario) -> List<Day> {
   claim result.size == plan.traffic.days
 
@@ -65,7 +83,8 @@ fn per_hour(flow: Flow, kind: Kind) -> F64 {
 // Each kind arrives at random from a stream of its own, so that adding lorries leaves the cars as
 // they were.
 fn draw_arrivals(traffic: Traffic, way: Road, direction: Direction, day: Int) -> List<Driver> {
-  flow = if direction is :outbound { traffic.outbound } else { traffic.inbound }
+  given = if direction is :outbound { traffic.outbound } else { traffic.inbound }
+  flow = given else return []
   var drivers = List<Driver>()
   for kind in Kind.all {
     rate = per_hour(flow, kind)

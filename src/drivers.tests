@@ -1,4 +1,5 @@
 import ./samples
+import ./scenario { Period }
 
 test "the drivers depend on the seed and the day, and not on the sites" {
   plan = samples.larch_pass(days: 2)
@@ -30,6 +31,20 @@ test "the two directions have their own drivers, even at the same rates" {
 test "adding tractors leaves the other drivers as they were" {
   var plan = samples.larch_pass()
   before = draw_days(plan)[0].outbound
-  plan.traffic.outbound.tractors = 60.0
+  edit flow = plan.traffic.outbound else panic("no traffic")
+  flow.tractors = 60.0
   expect draw_days(plan)[0].outbound.filter(driver => driver.kind is not :tractor) == before
+}
+
+test "a period has the drivers that it would have alone, wherever it's listed" (seed: u32) {
+  alone = samples.random_road(seed)
+  (some(outbound), some(inbound)) =
+    (alone.traffic.outbound, alone.traffic.inbound) else panic("no traffic")
+
+  var periods = copy samples.mill_hill().periods()
+  place = Int(seed) % 3
+  periods.insert(place, Period { name: "Market day", hours_a_year: 50, outbound, inbound })
+  traffic = Traffic { ..alone.traffic, outbound: none, inbound: none, periods }
+  expect draw_year(Scenario { ..alone, traffic })[place]
+    == Sample { days: draw_days(alone), hours_a_year: 50 }
 }

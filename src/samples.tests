@@ -7,6 +7,7 @@ import ./units { metre, second }
 import ./vehicles { Kind }
 
 const example_source: Str = embed "../examples/larch-pass.json"
+const yearly_source: Str = embed "../examples/mill-hill.json"
 
 // The example, with fewer and shorter days.
 pub fn larch_pass(minutes: Int = 10, days: Int = 1) -> Scenario {
@@ -14,6 +15,11 @@ pub fn larch_pass(minutes: Int = 10, days: Int = 1) -> Scenario {
   plan.traffic.minutes = minutes
   plan.traffic.days = days
   plan
+}
+
+// The example with periods, where visitors drive up in the morning and down in the evening.
+pub fn mill_hill() -> Scenario {
+  scenario.parse(yearly_source) catch e { panic("{e.message}") }
 }
 
 // A road with no traffic and no sites, and a limit of 80 km/h.

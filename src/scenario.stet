@@ -14,7 +14,7 @@ pub type SpeedLimit = F64 where 5.0 <= it <= 200.0, "must be 5 to 200"
 pub type PerHour = F64 where 0.0 <= it <= 3600.0, "must be 0 to 3600"
 pub type GapSeconds = F64 where 0.5 <= it <= 10.0, "must be 0.5 to 10"
 pub type Count = Int where 1 <= it <= 10_000
-pub type HoursAYear = Int where 1 <= it <= hours_in_a_year
+pub type HoursAYear = Int where 1 <= it <= hours_in_a_year, "must be 1 to 8760"
 
 // Outbound traffic drives the road in the order that it's described.
 pub type Direction = outbound | inbound
@@ -40,9 +40,19 @@ pub data Flow {
 pub data GapRange { min: GapSeconds, max: GapSeconds } where min <= max, "min is above max"
 pub data QueueRange { min: Count, max: Count } where min <= max, "min is above max"
 
-pub data Traffic {
+// A part of the year with traffic of its own.
+pub data Period {
+  name: Name,
+  hours_a_year: HoursAYear,
   outbound: Flow = Flow {},
   inbound: Flow = Flow {},
+}
+
+// `periods` takes the place of `outbound` and `inbound`.
+pub data Traffic {
+  outbound: Flow? = none,
+  inbound: Flow? = none,
+  periods: List<Period>? = none,
   minutes: Count = 60,
   days: Count = 10,
   seed: Int = 1,
@@ -71,6 +81,7 @@ pub data Scenario {
 }
 
 pub Scenario is Json
+pub Traffic is Json { null_is_none = false }
 
 pub data Invalid { message: Text }
 
@@ -100,7 +111,44 @@ fn Scenario.problem(self) -> Text? {
     }
   }
 
+  @traffic.problem()
+}
+
+fn Traffic.problem(self) -> Text? {
+  periods = try @periods
+  if @outbound is not none or @inbound is not none {
+    return "traffic can't have periods beside outbound or inbound"
+  }
+
+  if periods.is_empty() { return "periods needs at least one period" }
+
+  var names = Set<Text>()
+  for period in periods {
+    if not names.add(period.name) { return "two periods are named {period.name}" }
+  }
+
+  hours = periods.sum(period => period.hours_a_year)
+  if hours > hours_in_a_year {
+    return "the periods total {hours} hours, but a year has {hours_in_a_year}"
+  }
+
   none
+}
+
+pub fn Scenario.has_periods(self) -> Bool { @traffic.periods is not none }
+
+pub fn Scenario.periods(self) -> [Period] { @traffic.periods else [] }
+
+// The description with this period as its only traffic.
+pub fn Scenario.during(self, period: Period) -> Scenario {
+  traffic = Traffic {
+    ..@traffic,
+    outbound: period.outbound,
+    inbound: period.inbound,
+    periods: none,
+  }
+
+  Scenario { ..self, traffic }
 }
 
 // Sums of decimals are inexact, so they're rounded to the millimetre before they're compared.

@@ -1,15 +1,16 @@
 const example: Str = embed "../examples/larch-pass.json"
+const yearly: Str = embed "../examples/mill-hill.json"
 
-// What the planner is told after one change to the example.
-fn complaint(original: Str, changed: Str) -> Text {
-  _ = parse(example.replace(original, changed)) catch e { return e.message }
+// What the planner is told after one change to an example.
+fn complaint(original: Str, changed: Str, source: Str = example) -> Text {
+  _ = parse(source.replace(original, changed)) catch e { return e.message }
   "accepted"
 }
 
 test "the example is read, with defaults for what it leaves out" {
   scenario = parse(example)
   expect scenario.length_m() == 3800.0
-  expect scenario.traffic.days == 10 and scenario.traffic.outbound.tractors == 0.0
+  expect scenario.traffic.days == 10 and scenario.traffic.outbound?.tractors == 0.0
   expect scenario.sites[1].start_m() == 972.5 and scenario.sites[1].end_m() == 1027.5
   expect scenario.destination(:inbound) == "Village"
 }
@@ -56,8 +57,35 @@ test "there has to be a road, and a site to test" {
   expect Scenario { ..parse(example), road: [] }.problem() == "the road needs at least one section"
 }
 
+test "periods take the place of outbound and inbound, even empty ones" {
+  expect parse(yearly).periods().map(period => period.name) == ["Morning", "Evening"]
+  expect complaint(`"days": 3`, each(`"outbound": {}`, `"inbound": {}`), yearly)
+    == "traffic can't have periods beside outbound or inbound"
+  expect Traffic { periods: some([]) }.problem() == "periods needs at least one period"
+}
+
+test "null doesn't stand for traffic that's left out" {
+  field = each("outbound", "inbound", "periods")
+  expect json.decode_strict<Traffic>("\{ \"{field}\": null }") fails json.Error { .. }
+}
+
+test "each period needs a name of its own" {
+  expect complaint("Evening", " ", yearly) == `"traffic.periods[1].name": can't be blank`
+  expect complaint("Evening", "Morning", yearly) == "two periods are named Morning"
+}
+
+test "the periods last whole hours, and fit in a year" {
+  expect complaint("400", each("1", "4380"), yearly) == "accepted"
+  expect complaint("400", "4381", yearly) == "the periods total 8762 hours, but a year has 8760"
+  for hours in ["0", "-1", "1.5", "8761", "9223372036854775807"] {
+    expect complaint("400", hours, yearly).starts_with(`"traffic.periods[0].hours_a_year": `)
+  }
+
+  expect complaint(`"hours_a_year": 400,`, "", yearly).contains("hours_a_year")
+}
+
 test "a damaged description is read or refused" (position: u16, byte: u8) {
-  var source = copy example.bytes
+  var source = copy each(example, yearly).bytes
   source[Int(position) % source.size] = byte
   scenario = parse(source) catch _ { return }
   expect scenario.length_m() >= 40.0
