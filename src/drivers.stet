@@ -23,6 +23,10 @@ pub data Day { outbound: List<Driver>, inbound: List<Driver> }
 // periods has a single sample, whose weight makes no difference.
 pub data Sample { days: List<Day>, hours_a_year: HoursAYear = 1 }
 
+pub fn Sample.has_drivers(self) -> Bool {
+  @days.any(day => not day.outbound.is_empty() or not day.inbound.is_empty())
+}
+
 // Whether two times or speeds differ by enough for a driver to mind.
 pub fn is_clearly_more(amount: Int, other: Int) -> Bool { amount * 100 >= other * 115 }
 
@@ -61,6 +65,8 @@ pub fn draw_year(plan: Scenario) -> List<Sample> {
 }
 
 pub fn draw_days(plan: Scenario) -> List<Day> {
+  require not plan.has_periods()
+
   claim result.size == plan.traffic.days
 
   outbound = Road(plan, :outbound)

@@ -49,12 +49,14 @@ fn run(options: Options) {
   keep_apart("the picture", options.picture, options.road)
   if options.events is some(events) { keep_apart("--events", events, options.road) }
 
-  days = drivers.draw_days(plan)
-  findings = study.compare(plan, [drivers.Sample { days }], options.pullouts)
+  year = drivers.draw_year(plan)
+  findings = study.compare(plan, year, options.pullouts)
   best = findings.best().built
-  star = film.choose_star(plan, days, best)
+  period = film.choose_period(year, findings)
     else fail Failure.bad_input("no vehicle ever arrives: give more traffic, minutes or days")
 
+  days = year[period].days
+  star = film.choose_star(plan, days, best) else panic("somebody arrives in that period")
   footage = film.shoot(plan, days[star.day], star, best)
   save(options.picture, poster.draw(plan, findings, footage, options.speed).xml())
   if options.events is some(events) {

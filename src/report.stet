@@ -4,6 +4,9 @@ import unicode
 import ./scenario { Scenario }
 import ./study { Study, Trial }
 import ./tally { Tally }
+import ./units
+
+const present_name = "None (the present road)"
 
 pub fn site_names(plan: Scenario, trial: Trial) -> Text {
   trial.built.map(index => plan.sites[index].name).join(" + ")
@@ -12,13 +15,32 @@ pub fn site_names(plan: Scenario, trial: Trial) -> Text {
 // Rounding first keeps a tiny negative amount from being "-0.0".
 pub fn seconds(amount: F64) -> Text { "{amount.round_to(1).to_fixed(1)} s" }
 
+pub fn hours(amount: F64) -> Text { "{amount.round_to(1).to_fixed(1)} h" }
+
+// A study's loss or gain, in hours a year.
+pub fn yearly_hours(plan: Scenario, loss: i128) -> F64 {
+  simulated_ticks = plan.traffic.days * plan.traffic.minutes * 60 * units.second
+  F64(loss) / F64(simulated_ticks)
+}
+
+// What an arrangement saves. That's hours a year if there are periods, or else seconds a trip.
+pub fn saving(plan: Scenario, findings: Study, trial: Trial) -> F64 {
+  if not plan.has_periods() { return findings.seconds_saved(trial, 0) }
+  yearly_hours(plan, findings.present.loss() - trial.loss())
+}
+
+pub fn saving_words(plan: Scenario, amount: F64) -> Text {
+  if plan.has_periods() { hours(amount) } else { seconds(amount) }
+}
+
 pub fn kilometres(metres: F64) -> Text { "{(metres / 1000.0).round_to(2)} km" }
 
 // What the figures rest on.
 pub fn basis(plan: Scenario, findings: Study) -> Text {
   trips = findings.present.periods.sum(period => period.total.everyone().trips)
   days = plan.traffic.days.with_noun("simulated day", "simulated days")
-  "{trips.with_noun("driver", "drivers")} over {days} of {plan.traffic.minutes} min, "
+  scope = if plan.has_periods() { " in each period" } else { "" }
+  "{trips.with_noun("driver", "drivers")} over {days} of {plan.traffic.minutes} min{scope}, "
     + "the same in every comparison"
 }
 
@@ -33,9 +55,15 @@ pub fn verdict(plan: Scenario, findings: Study) -> Text {
     return "No arrangement that was tried improves on the present road."
   }
 
-  saved = findings.seconds_saved(best, 0)
-  saving = if saved.round_to(1) > 0.0 { seconds(saved) } else { "under 0.1 s" }
-  "Best tried: {site_names(plan, best)}. It saves {saving} a trip, "
+  saved = saving(plan, findings, best)
+  amount = if saved.round_to(1) > 0.0 {
+    saving_words(plan, saved)
+  } else {
+    "under {saving_words(plan, 0.1)}"
+  }
+
+  span = if plan.has_periods() { "year" } else { "trip" }
+  "Best tried: {site_names(plan, best)}. It saves {amount} a {span}, "
     + "and beats the present road on {days_better(best, findings.present)}."
 }
 
@@ -62,11 +90,11 @@ fn row(name: Str, total: Tally) -> List<Text> {
   ]
 }
 
-fn ranking(plan: Scenario, findings: Study) -> Text {
+fn trip_table(plan: Scenario, findings: Study) -> Text {
   var rows: List<List<Text>> = [
     ["", "Lost per", "Lost by", "Lost by", "Queuing", "Longest"],
     ["New pullouts", "trip", "cars", "others", "per trip", "queue", "Overtakes", "Stops"],
-    row("None (the present road)", findings.present.periods[0].total),
+    row(present_name, findings.present.periods[0].total),
   ]
 
   for trial in findings.tried {
@@ -76,10 +104,33 @@ fn ranking(plan: Scenario, findings: Study) -> Text {
   unicode.format_table(rows, [:left, :right, :right, :right, :right, :right, :right, :right])
 }
 
+fn yearly_row(plan: Scenario, findings: Study, name: Str, trial: Trial) -> List<Text> {
+  [name, hours(yearly_hours(plan, trial.loss())), hours(saving(plan, findings, trial))]
+}
+
+fn yearly_table(plan: Scenario, findings: Study) -> Text {
+  var rows: List<List<Text>> = [
+    ["New pullouts", "Lost a year", "Saved a year"],
+    yearly_row(plan, findings, present_name, findings.present),
+  ]
+
+  for trial in findings.tried {
+    rows.push(yearly_row(plan, findings, site_names(plan, trial), trial))
+  }
+
+  unicode.format_table(rows, [:left, :right, :right])
+}
+
 pub fn summary(plan: Scenario, findings: Study) -> Text {
   name = replace_control_chars(plan.name)
   var text = "{name}, {kilometres(plan.length_m())}\n{basis(plan, findings)}\n\n"
-  text.add("{ranking(plan, findings)}\n{replace_control_chars(verdict(plan, findings))}\n")
+  ranking = if plan.has_periods() {
+    yearly_table(plan, findings)
+  } else {
+    trip_table(plan, findings)
+  }
+
+  text.add("{ranking}\n{replace_control_chars(verdict(plan, findings))}\n")
 
   // This shows whether first place is clear, or could be down to the luck of the traffic.
   if findings.helps(findings.best()) and findings.tried.get(1) is some(next) {

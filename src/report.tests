@@ -1,4 +1,4 @@
-import ./samples
+import ./samples { with_periods, yearly_trial }
 import ./study { Outcome }
 import ./tally { Loss }
 
@@ -90,4 +90,51 @@ test "each figure is in its own column, averaged over the drivers that it's abou
   }
 
   expect row("Barn", total) == ["Barn", "8.6 s", "10.0 s", "3.0 s", "22.5 s", "5", "7", "3"]
+}
+
+test "the yearly ranking gives hours lost and saved, and never minus nothing" {
+  plan = with_periods([("Fair", 1), ("Summer", 1000)])
+  findings = Study {
+    present: yearly_trial(plan, [], [7200, 7200]),
+    tried: [
+      yearly_trial(plan, [0], [1800, 3600]),
+      yearly_trial(plan, [1], [7201, 7200]),
+      yearly_trial(plan, [2], [0, 7272]),
+    ],
+  }
+
+  expect summary(plan, findings).lines()[1..11] == [
+    "20 drivers over 1 simulated day of 60 min in each period, the same in every comparison",
+    "",
+    "New pullouts             Lost a year  Saved a year",
+    "None (the present road)     1001.0 h         0.0 h",
+    "Barn                         500.3 h       500.8 h",
+    "Ford                        1001.0 h         0.0 h",
+    "Gate                        1010.0 h        -9.0 h",
+    "",
+    "Best tried: Barn. It saves 500.8 h a year, and beats the present road on 1 of 1 day.",
+    "It beats the runner-up, Ford, on 1 of 1 day.",
+  ]
+}
+
+test "one tick over the year helps, and gains that are exactly cancelled don't" {
+  plan = with_periods([("Fair", 1), ("Summer", 1000)])
+  (at_the_fair, words) = each(
+    (999, "Best tried: Barn. It saves under 0.1 h a year, "),
+    (1000, "No arrangement"),
+    (1001, "No arrangement"),
+  )
+
+  findings = Study {
+    present: yearly_trial(plan, [], [0, 7]),
+    tried: [yearly_trial(plan, [0], [at_the_fair, 6])],
+  }
+
+  expect verdict(plan, findings).starts_with(words)
+}
+
+test "a runner-up can tie over the year, and in no period" {
+  plan = with_periods([("Spring", 3), ("Summer", 7)])
+  expect runner_up(plan, yearly_trial(plan, [0], [7, 0]), yearly_trial(plan, [1], [0, 3]))
+    == "It ties with the runner-up, Ford."
 }

@@ -2,7 +2,11 @@
 import random
 import ./drivers { Driver }
 import ./road { Road }
-import ./scenario { Direction, Flow, GapRange, QueueRange, Scenario, Section, Site, Traffic }
+import ./scenario {
+  Direction, Flow, GapRange, Period, QueueRange, Scenario, Section, Site, Traffic,
+}
+import ./study { Outcome, Trial }
+import ./tally { Loss, Tally }
 import ./units { metre, second }
 import ./vehicles { Kind }
 
@@ -20,6 +24,23 @@ pub fn larch_pass(minutes: Int = 10, days: Int = 1) -> Scenario {
 // The example with periods, where visitors drive up in the morning and down in the evening.
 pub fn mill_hill() -> Scenario {
   scenario.parse(yearly_source) catch e { panic("{e.message}") }
+}
+
+// That road with periods of these names and hours, each simulated for one hour. So 7,200 ticks lost
+// in a period come to its hours a year.
+pub fn with_periods(periods: [(Str, Int)]) -> Scenario {
+  listed = periods.map(((name, hours_a_year)) => Period { name, hours_a_year })
+  Scenario { ..mill_hill(), traffic: Traffic { periods: listed, minutes: 60, days: 1 } }
+}
+
+// Made-up results for one day of each period, on which ten cars lose these ticks between them.
+pub fn yearly_trial(plan: Scenario, built: [Int], lost_ticks: [Int]) -> Trial {
+  periods = List.filled_by(lost_ticks.size, index => {
+    total = Tally { cars: Loss { trips: 10, ticks: lost_ticks[index] } }
+    Outcome { hours_a_year: plan.periods()[index].hours_a_year, days: [total], total }
+  })
+
+  Trial { built, periods }
 }
 
 // A road with no traffic and no sites, and a limit of 80 km/h.

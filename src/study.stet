@@ -125,6 +125,11 @@ pub fn Study.seconds_saved(self, trial: Trial, period: Int) -> F64 {
   before.everyone().seconds_each() - after.everyone().seconds_each()
 }
 
+// How much of one period's `loss` the best arrangement saves. It's negative if that's worse off.
+pub fn Study.gain_in(self, period: Int) -> i128 {
+  @present.periods[period].loss() - @best().periods[period].loss()
+}
+
 pub fn Study.helps(self, trial: Trial) -> Bool { trial.loss() < @present.loss() }
 
 fn Trial.loss_on(self, day: Int) -> i128 { @periods.sum(period => period.weigh(period.days[day])) }

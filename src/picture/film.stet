@@ -1,10 +1,11 @@
 // Chooses one slow vehicle's trip, and records the traffic around it on both versions of the road.
 // A frame is a tick, counted from when that vehicle arrives.
-import /src/drivers { Day }
+import /src/drivers { Day, Sample }
 import /src/lane { Whereabouts }
 import /src/scenario { Direction, Scenario }
 import /src/simulation { Simulation }
 import /src/stream { Stream }
+import /src/study { Study }
 import /src/units { second }
 import /src/vehicles { Kind }
 
@@ -32,6 +33,12 @@ pub type Status = driving(queue: Int) | aside | arrived
 pub data Reel { built: List<Int>, tracks: List<Track>, statuses: List<Status> }
 
 pub data Film { star: Star, frames: Int, present: Reel, best: Reel }
+
+// Of the periods where somebody arrives, this is the first where the best arrangement saves most.
+pub fn choose_period(year: [Sample], findings: Study) -> Int? {
+  periods = List.filled_by(year.size, index => index).filter(index => year[index].has_drivers())
+  periods.max_by(period => findings.gain_in(period))
+}
 
 data Audition { star: Star, new_stops: Int, holding_ticks: Int }
 

@@ -23,6 +23,20 @@ fn unhurried(kind: Kind) -> Day {
   Day { outbound: line, inbound: [] }
 }
 
+test "the film is of the first period that gains most, but never of one with no drivers" {
+  plan = samples.with_periods([("Night", 5000), ("Morning", 100), ("Evening", 300)])
+  busy = Sample { days: [camper_and_cars(2)] }
+  year = [Sample { days: [Day { outbound: [], inbound: [] }] }, busy, busy]
+  (morning, evening, chosen) = each((60, 90, 1), (70, 90, 1), (80, 90, 2), (140, 110, 2))
+  findings = Study {
+    present: samples.yearly_trial(plan, [], [0, 100, 100]),
+    tried: [samples.yearly_trial(plan, [0], [0, morning, evening])],
+  }
+
+  expect choose_period(year, findings) == chosen
+  expect choose_period(year[..1], findings) is none
+}
+
 test "the star has the middling queue of those who pull aside" {
   days = [6, 0, 1, 2, 4, 1].map(cars => camper_and_cars(cars))
   expect choose_star(climb_with_a_site(), days, [0])
