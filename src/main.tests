@@ -131,3 +131,207 @@ test "a road with no traffic is refused" with scenarios {
     }
   })
 }
+
+// The rest of these tests use Mill Hill, with a choice of these periods and sites.
+const going_up = `"outbound": { "cars": 350, "campers": 24 }, "inbound": { "cars": 60 }`
+
+const going_down =
+  `"outbound": { "cars": 60 }, "inbound": { "cars": 350, "campers": 20, "lorries": 10 }`
+
+const only_cars = `"outbound": { "cars": 900 }`
+
+const barn = `{ "name": "Barn", "at_m": 800, "direction": "outbound" }`
+const ford = `{ "name": "Ford", "at_m": 1500, "direction": "outbound" }`
+const gate = `{ "name": "Gate", "at_m": 1300, "direction": "inbound" }`
+const top = `{ "name": "Top", "at_m": 2000, "direction": "outbound" }`
+
+fn listing(periods: [(Str, Int, Str)]) -> Text {
+  items = periods.map(((name, hours, flows)) => {
+    rest = if flows.is_empty() { "" } else { ", {flows}" }
+    "\{ \"name\": \"{name}\", \"hours_a_year\": {hours}{rest} }"
+  })
+
+  "\"periods\": [{items.join(", ")}]"
+}
+
+// Saves road.json.
+fn describe_road(traffic: Str, sites: [Str], minutes: Int = 30) {
+  write_file(
+    "road.json",
+    """
+      \{
+        "name": "Mill Hill", "speed_limit_kmh": 80,
+        "road": [
+          \{ "length_m": 900, "grade_percent": 8, "sight_m": 200 },
+          \{ "length_m": 150, "grade_percent": 6, "turn_degrees": 150, "sight_m": 50 },
+          \{ "length_m": 1200, "grade_percent": 9, "turn_degrees": -40, "sight_m": 150 }
+        ],
+        "traffic": \{ "minutes": {minutes}, "days": 3, {traffic} },
+        "sites": [{sites.join(", ")}]
+      }
+      """,
+  )
+}
+
+fn describe_farming_year() {
+  harvest = `"outbound": { "cars": 200, "tractors": 10 }`
+  describe_road(
+    listing([("Harvest", 700, harvest), ("Night", 8000, ""), ("Festival", 60, only_cars)]),
+    [top],
+  )
+}
+
+// Checks that the command exits with 2 and writes nothing, and returns its message.
+fn refusal(options: Str = "") -> Text {
+  refused = run_command("road.json out.svg --events log.csv {options}".trim())
+  expect refused.exit_code == 2 and refused.stdout == ""
+  expect read_file("out.svg") is none and read_file("log.csv") is none
+  refused.stderr.trim().trim_prefix("pullouts: ")
+}
+
+test "the year's best needn't be each period's" with scenarios {
+  with_tool(() => {
+    describe_road(listing([("Morning", 400, going_up), ("Evening", 400, going_down)]), [
+      barn,
+      ford,
+      gate,
+    ])
+    stdout = """
+      Mill Hill, 2.25 km
+      1,259 drivers over 3 simulated days of 30 min in each period, the same in every comparison
+
+      New pullouts             Lost a year  Saved a year
+      None (the present road)     2727.8 h         0.0 h
+      Ford + Gate                 1962.6 h       765.2 h
+      Barn + Ford                 1974.9 h       752.9 h
+      Barn + Gate                 2031.6 h       696.2 h
+      Ford                        2206.7 h       521.1 h
+      Barn                        2275.7 h       452.0 h
+      Gate                        2483.6 h       244.1 h
+
+      Best tried: Ford + Gate. It saves 765.2 h a year, and beats the present road on 3 of 3 days.
+      It beats the runner-up, Barn + Ford, on 1 of 3 days.
+
+      Morning, 400 h a year
+                               Lost per  Lost by  Lost by   Queuing  Longest
+      New pullouts                 trip     cars   others  per trip    queue  Overtakes  Stops
+      None (the present road)    36.9 s   39.7 s    0.5 s    69.8 s       19          0      0
+      Ford + Gate                25.9 s   26.8 s   14.3 s    48.5 s       19          0     28
+      Barn + Ford                21.0 s   20.9 s   21.9 s    36.0 s       18          0     45
+
+      Evening, 400 h a year
+                               Lost per  Lost by  Lost by   Queuing  Longest
+      New pullouts                 trip     cars   others  per trip    queue  Overtakes  Stops
+      None (the present road)    21.4 s   22.7 s    2.6 s    50.3 s       23          0      0
+      Ford + Gate                16.1 s   16.2 s   14.5 s    34.8 s       14          0     23
+
+      """
+    expect run_command("road.json out.svg") == CommandResult { stdout }
+  })
+}
+
+test "a period that's worse off is named, and one with no drivers loses nothing" with scenarios {
+  with_tool(() => {
+    describe_farming_year()
+    stdout = """
+      Mill Hill, 2.25 km
+      1,604 drivers over 3 simulated days of 30 min in each period, the same in every comparison
+
+      New pullouts             Lost a year  Saved a year
+      None (the present road)     1964.1 h         0.0 h
+      Top                         1690.3 h       273.7 h
+
+      Best tried: Top. It saves 273.7 h a year, and beats the present road on 3 of 3 days.
+      It's worse than the present road in: Festival.
+
+      Harvest, 700 h a year
+                               Lost per  Lost by  Lost by   Queuing  Longest
+      New pullouts                 trip     cars   others  per trip    queue  Overtakes  Stops
+      None (the present road)    48.6 s   51.2 s    0.0 s    75.6 s       17          0      0
+      Top                        40.9 s   42.2 s   17.7 s    62.3 s       15          0     15
+
+      Night, 8000 h a year
+                               Lost per  Lost by  Lost by   Queuing  Longest
+      New pullouts                 trip     cars   others  per trip    queue  Overtakes  Stops
+      None (the present road)     0.0 s    0.0 s    0.0 s     0.0 s        0          0      0
+      Top                         0.0 s    0.0 s    0.0 s     0.0 s        0          0      0
+
+      Festival, 60 h a year
+                               Lost per  Lost by  Lost by   Queuing  Longest
+      New pullouts                 trip     cars   others  per trip    queue  Overtakes  Stops
+      None (the present road)     8.1 s    8.1 s    0.0 s    17.1 s        9          0      0
+      Top                         9.3 s    9.3 s    0.0 s    16.6 s        9          0     32
+
+      """
+    expect run_command("road.json out.svg") == CommandResult { stdout }
+  })
+}
+
+test "a site that helps in one period, but not over the year, isn't put forward" with scenarios {
+  with_tool(() => {
+    describe_road(listing([("Morning", 23, going_up), ("Commuters", 2000, only_cars)]), [top])
+    stdout = """
+      Mill Hill, 2.25 km
+      1,948 drivers over 3 simulated days of 30 min in each period, the same in every comparison
+
+      New pullouts             Lost a year  Saved a year
+      None (the present road)     4038.0 h         0.0 h
+      Top                         4604.7 h      -566.7 h
+
+      No arrangement that was tried improves on the present road.
+
+      Morning, 23 h a year
+                               Lost per  Lost by  Lost by   Queuing  Longest
+      New pullouts                 trip     cars   others  per trip    queue  Overtakes  Stops
+      None (the present road)    36.9 s   39.7 s    0.5 s    69.8 s       19          0      0
+      Top                        32.7 s   34.0 s   16.0 s    59.9 s       18          0     30
+
+      Commuters, 2000 h a year
+                               Lost per  Lost by  Lost by   Queuing  Longest
+      New pullouts                 trip     cars   others  per trip    queue  Overtakes  Stops
+      None (the present road)     8.1 s    8.1 s    0.0 s    17.1 s        9          0      0
+      Top                         9.3 s    9.3 s    0.0 s    16.6 s        9          0     32
+
+      """
+    expect run_command("road.json out.svg") == CommandResult { stdout }
+  })
+}
+
+test "without periods, the report is by the trip, and an unused pullout ties" with scenarios {
+  with_tool(() => {
+    describe_road(`"outbound": { "cars": 350, "campers": 24 }`, [barn, gate])
+    stdout = """
+      Mill Hill, 2.25 km
+      539 drivers over 3 simulated days of 30 min, the same in every comparison
+
+                               Lost per  Lost by  Lost by   Queuing  Longest
+      New pullouts                 trip     cars   others  per trip    queue  Overtakes  Stops
+      None (the present road)    43.5 s   47.4 s    0.5 s    82.3 s       19          0      0
+      Barn                       32.2 s   33.9 s   13.2 s    57.0 s       18          0     24
+      Barn + Gate                32.2 s   33.9 s   13.2 s    57.0 s       18          0     24
+      Gate                       43.5 s   47.4 s    0.5 s    82.3 s       19          0      0
+
+      Best tried: Barn. It saves 11.3 s a trip, and beats the present road on 3 of 3 days.
+      It ties with the runner-up, Barn + Gate.
+
+      """
+    expect run_command("road.json out.svg") == CommandResult { stdout }
+  })
+}
+
+test "periods that make no sense are refused, and nothing is written" with scenarios {
+  with_tool(() => {
+    sites = [barn, ford, gate]
+    describe_road(listing([("Morning", 4381, going_up), ("Evening", 4380, going_down)]), sites)
+    expect refusal() == "the periods total 8761 hours, but a year has 8760"
+
+    describe_road(`"inbound": {}, ` + listing([("Morning", 400, going_up)]), sites)
+    expect refusal() == "traffic can't have periods beside outbound or inbound"
+
+    describe_road(listing([]), sites)
+    expect refusal() == "periods needs at least one period"
+
+    describe_road(listing([("Night", 10, ""), ("Dawn", 10, `"inbound": { "cars": 0.001 }`)]), sites)
+    expect refusal() == "no vehicle ever arrives: give more traffic, minutes or days"
+  })
+}

@@ -67,6 +67,19 @@ pub fn verdict(plan: Scenario, findings: Study) -> Text {
     + "and beats the present road on {days_better(best, findings.present)}."
 }
 
+// The line that goes with the verdict, if it names a best that's worse in some periods.
+pub fn warning(plan: Scenario, findings: Study) -> Text? {
+  if not findings.helps(findings.best()) { return none }
+
+  var names = List<Text>()
+  for index, period in plan.periods() {
+    if findings.gain_in(index) < 0 { names.push(period.name) }
+  }
+
+  if names.is_empty() { return none }
+  "It's worse than the present road in: {names.join(", ")}."
+}
+
 fn days_better(trial: Trial, other: Trial) -> Text {
   "{trial.days_better_than(other)} of {trial.day_count().with_noun("day", "days")}"
 }
@@ -90,18 +103,27 @@ fn row(name: Str, total: Tally) -> List<Text> {
   ]
 }
 
-fn trip_table(plan: Scenario, findings: Study) -> Text {
+// One period's figures, for the present road and then for each of `trials`.
+fn trip_table(plan: Scenario, present: Trial, trials: [Trial], period: Int) -> Text {
   var rows: List<List<Text>> = [
     ["", "Lost per", "Lost by", "Lost by", "Queuing", "Longest"],
     ["New pullouts", "trip", "cars", "others", "per trip", "queue", "Overtakes", "Stops"],
-    row(present_name, findings.present.periods[0].total),
+    row(present_name, present.periods[period].total),
   ]
 
-  for trial in findings.tried {
-    rows.push(row(site_names(plan, trial), trial.periods[0].total))
+  for trial in trials {
+    rows.push(row(site_names(plan, trial), trial.periods[period].total))
   }
 
   unicode.format_table(rows, [:left, :right, :right, :right, :right, :right, :right, :right])
+}
+
+// The year's best, and then this period's own best if that's another.
+fn contenders(findings: Study, period: Int) -> List<Trial> {
+  rank = findings.tried.find_min_by(trial => trial.periods[period].loss())
+    else panic("there's always a candidate")
+
+  if rank == 0 { [findings.best()] } else { [findings.best(), findings.tried[rank]] }
 }
 
 fn yearly_row(plan: Scenario, findings: Study, name: Str, trial: Trial) -> List<Text> {
@@ -127,7 +149,7 @@ pub fn summary(plan: Scenario, findings: Study) -> Text {
   ranking = if plan.has_periods() {
     yearly_table(plan, findings)
   } else {
-    trip_table(plan, findings)
+    trip_table(plan, findings.present, findings.tried, 0)
   }
 
   text.add("{ranking}\n{replace_control_chars(verdict(plan, findings))}\n")
@@ -135,6 +157,12 @@ pub fn summary(plan: Scenario, findings: Study) -> Text {
   // This shows whether first place is clear, or could be down to the luck of the traffic.
   if findings.helps(findings.best()) and findings.tried.get(1) is some(next) {
     text.add("{replace_control_chars(runner_up(plan, findings.best(), next))}\n")
+  }
+
+  if warning(plan, findings) is some(line) { text.add("{replace_control_chars(line)}\n") }
+  for index, period in plan.periods() {
+    text.add("\n{replace_control_chars(period.name)}, {period.hours_a_year} h a year\n")
+    text.add(trip_table(plan, findings.present, contenders(findings, index), index))
   }
 
   text

@@ -138,3 +138,42 @@ test "a runner-up can tie over the year, and in no period" {
   expect runner_up(plan, yearly_trial(plan, [0], [7, 0]), yearly_trial(plan, [1], [0, 3]))
     == "It ties with the runner-up, Ford."
 }
+
+test "the periods that are worse off follow the runner-up, in order, if a best is named" {
+  plan = with_periods([("Winter", 1), ("Summer", 1), ("Night", 1), ("Festival", 1)])
+  present = yearly_trial(plan, [], [50, 50, 50, 50])
+  next = yearly_trial(plan, [1], [51, 40, 50, 59])
+  findings = Study { present, tried: [yearly_trial(plan, [0], [51, 39, 50, 59]), next] }
+  expect summary(plan, findings).lines()[9..13] == [
+    "It beats the runner-up, Ford, on 1 of 1 day.",
+    "It's worse than the present road in: Winter, Festival.",
+    "",
+    "Winter, 1 h a year",
+  ]
+  expect not summary(plan, Study { present, tried: [next] }).contains("worse")
+}
+
+test "a period's table adds the highest ranked of those that lose least there, if that's less" {
+  plan = with_periods([("Summer", 1000), ("Fair", 1)])
+  lost = [each(1..4), each(1..4), each(1..4)]
+  findings = Study {
+    present: yearly_trial(plan, [], [9, each(0, 9)]),
+    tried: List.filled_by(3, site => yearly_trial(plan, [site], [site, lost[site]])),
+  }
+
+  var expected: List<Int> = [0]
+  if lost[1] < lost[0] and lost[1] <= lost[2] { expected.push(1) }
+  if lost[2] < lost[0] and lost[2] < lost[1] { expected.push(2) }
+  expect contenders(findings, 1).map(each => each.built[0]) == expected
+}
+
+test "a period's name can't add a line to the summary, or send codes to the terminal" {
+  summaries = ["Fair", "Fair\n\u{1b}[2J"].map(name => {
+    plan = with_periods([("Summer", 1000), (name, 1)])
+    present = yearly_trial(plan, [], [9, 0])
+    summary(plan, Study { present, tried: [yearly_trial(plan, [0], [0, 9])] })
+  })
+
+  expect summaries[1].contains("worse") and summaries[1].lines().size == summaries[0].lines().size
+  expect not summaries[1].contains("\u{1b}")
+}
