@@ -1,6 +1,6 @@
 // The record of every trip, as a spreadsheet, for anyone who wants to check the findings.
 import csv
-import ./drivers { Day }
+import ./drivers { Day, Sample }
 import ./lane { Action }
 import ./scenario { Direction, Scenario }
 import ./simulation
@@ -23,18 +23,36 @@ fn describe(plan: Scenario, action: Action, arrival: Int) -> (Text, Text) {
   }
 }
 
-// Every day's events on the present road, and then with the `best` sites built.
-pub fn to_csv(plan: Scenario, days: [Day], best: [Int]) -> Text {
+// For each period, every day's events on the present road, and then with the `best` sites built.
+pub fn to_csv(plan: Scenario, year: [Sample], best: [Int]) -> Text {
   var sheet = csv.Writer.for_people(',')
-  sheet.write_row([
-    "road", "day", "direction", "time_s", "vehicle", "kind", "driven_m", "event", "detail",
+  add_row(edit sheet, plan, [
+    "period", "road", "day", "direction", "time_s", "vehicle", "kind", "driven_m", "event",
+    "detail",
   ])
-  add_road(edit sheet, "present", plan, days, [])
-  add_road(edit sheet, "best", plan, days, best)
+
+  for index, sample in year {
+    period = if plan.has_periods() { plan.periods()[index].name } else { "" }
+    add_road(edit sheet, period, "present", plan, sample.days, [])
+    add_road(edit sheet, period, "best", plan, sample.days, best)
+  }
+
   sheet.take_text()
 }
 
-fn add_road(edit sheet: csv.Writer, name: Str, plan: Scenario, days: [Day], built: [Int]) {
+// The first column is only there if the description has periods.
+fn add_row(edit sheet: csv.Writer, plan: Scenario, cells: [Text]) {
+  sheet.write_row(if plan.has_periods() { cells } else { cells[1..] })
+}
+
+fn add_road(
+  edit sheet: csv.Writer,
+  period: Str,
+  name: Str,
+  plan: Scenario,
+  days: [Day],
+  built: [Int],
+) {
   for index, day in days {
     finished = simulation.run(plan, day, built)
     for direction in Direction.all {
@@ -42,7 +60,8 @@ fn add_road(edit sheet: csv.Writer, name: Str, plan: Scenario, days: [Day], buil
       for event in traffic.lane.events {
         driver = traffic.drivers[event.vehicle]
         (what, detail) = describe(plan, event.action, driver.arrival)
-        sheet.write_row([
+        add_row(edit sheet, plan, [
+          period,
           name,
           "{index + 1}",
           direction.name,

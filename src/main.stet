@@ -61,7 +61,7 @@ fn run(options: Options) {
   save(options.picture, poster.draw(plan, findings, footage, options.speed).xml())
   if options.events is some(events) {
     keep_apart("--events", events, options.picture)  // This can only tell once the picture exists.
-    save(events, event_log.to_csv(plan, days, best))
+    save(events, event_log.to_csv(plan, year, best))
   }
 
   summary = report.summary(plan, findings)

@@ -335,3 +335,30 @@ test "periods that make no sense are refused, and nothing is written" with scena
     expect refusal() == "no vehicle ever arrives: give more traffic, minutes or days"
   })
 }
+
+test "each period has the figures and the record that it has alone, in any order" with scenarios {
+  var periods = [("Up, early", 300, going_up), ("Down", 20, going_down), ("Rush", 5, only_cars)]
+  if each(false, true) { periods.reverse() }
+  with_tool(() => {
+    arguments = "road.json out.svg --events log.csv"
+    var tables = ""
+    var record = "period,road,day,direction,time_s,vehicle,kind,driven_m,event,detail\r\n"
+    for (name, hours, flows) in periods {
+      describe_road(flows, [ford], minutes: 8)
+      alone = run_command(arguments).stdout.lines()[3..7]
+      tables.add("\n{name}, {hours} h a year\n{alone.join("\n")}\n")
+
+      cell = if name.has(',') { "\"{name}\"" } else { "{name}" }
+      saved = read_file("log.csv") else panic("not saved")
+      for line in saved.lines()[1..] { record.add("{cell},{line}\r\n") }
+    }
+
+    describe_road(
+      listing([("Night", 8000, ""), periods[0], periods[1], periods[2]]),
+      [ford],
+      minutes: 8,
+    )
+    expect run_command(arguments).stdout.ends_with(tables)
+    expect read_file("log.csv") == record and record.contains("pulls aside")
+  })
+}
