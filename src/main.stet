@@ -2,12 +2,12 @@
 import cli
 import io
 import system
-import ./drivers
+import ./drivers { Sample }
 import ./event_log
 import ./picture/film
 import ./picture/poster
 import ./report
-import ./scenario
+import ./scenario { Scenario }
 import ./study
 
 type PlaybackSpeed = F64 where 0.1 <= it <= 1000.0, "must be 0.1 to 1000"
@@ -19,10 +19,11 @@ data Options {
   pullouts: scenario.Count = 2,  // build at most N new pullouts
   speed: PlaybackSpeed = 8.0,    // play N times faster than life
   events: cli.File?,             // save every arrival, overtake and stop here, as CSV
+  period: Text?,                 // film this period, in place of the one that gains most
 }
 
 Options is cli.Cli {
-  road as "ROAD", picture as "PICTURE", pullouts as "-n --pullouts"
+  road as "ROAD", picture as "PICTURE", pullouts as "-n --pullouts", period as "--period NAME"
 }
 
 // The ways that a run can fail. Each one holds the message for the user.
@@ -43,6 +44,18 @@ fn save(file: cli.File, contents: Str) {
   io.save_or_print(file.path(), add => add(contents)) catch e { fail Failure.write_failed("{e}") }
 }
 
+// The period that --period names, which has to have someone to film.
+fn find_period(plan: Scenario, year: [Sample], name: Str) -> Int {
+  index = plan.periods().find_where(period => period.name == name)
+    else fail Failure.bad_input("there's no period named {name}")
+
+  if not year[index].has_drivers() {
+    fail Failure.bad_input("no vehicle arrives in {name}, so it can't be filmed")
+  }
+
+  index
+}
+
 fn run(options: Options) {
   source = io.read(options.road.path()) catch e { fail Failure.bad_input("{e}") }
   plan = scenario.parse(source) catch e { fail Failure.bad_input(e.message) }
@@ -50,15 +63,17 @@ fn run(options: Options) {
   if options.events is some(events) { keep_apart("--events", events, options.road) }
 
   year = drivers.draw_year(plan)
+  asked_for = options.period.map(name => find_period(plan, year, name))
   findings = study.compare(plan, year, options.pullouts)
   best = findings.best().built
-  period = film.choose_period(year, findings)
+  period = asked_for
+    else film.choose_period(year, findings)
     else fail Failure.bad_input("no vehicle ever arrives: give more traffic, minutes or days")
 
   days = year[period].days
   star = film.choose_star(plan, days, best) else panic("somebody arrives in that period")
   footage = film.shoot(plan, days[star.day], star, best)
-  save(options.picture, poster.draw(plan, findings, footage, options.speed).xml())
+  save(options.picture, poster.draw(plan, findings, period, footage, options.speed).xml())
   if options.events is some(events) {
     keep_apart("--events", events, options.picture)  // This can only tell once the picture exists.
     save(events, event_log.to_csv(plan, year, best))

@@ -362,3 +362,78 @@ test "each period has the figures and the record that it has alone, in any order
     expect read_file("log.csv") == record and record.contains("pulls aside")
   })
 }
+
+test "--period changes the film, and neither the report nor the record" with scenarios {
+  with_tool(() => {
+    describe_road(listing([("Evening", 2000, going_down), ("Morning", 100, going_up)]), [
+      barn,
+      ford,
+      gate,
+    ])
+    stdout = """
+      Mill Hill, 2.25 km
+      1,259 drivers over 3 simulated days of 30 min in each period, the same in every comparison
+
+      New pullouts             Lost a year  Saved a year
+      None (the present road)     5362.3 h         0.0 h
+      Gate                        4141.5 h      1220.7 h
+      Ford                        5232.0 h       130.3 h
+      Barn                        5249.3 h       113.0 h
+
+      Best tried: Gate. It saves 1220.7 h a year, and beats the present road on 3 of 3 days.
+      It beats the runner-up, Ford, on 3 of 3 days.
+
+      Evening, 2000 h a year
+                               Lost per  Lost by  Lost by   Queuing  Longest
+      New pullouts                 trip     cars   others  per trip    queue  Overtakes  Stops
+      None (the present road)    21.4 s   22.7 s    2.6 s    50.3 s       23          0      0
+      Gate                       16.1 s   16.2 s   14.5 s    34.8 s       14          0     23
+
+      Morning, 100 h a year
+                               Lost per  Lost by  Lost by   Queuing  Longest
+      New pullouts                 trip     cars   others  per trip    queue  Overtakes  Stops
+      None (the present road)    36.9 s   39.7 s    0.5 s    69.8 s       19          0      0
+      Gate                       36.9 s   39.7 s    0.5 s    69.8 s       19          0      0
+      Ford                       25.9 s   26.8 s   14.3 s    48.5 s       19          0     28
+
+      """
+    expect run_command("road.json a.svg -n 1 --events a.csv") == CommandResult { stdout }
+    expect run_command("road.json b.svg -n 1 --period Morning --events b.csv")
+      == CommandResult { stdout }
+    expect read_file("a.csv") is some(record) and read_file("b.csv") == record
+    expect read_file("a.svg")?.contains("With a pullout at Gate — Evening") == true
+    expect read_file("b.svg")?.contains("With a pullout at Gate — Morning") == true
+  })
+}
+
+test "the film shows the traffic of the period that it names, past the year's best" with scenarios {
+  name = each("Morning", "Evening")
+  with_tool(() => {
+    var plan = samples.mill_hill()
+    plan.traffic.minutes = 8
+    write_file("road.json", json.encode(plan))
+    printed = run_command("road.json out.svg -n 1 --period {name}").stdout
+    picture = read_file("out.svg") else panic("not saved")
+    expect picture.contains("The present road — {name}") and picture.contains("(green) — {name}")
+
+    [site] = audience.watch(plan, picture, 8.0) else panic("not one pullout")
+    expect printed.contains("Best tried: {plan.sites[site].name}. ")
+  })
+}
+
+test "--period has to name a period where somebody arrives" with scenarios {
+  with_tool(() => {
+    describe_farming_year()
+    expect refusal("--period Night") == "no vehicle arrives in Night, so it can't be filmed"
+    expect refusal("--period harvest") == "there's no period named harvest"
+
+    describe_road(
+      listing([("Morning", 10, going_up), ("Dawn", 10, `"inbound": { "cars": 0.001 }`)]),
+      [top],
+    )
+    expect refusal("--period Dawn") == "no vehicle arrives in Dawn, so it can't be filmed"
+
+    describe_road(going_up, [top])
+    expect refusal("--period Morning") == "there's no period named Morning"
+  })
+}

@@ -12,6 +12,11 @@ pub fn site_names(plan: Scenario, trial: Trial) -> Text {
   trial.built.map(index => plan.sites[index].name).join(" + ")
 }
 
+// A title for something that shows just this period.
+pub fn in_period(plan: Scenario, period: Int, title: Str) -> Text {
+  if plan.has_periods() { "{title} — {plan.periods()[period].name}" } else { title }
+}
+
 // Rounding first keeps a tiny negative amount from being "-0.0".
 pub fn seconds(amount: F64) -> Text { "{amount.round_to(1).to_fixed(1)} s" }
 

@@ -1,5 +1,5 @@
 // Watches the finished picture frame by frame, and compares each side with the day that the caption
-// names, driven again on the road that the side's heading names.
+// names, driven again on the road and in the period that the side's heading names.
 import /src/drivers
 import /src/scenario { Direction, Scenario }
 import /src/simulation { Simulation }
@@ -39,9 +39,27 @@ fn read_caption(plan: Scenario, marks: [Mark]) -> Followed {
   Followed { day: numbers[0] - 1, direction, vehicle: numbers[1] }
 }
 
+// A side's heading names its road, and then any period.
+fn split_heading(side: [Mark]) -> (Text, Text?) {
+  map = side.first_where(mark => mark.has("href", "#map")) else panic("no map")
+  [heading] =
+    texts(side.filter(mark => 0.0 < map.window.y - mark.point.y < 42.0)) else panic("no heading")
+
+  (road, period) = heading.cut_text(" — ")
+  (road, period)
+}
+
+// The description, with the period that a side's heading names as its only traffic.
+fn read_period(plan: Scenario, side: [Mark]) -> Scenario {
+  name = split_heading(side).1 else return plan
+  plan.during(
+    plan.periods().first_where(period => period.name == name) else panic("no such period")
+  )
+}
+
 // The sites that a side's heading says are built.
 fn read_heading(plan: Scenario, side: [Mark]) -> List<Int> {
-  [heading] = texts(side.filter(mark => 100.0 < mark.point.y < 142.0)) else panic("no heading")
+  (heading, _) = split_heading(side)
   if heading == "The present road" { return [] }
 
   names = (heading.cut_text(" at ").1 else "").split_text(" + ")
@@ -62,7 +80,10 @@ pub fn watch(plan: Scenario, picture: Str, speed: F64) -> List<Int> {
   built = [false, true].map(is_right => read_heading(plan, on_side(drawing.marks(), is_right)))
   expect built[0].is_empty()
 
-  day = drivers.draw_days(plan)[followed.day]
+  filmed = [false, true].map(is_right => read_period(plan, on_side(drawing.marks(), is_right)))
+  expect filmed[0] == filmed[1]
+
+  day = drivers.draw_days(filmed[0])[followed.day]
   var roads = built.map(sites => Simulation(plan, day, sites))
   driver = roads[0].stream(followed.direction).drivers[followed.vehicle]
   expect texts(drawing.marks())[0].starts_with("Behind the {driver.kind}")

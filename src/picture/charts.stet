@@ -1,6 +1,6 @@
 // The figures under the film. They cover every simulated day, and not just the trip that's shown.
 import markup
-import /src/report { seconds }
+import /src/report { saving, saving_words, seconds }
 import /src/scenario { Scenario }
 import /src/study { Study }
 import /src/tally { Tally }
@@ -15,16 +15,18 @@ const spacing = 525.5
 const padding = 16.0
 const ranking_rows = 6
 
-pub fn draw(plan: Scenario, way: Route, findings: Study) -> List<Html> {
+// The first chart is of one period, and the others are of the whole year.
+pub fn draw(plan: Scenario, way: Route, findings: Study, period: Int) -> List<Html> {
   tried = findings.tried.size.with_noun("arrangement", "arrangements")
+  saved = if plan.has_periods() { "Hours saved a year" } else { "Time saved per trip" }
   [
     card(
       0,
-      "Now (red) and with pullouts (green)",
-      figures(findings.present.periods[0].total, findings.best().periods[0].total),
+      report.in_period(plan, period, "Now (red) and with pullouts (green)"),
+      figures(findings.present.periods[period].total, findings.best().periods[period].total),
     ),
-    card(1, "Time saved per trip by each site alone", profile(plan, way, findings)),
-    card(2, "Time saved per trip: best of {tried}", ranking(plan, findings)),
+    card(1, "{saved} by each site alone", profile(plan, way, findings)),
+    card(2, "{saved}: best of {tried}", ranking(plan, findings)),
   ]
 }
 
@@ -113,7 +115,7 @@ fn profile(plan: Scenario, way: Route, findings: Study) -> Html {
       "<circle transform='translate({anchor.svg()})' r='6' fill='{colour}' stroke='#fff'/>"
     )
     names.push(Label {
-      text: "{site.name}: {seconds(findings.seconds_saved(trial, 0))}",
+      text: "{site.name}: {saving_words(plan, saving(plan, findings, trial))}",
       anchor,
       colour,
       is_bold,
@@ -143,15 +145,16 @@ fn profile_point(way: Route, at_m: F64) -> Point {
 }
 
 fn ranking(plan: Scenario, findings: Study) -> Html {
-  most = findings.seconds_saved(findings.best(), 0)
+  most = saving(plan, findings, findings.best())
+  room = if plan.has_periods() { 140.0 } else { 170.0 }  // A year's hours have more digits.
   var rows = List<Html>()
   for index, trial in findings.tried.first_items(ranking_rows) {
-    saved = findings.seconds_saved(trial, 0)
+    saved = saving(plan, findings, trial)
     colour = if index == 0 { new_colour } else { faint_ink }
     rows.push("""
       <g transform="translate({padding} {66 + 34 * index})">
         {fitted(report.site_names(plan, trial), 15.0, 240.0)}
-        <g transform="translate(240)">{bar(saved, most, 170.0, colour, seconds(saved))}</g>
+        <g transform="translate(240)">{bar(saved, most, room, colour, saving_words(plan, saved))}</g>
       </g>
       """)
   }

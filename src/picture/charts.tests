@@ -1,4 +1,4 @@
-import /src/samples
+import /src/samples { with_periods, yearly_trial }
 import /src/study { Outcome, Trial }
 import /src/tally { Loss }
 import ./overview
@@ -16,7 +16,6 @@ fn trial(built: [Int], car: Int, slow: Int, queuing: Int, longest_queue: Int) ->
   Trial { built, periods: [Outcome { hours_a_year: 1, days: [total], total }] }
 }
 
-// Everything on one card, from the top down.
 fn card_marks(column: Int) -> List<Mark> {
   plan = samples.larch_pass()
   findings = Study {
@@ -24,7 +23,12 @@ fn card_marks(column: Int) -> List<Mark> {
     tried: [trial([0, 2], 10, 25, 60, 4), trial([2], 30, 20, 70, 8), trial([0], 40, 10, 90, 11)],
   }
 
-  charts: Html = "<svg>{draw(plan, overview.fit_route(plan), findings)}</svg>"
+  marks_on(column, plan, findings, 0)
+}
+
+// Everything on one card, from the top down.
+fn marks_on(column: Int, plan: Scenario, findings: Study, period: Int) -> List<Mark> {
+  charts: Html = "<svg>{draw(plan, overview.fit_route(plan), findings, period)}</svg>"
   marks = Drawing(charts.xml()).marks()
   marks
     .filter(mark => (mark.point.x / spacing).floor() == F64(column))
@@ -89,4 +93,22 @@ test "the ranking gives each arrangement's saving, and no bar for a loss" {
     "-1.0 s",
   ]
   expect bar_lengths(marks) == [170.0, 42.5, 0.0]
+}
+
+test "with periods, the first chart is of the one that it names, and the others are of the year" {
+  plan = with_periods([("Morning", 100), ("Evening", 1000)])
+  findings = Study {
+    present: yearly_trial(plan, [], [7200, 1440]),
+    tried: [yearly_trial(plan, [2], [7200, 720]), yearly_trial(plan, [0], [3600, 1440])],
+  }
+
+  [now, sites, ranked] =
+    [0, 1, 2].map(column => marks_on(column, plan, findings, 1)) else panic("three cards")
+  expect words(now)[0] == "Now (red) and with pullouts (green) — Evening"
+  expect words(now)[4..7] == ["red 72.0 s", "Time lost, per car", "green 36.0 s"]
+  expect words(sites)[..3]
+    == ["Hours saved a year by each site alone", "green Gate: 100.0 h", "Barn: 50.0 h"]
+  expect words(ranked)
+    == ["Hours saved a year: best of 2 arrangements", "Gate", "green 100.0 h", "Barn", "50.0 h"]
+  expect bar_lengths(ranked) == [140.0, 70.0]
 }

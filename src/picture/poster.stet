@@ -19,8 +19,8 @@ const margin = 24.0
 const panel_top = 100.0
 const heading_height = 42.0
 
-// `speed` is how many times faster than life the film plays.
-pub fn draw(plan: Scenario, findings: Study, footage: Film, speed: F64) -> Html {
+// `footage` is from `period`, and plays `speed` times faster than life.
+pub fn draw(plan: Scenario, findings: Study, period: Int, footage: Film, speed: F64) -> Html {
   way = overview.fit_route(plan)
   view = CloseUp(plan, footage.star)
   timeline = Timeline {
@@ -44,18 +44,18 @@ pub fn draw(plan: Scenario, findings: Study, footage: Film, speed: F64) -> Html 
     <g transform="translate({margin} 48)" font-weight="bold">{fitted(title, 32.0, full_width)}</g>
     <g transform="translate({margin} 81)">{fitted(verdict, 21.0, full_width)}</g>
     <g transform="translate({margin} {panel_top})">
-      {heading("The present road", look.present_colour)}
+      {heading(report.in_period(plan, period, "The present road"), look.present_colour)}
       {panel(plan, way, view, footage.present, timeline)}
     </g>
     <g transform="translate({width - margin - panel_width} {panel_top})">
-      {heading(proposal, look.new_colour)}
+      {heading(report.in_period(plan, period, proposal), look.new_colour)}
       {panel(plan, way, view, footage.best, timeline)}
     </g>
     <g transform="translate({margin} 682)">{legend()}</g>
     <g transform="translate({width - margin} 682)" text-anchor="end" fill="{faint_ink}">
       {fitted(caption(plan, footage, speed), 15.0, 870.0)}
     </g>
-    <g transform="translate({margin} 702)">{charts.draw(plan, way, findings)}</g>
+    <g transform="translate({margin} 702)">{charts.draw(plan, way, findings, period)}</g>
     <text x="{margin}" y="984" fill="{faint_ink}">The figures cover {report.basis(plan, findings)}.
       Time is lost against the same trip on an empty road. This is a model, not a survey.</text>
     </svg>

@@ -12,7 +12,7 @@ test "both sides show the traffic that was simulated" {
   findings = study.compare(plan, [Sample { days }], 1)
   best = findings.best()
   star = film.choose_star(plan, days, best.built) else panic("no traffic")
-  picture = draw(plan, findings, film.shoot(plan, days[star.day], star, best.built), 8.0)
+  picture = draw(plan, findings, 0, film.shoot(plan, days[star.day], star, best.built), 8.0)
   expect audience.watch(plan, picture.xml(), 8.0) == best.built
 }
 
@@ -22,7 +22,8 @@ test "a viewer that can't animate shows the queue, the verdict and what the colo
   day = Day { outbound: samples.convoy(plan, [:camper, :car, :car]), inbound: [] }
   findings = study.compare(plan, [Sample { days: [day] }], 1)
   footage = film.shoot(plan, day, film.choose_star(plan, [day], [0]) else panic("no star"), [0])
-  marks = Drawing(draw(plan, findings, footage, 8.0).xml()).marks().sorted_by(mark => mark.window.x)
+  marks =
+    Drawing(draw(plan, findings, 0, footage, 8.0).xml()).marks().sorted_by(mark => mark.window.x)
   expect marks.any(mark => mark.tag.name == "text" and mark.text == report.verdict(plan, findings))
 
   // The headings' colours are the key to the charts.
