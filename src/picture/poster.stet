@@ -1,5 +1,6 @@
 // The whole picture: the present road on the left, and the best arrangement tried on the right.
 import markup
+import unicode/wrapping
 import /src/report
 import /src/scenario { Scenario }
 import /src/study { Study }
@@ -8,16 +9,20 @@ import ./animation { Timeline }
 import ./charts
 import ./close_up { CloseUp }
 import ./film { Film, Reel }
+import ./gains
 import ./geometry { Point }
 import ./look { faint_ink, fitted, ink, panel_width }
 import ./overview
 import ./route { Route }
 
 const width = 1600.0
-const height = 1000.0
 const margin = 24.0
 const panel_top = 100.0
 const heading_height = 42.0
+const warning_size = 19.0
+const warning_spacing = 26.0
+const charts_bottom = 960.0
+const card_gap = 16.0
 
 // `footage` is from `period`, and plays `speed` times faster than life.
 pub fn draw(plan: Scenario, findings: Study, period: Int, footage: Film, speed: F64) -> Html {
@@ -34,6 +39,18 @@ pub fn draw(plan: Scenario, findings: Study, period: Int, footage: Film, speed: 
   pullouts = if footage.best.built.size == 1 { "a pullout" } else { "pullouts" }
   proposal = "With {pullouts} at {report.site_names(plan, findings.best())}"
   full_width = width - 2.0 * margin
+
+  // A warning pushes the film and the charts down, and the periods' chart goes below them.
+  warning = warning_lines(plan, findings, full_width)
+  drop = warning_spacing * F64(warning.size)
+  var periods: Html = "", bottom = drop + charts_bottom
+  if plan.has_periods() {
+    periods =
+      "<g transform='translate({margin} {bottom + card_gap})'>{gains.draw(plan, findings)}</g>"
+    bottom += card_gap + gains.height(plan)
+  }
+
+  height = bottom + 40.0
   """
     <svg xmlns="http://www.w3.org/2000/svg" viewBox="0 0 {width} {height}" role="img" fill="{ink}"
       font-family="Helvetica, Arial, 'Liberation Sans', sans-serif" font-size="14">
@@ -42,25 +59,46 @@ pub fn draw(plan: Scenario, findings: Study, period: Int, footage: Film, speed: 
     <defs>{overview.backdrop(way)}{view.backdrop(way)}</defs>
     <rect width="{width}" height="{height}" fill="#f6f3ea"/>
     <g transform="translate({margin} 48)" font-weight="bold">{fitted(title, 32.0, full_width)}</g>
-    <g transform="translate({margin} 81)">{fitted(verdict, 21.0, full_width)}</g>
-    <g transform="translate({margin} {panel_top})">
-      {heading(report.in_period(plan, period, "The present road"), look.present_colour)}
-      {panel(plan, way, view, footage.present, timeline)}
+    <g transform="translate({margin} 81)">{fitted(verdict, 21.0, full_width)}{warning}</g>
+    <g transform="translate(0 {drop})">
+      <g transform="translate({margin} {panel_top})">
+        {heading(report.in_period(plan, period, "The present road"), look.present_colour)}
+        {panel(plan, way, view, footage.present, timeline)}
+      </g>
+      <g transform="translate({width - margin - panel_width} {panel_top})">
+        {heading(report.in_period(plan, period, proposal), look.new_colour)}
+        {panel(plan, way, view, footage.best, timeline)}
+      </g>
+      <g transform="translate({margin} 682)">{legend()}</g>
+      <g transform="translate({width - margin} 682)" text-anchor="end" fill="{faint_ink}">
+        {fitted(caption(plan, footage, speed), 15.0, 870.0)}
+      </g>
+      <g transform="translate({margin} 702)">{charts.draw(plan, way, findings, period)}</g>
     </g>
-    <g transform="translate({width - margin - panel_width} {panel_top})">
-      {heading(report.in_period(plan, period, proposal), look.new_colour)}
-      {panel(plan, way, view, footage.best, timeline)}
-    </g>
-    <g transform="translate({margin} 682)">{legend()}</g>
-    <g transform="translate({width - margin} 682)" text-anchor="end" fill="{faint_ink}">
-      {fitted(caption(plan, footage, speed), 15.0, 870.0)}
-    </g>
-    <g transform="translate({margin} 702)">{charts.draw(plan, way, findings, period)}</g>
-    <text x="{margin}" y="984" fill="{faint_ink}">The figures cover {report.basis(plan, findings)}.
+    {periods}
+    <text x="{margin}" y="{bottom + 24.0}" fill="{faint_ink}">The figures cover {report.basis(plan, findings)}.
       Time is lost against the same trip on an empty road. This is a model, not a survey.</text>
     </svg>
 
     """
+}
+
+fn warning_lines(plan: Scenario, findings: Study, room: F64) -> List<Html> {
+  warning = report.warning(plan, findings) else return []
+  var lines = List<Html>()
+  for index, line in wrapping.at_spaces(
+    warning,
+    room,
+    text => look.text_width(text, warning_size),
+  ) {
+    lines.push("""
+      <g transform="translate(0 {warning_spacing * F64(index + 1)})" fill="{look.present_colour}">
+        {fitted(line, warning_size, room)}
+      </g>
+      """)
+  }
+
+  lines
 }
 
 fn heading(text: Str, colour: Str) -> Html {

@@ -2,7 +2,8 @@ import /src/drivers { Day, Sample }
 import /src/samples
 import /src/scenario { Site }
 import ./audience
-import ./viewer { Drawing }
+import ./geometry { Area }
+import ./viewer { Drawing, Mark }
 
 test "both sides show the traffic that was simulated" {
   seed = each(0..12)
@@ -36,4 +37,63 @@ test "a viewer that can't animate shows the queue, the verdict and what the colo
   expect cars == [queuing, queuing, free, free] and free != queuing
   expect marks.filter(mark => mark.text.ends_with("stuck behind")).map(mark => mark.text)
     == ["2 stuck behind", "Nobody stuck behind"]
+}
+
+// A picture of these periods, of which the first gains and the rest each lose `extra_ticks` more.
+fn yearly_marks(names: [Text], extra_ticks: Int) -> List<Mark> {
+  plan = samples.with_periods(List.filled_by(names.size, index => (names[index][..], 100)))
+  lost = List.filled_by(names.size, index => if index == 0 { 0 } else { 7200 + extra_ticks })
+  findings = Study {
+    present: samples.yearly_trial(plan, [], List.filled(names.size, 7200)),
+    tried: [samples.yearly_trial(plan, [0], lost)],
+  }
+
+  day = Day { outbound: samples.convoy(plan, [:camper]), inbound: [] }
+  footage = film.shoot(plan, day, film.choose_star(plan, [day], [0]) else panic("no star"), [0])
+  Drawing(draw(plan, findings, 0, footage, 8.0).xml()).marks()
+}
+
+test "the year's verdict heads the picture, with a warning only if a best is worse in some period" {
+  (extra_ticks, verdict, next) = each(
+    (0, "Best tried: Barn. It saves 100.0 h a year, ", "The present road — Summer"),
+    (
+      72,
+      "Best tried: Barn. It saves 99.0 h a year, ",
+      "It's worse than the present road in: <Fair>.",
+    ),
+    (7200, "No arrangement", "The present road — Summer"),
+  )
+
+  texts = yearly_marks(["Summer", "<Fair>"], extra_ticks).filter(mark => mark.tag.name == "text")
+  expect texts[1].text.starts_with(verdict) and texts[2].text == next
+}
+
+test "however many periods there are, their words are full size, apart and on the page" {
+  names = List.filled_by(each(1, 2, 7, 8, 40), index => "Weekend mornings in season {index}")
+  marks = yearly_marks(names, 72)
+  [_, _, right, bottom] = (marks[0].tag.get("viewbox") else "").words()
+      .filter_map(word => word.to_float())
+    else panic("no view box")
+
+  // The film and the first three charts, from their headings down.
+  top = marks.first_where(
+    mark => mark.tag.name == "rect" and mark.fill == look.present_colour
+  )?.point.y else panic("no heading")
+
+  var taken: List<Area> = [Area { left: 0.0, top, right, bottom: top + 860.0 }], seen = ""
+  for mark in marks {
+    if mark.tag.name != "text" or top + 20.0 < mark.point.y < top + 860.0 { continue }
+
+    size = mark.tag.get("font-size")?.to_float() else 14.0
+    (x, y) = (mark.point.x, mark.point.y)
+    length = look.text_width(mark.text, size)
+    area = Area { left: x, top: y - size, right: x + length, bottom: y + size / 4.0 }
+    expect size >= 14.0 and Area { left: 0.0, top: 0.0, right, bottom }.contains(area)
+    expect not taken.any(other => other.overlaps(area))
+    taken.push(area)
+    seen.add("{mark.text} ")
+  }
+
+  expect seen.contains("{names[0]} gains 100.0 h") and seen.contains(names[1..].join(", "))
+  expect names[1..].all(name => seen.contains("{name} loses 1.0 h"))
 }

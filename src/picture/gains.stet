@@ -1,0 +1,74 @@
+// The chart of what each period gains or loses with the best arrangement. It grows to fit them all,
+// and reads down the left column and then the right.
+import markup
+import /src/report
+import /src/scenario { Scenario }
+import /src/study { Study }
+import ./geometry { short }
+import ./look { faint_ink, fitted }
+
+const column_width = 776.0
+const padding = 16.0
+const row_height = 28.0
+const name_room = 330.0
+const bar_room = 260.0
+
+fn rows_per_column(plan: Scenario) -> Int { plan.periods().size.ceil_div(2) }
+
+pub fn height(plan: Scenario) -> F64 { 50.0 + row_height * F64(rows_per_column(plan)) }
+
+pub fn draw(plan: Scenario, findings: Study) -> Html {
+  saved = List.filled_by(
+    plan.periods().size,
+    period => report.yearly_hours(plan, findings.gain_in(period)),
+  )
+
+  // The bars share a scale, and run left from zero for a loss.
+  var low = 0.0, high = 0.0
+  for hours in saved {
+    low = min(low, hours)
+    high = max(high, hours)
+  }
+
+  scale = if high > low { bar_room / (high - low) } else { 0.0 }
+  var rows = List<Html>()
+  for index, period in plan.periods() {
+    x = padding + column_width * F64(index / rows_per_column(plan))
+    y = 60.0 + row_height * F64(index % rows_per_column(plan))
+    drawn = row(period.name, saved[index], name_room - low * scale, scale)
+    rows.push("<g transform='translate({x} {y})'>{drawn}</g>")
+  }
+
+  title = "What each period gains or loses a year with {report.site_names(plan, findings.best())}"
+  """
+    <rect width="{2.0 * column_width}" height="{height(plan)}" rx="8" fill="#fff"/>
+    <g transform="translate({padding} 29)" font-weight="bold">
+      {fitted(title, 18.0, 2.0 * (column_width - padding))}
+    </g>
+    {rows}
+    """
+}
+
+// The bar starts at `zero`, and has `scale` pixels for each hour saved.
+fn row(name: Str, saved: F64, zero: F64, scale: F64) -> Html {
+  (words, colour) = describe(saved)
+  """
+    <rect x="-6" y="-17" width="{column_width - 20.0}" height="24" rx="4" fill="#f6f3ea"/>
+    {fitted(name, 16.0, name_room - 8.0)}
+    <rect x="{short(zero + min(saved, 0.0) * scale)}" y="-13" width="{short(saved.abs() * scale)}"
+      height="16" fill="{colour}"/>
+    <path d="M{short(zero)} -19v{row_height}" stroke="{faint_ink}"/>
+    <text x="{name_room + bar_room + 10.0}" fill="{colour}" font-size="15" font-weight="bold">{words}</text>
+    """
+}
+
+fn describe(saved: F64) -> (Text, Text) {
+  if saved == 0.0 { return ("no change", faint_ink) }
+
+  amount = if saved.round_to(1) == 0.0 { "under 0.1 h" } else { report.hours(saved.abs()) }
+  if saved > 0.0 {
+    ("gains {amount}", look.new_colour)
+  } else {
+    ("loses {amount}", look.present_colour)
+  }
+}

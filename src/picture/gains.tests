@@ -1,0 +1,39 @@
+import /src/samples { with_periods, yearly_trial }
+import ./viewer { Drawing, Mark }
+
+// Each period loses 7,200 ticks on the present road, and these with the best arrangement.
+fn chart(lost_ticks: [Int]) -> List<Mark> {
+  plan = with_periods([("Summer", 400), ("Night", 5000), ("Festival", 60), ("Fair", 1)])
+  findings = Study {
+    present: yearly_trial(plan, [], [7200; 4]),
+    tried: [yearly_trial(plan, [1, 2], lost_ticks)],
+  }
+
+  drawn: Html = "<svg>{draw(plan, findings)}</svg>"
+  Drawing(drawn.xml()).marks()
+}
+
+fn bars(marks: [Mark], attribute: Str) -> List<F64> {
+  marks
+    .filter(mark => mark.has("height", "16"))
+    .filter_map(mark => mark.tag.get(attribute)?.to_float())
+}
+
+test "each period has its hours in words, and a bar that goes right for a gain or left for a loss" {
+  marks = chart([3600, 7200, 14_400, 7201])
+  expect marks.filter(mark => mark.tag.name == "text").map(mark => (mark.text, mark.fill)) == [
+    ("What each period gains or loses a year with Ford + Gate", ""),
+    ("Summer", ""),
+    ("gains 200.0 h", look.new_colour),
+    ("Night", ""),
+    ("no change", faint_ink),
+    ("Festival", ""),
+    ("loses 60.0 h", look.present_colour),
+    ("Fair", ""),
+    ("loses under 0.1 h", look.present_colour),
+  ]
+  expect bars(marks, "width") == [200.0, 0.0, 60.0, 0.0]
+  expect bars(marks, "x") == [390.0, 390.0, 330.0, 390.0]
+}
+
+test "there are no bars if nothing changes" { expect bars(chart([7200; 4]), "width") == [0.0; 4] }
