@@ -74,6 +74,13 @@ pub fn verdict(plan: Scenario, findings: Study) -> Text {
 
 // The line that goes with the verdict, if it names a best that's worse in some periods.
 pub fn warning(plan: Scenario, findings: Study) -> Text? {
+  // An arrangement is never put forward in silence about a period whose drivers it slows down.
+  claim (result is not none)
+    == (findings.best().loss() < findings.present.loss() and any index in 0..plan.periods().size {
+      (now, after) = (findings.present.periods[index].total, findings.best().periods[index].total)
+      after.cars.ticks + after.slow_vehicles.ticks > now.cars.ticks + now.slow_vehicles.ticks
+    })
+
   if not findings.helps(findings.best()) { return none }
 
   var names = List<Text>()

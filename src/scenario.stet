@@ -141,6 +141,21 @@ pub fn Scenario.periods(self) -> [Period] { @traffic.periods else [] }
 
 // The description with this period as its only traffic.
 pub fn Scenario.during(self, period: Period) -> Scenario {
+  claim identical(result.traffic.outbound, some(period.outbound))
+    and identical(result.traffic.inbound, some(period.inbound))
+    and result.traffic.periods is none
+
+  // The road, the seed and every other setting stay as they are.
+  claim identical(self, Scenario {
+    ..result,
+    traffic: Traffic {
+      ..result.traffic,
+      outbound: @traffic.outbound,
+      inbound: @traffic.inbound,
+      periods: @traffic.periods,
+    },
+  })
+
   traffic = Traffic {
     ..@traffic,
     outbound: period.outbound,

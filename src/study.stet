@@ -16,11 +16,17 @@ pub data Trial { built: List<Int>, periods: List<Outcome> }
 
 pub data Study { present: Trial, tried: List<Trial> }
 
+// The slow drivers' waits count against an arrangement.
+spec fn Outcome.all_ticks(self) -> Int { @total.cars.ticks + @total.slow_vehicles.ticks }
+
+spec fn weighted_ticks(periods: [Outcome]) -> Int {
+  periods.sum(period => period.all_ticks() * period.hours_a_year)
+}
+
 // The ticks that all drivers lose, times the period's hours a year. Every period is simulated for
 // equally long, so this is in proportion to its yearly loss, and needs no rounding.
 pub fn Outcome.loss(self) -> i128 {
-  // The slow drivers' waits count against an arrangement.
-  claim result == (@total.cars.ticks + @total.slow_vehicles.ticks) * @hours_a_year
+  claim result == @all_ticks() * @hours_a_year
 
   @weigh(@total)
 }
@@ -29,9 +35,7 @@ fn Outcome.weigh(self, figures: Tally) -> i128 { i128(figures.everyone().ticks) 
 
 // The loss over the whole year, which the ranking goes by.
 pub fn Trial.loss(self) -> i128 {
-  claim result == @periods.sum(period => {
-    (period.total.cars.ticks + period.total.slow_vehicles.ticks) * period.hours_a_year
-  })
+  claim result == weighted_ticks(@periods)
 
   @periods.sum(period => period.loss())
 }
@@ -127,10 +131,29 @@ pub fn Study.seconds_saved(self, trial: Trial, period: Int) -> F64 {
 
 // How much of one period's `loss` the best arrangement saves. It's negative if that's worse off.
 pub fn Study.gain_in(self, period: Int) -> i128 {
-  @present.periods[period].loss() - @best().periods[period].loss()
+  now = @present.periods[period]
+  now.loss() - now.weigh(@best().periods[period].total)
 }
 
-pub fn Study.helps(self, trial: Trial) -> Bool { trial.loss() < @present.loss() }
+pub fn Study.helps(self, trial: Trial) -> Bool {
+  // However the year is weighted, nothing is said to help unless some period's drivers gain.
+  claim if gains_nowhere(trial.periods, @present.periods) { not result }
+
+  proof no_gain_adds_up(trial.periods, @present.periods)
+  trial.loss() < @present.loss()
+}
+
+spec fn gains_nowhere(after: [Outcome], now: [Outcome]) -> Bool {
+  after.size == now.size and every index, period in after {
+    period.hours_a_year == now[index].hours_a_year and period.all_ticks() >= now[index].all_ticks()
+  }
+}
+
+proof fn no_gain_adds_up(after: [Outcome], now: [Outcome]) {
+  claim if gains_nowhere(after, now) { weighted_ticks(after) >= weighted_ticks(now) }
+
+  if after.size == now.size > 0 { no_gain_adds_up(after[..now.size - 1], now[..now.size - 1]) }
+}
 
 fn Trial.loss_on(self, day: Int) -> i128 { @periods.sum(period => period.weigh(period.days[day])) }
 
