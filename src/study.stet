@@ -139,7 +139,6 @@ pub fn Study.helps(self, trial: Trial) -> Bool {
   // However the year is weighted, nothing is said to help unless some period's drivers gain.
   claim if gains_nowhere(trial.periods, @present.periods) { not result }
 
-  proof no_gain_adds_up(trial.periods, @present.periods)
   trial.loss() < @present.loss()
 }
 
@@ -147,12 +146,6 @@ spec fn gains_nowhere(after: [Outcome], now: [Outcome]) -> Bool {
   after.size == now.size and every index, period in after {
     period.hours_a_year == now[index].hours_a_year and period.all_ticks() >= now[index].all_ticks()
   }
-}
-
-proof fn no_gain_adds_up(after: [Outcome], now: [Outcome]) {
-  claim if gains_nowhere(after, now) { weighted_ticks(after) >= weighted_ticks(now) }
-
-  if after.size == now.size > 0 { no_gain_adds_up(after[..now.size - 1], now[..now.size - 1]) }
 }
 
 fn Trial.loss_on(self, day: Int) -> i128 { @periods.sum(period => period.weigh(period.days[day])) }
