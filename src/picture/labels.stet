@@ -12,13 +12,18 @@ const font_size = 14.0
 const bearings = [0.0, 4.0, 1.0, -1.0, 3.0, -3.0, 2.0, -2.0, 0.5, -0.5, 3.5, -3.5]
 
 // Earlier labels get the first choice. One with no room is left out, unless it's bold, and then it
-// may cover the drawing.
-pub fn draw(labels: [Label], frame: Area, take taken: List<Area>) -> Html {
+// may cover the drawing. It covers the `vital` areas only as a last resort.
+pub fn draw(labels: [Label], frame: Area, take taken: List<Area>, vital: [Area] = []) -> Html {
+  first_vital = taken.size
+  taken.extend(vital)
   first_label = taken.size
   var drawn = List<Html>()
   for label in labels {
     var room = find_room(label, frame, taken)
-    if room is none and label.is_bold { room = find_room(label, frame, taken[first_label..]) }
+    for first in [first_vital, first_label] {
+      if room is none and label.is_bold { room = find_room(label, frame, taken[first..]) }
+    }
+
     spot = room else continue
     taken.push(spot)
 
@@ -63,4 +68,13 @@ test "a crowded drawing still gets its bold labels" {
   is_bold = each(false, true)
   label = Label { text: "Mill", anchor: frame.centre(), colour: look.ink, is_bold }
   expect draw([label], frame, [frame]).text().contains("Mill") == is_bold
+}
+
+test "a bold label spares what's vital if it can" {
+  frame = Area.around(Point(0.0, 0.0), 400.0, 400.0)
+  label = Label { text: "Mill", anchor: frame.centre(), colour: look.ink, is_bold: true }
+  upper_half = Area { ..frame, bottom: 0.0 }
+  expect draw([label], frame, [frame], [upper_half]).text()
+    == draw([label], frame, [upper_half]).text()
+  expect draw([label], frame, [frame], [frame]).text().contains("Mill")
 }

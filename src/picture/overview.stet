@@ -50,13 +50,13 @@ fn place_names(plan: Scenario, way: Route, built: [Int]) -> Html {
     Label { text: plan.to, anchor: way.pose(way.length_m).point, colour: ink, is_bold: true },
   ]
 
-  var taken = way.centre_line().map(point => Area.around(point, 18.0, 18.0))
+  var taken = way.centre_line().map(point => Area.around(point, 18.0, 18.0)), arrows = List<Area>()
   for index, site in plan.sites {
     anchor = site_point(plan, way, site)
     is_open = built.has(index) or site.exists
     mark_size = if is_open { 20.0 } else { 8.0 }
     taken.push(Area.around(anchor, mark_size, mark_size))
-    taken.push(Area.around(arrow_point(plan, way, site, is_open), 8.0, 8.0))
+    arrows.push(Area.around(arrow_point(plan, way, site, is_open), 8.0, 8.0))
 
     label = Label { text: site.name, anchor, colour: look.faint_ink, is_bold: is_open }
     if built.has(index) {
@@ -66,7 +66,7 @@ fn place_names(plan: Scenario, way: Route, built: [Int]) -> Html {
     }
   }
 
-  labels.draw(names, frame, taken)
+  labels.draw(names, frame, taken, arrows)
 }
 
 fn site_point(plan: Scenario, way: Route, site: Site) -> Point {
