@@ -19,13 +19,15 @@ It beats the runner-up, Chapel + Spring, on 6 of 10 days.
 ```
 
 Open the SVG in a web browser. It follows one camper van along both roads, on a map and in close-up,
-above charts of the results. A viewer that can't animate shows a still of the queue.
+above charts of the results. An arrow at each site shows the direction that it serves. A viewer that
+can't animate shows a still of the queue.
 
 | Option | |
 |-|-|
 | `-n N`, `--pullouts N` | Build at most N new pullouts. The default is 2. |
 | `--speed N` | Play N times faster than life. The default is 8. |
 | `--events FILE` | Save every arrival, overtake and stop on both roads, as CSV. |
+| `--period NAME` | Film this period. The report and the CSV don't change. |
 
 To print the picture or the CSV, name /dev/stdout. The report then goes to standard error.
 
@@ -68,15 +70,57 @@ Outbound traffic drives the sections in the order that they're listed.
 | `turn_degrees` | How far it turns over its length, positive to the left | 0 |
 | **In `traffic`** | | |
 | `outbound`, `inbound` | `cars`, `campers`, `lorries` and `tractors` an hour | 0 of each |
+| `periods` | A list of periods, in place of `outbound` and `inbound` | |
 | `minutes`, `days` | How long traffic arrives for, and on how many different days | 60, 10 |
 | `seed` | Change it for other drivers and arrival times | 1 |
 | `gap_seconds` | The range of gaps that drivers like to leave | `{ "min": 1.2, "max": 2.4 }` |
 | `pull_aside_queue` | The range of queues that make a driver pull aside | `{ "min": 2, "max": 4 }` |
+| **In a period** | | |
+| `name` | A name that no other period has | |
+| `hours_a_year` | A whole number, at least 1. They may total at most 8760 | |
+| `outbound`, `inbound` | As in `traffic`, whose other settings apply to every period | 0 of each |
 | **In a site** | | |
 | `at_m` | Its middle, from the start of the first section | |
 | `direction` | The traffic that it serves, `outbound` or `inbound` | |
 | `spaces` | How many vehicles it holds | 1 |
 | `exists` | `true` for a pullout that the present road already has | `false` |
+
+## A whole year's traffic
+
+If the traffic varies, describe it in periods, as examples/mill-hill.json does:
+
+```json
+"periods": [
+  { "name": "Morning", "hours_a_year": 400,
+    "outbound": { "cars": 350, "campers": 24 }, "inbound": { "cars": 60 } },
+  { "name": "Evening", "hours_a_year": 400,
+    "outbound": { "cars": 60 }, "inbound": { "cars": 350, "campers": 20, "lorries": 10 } }
+]
+```
+
+```
+New pullouts             Lost a year  Saved a year
+None (the present road)     2727.8 h         0.0 h
+Ford + Gate                 1962.6 h       765.2 h
+Barn + Ford                 1974.9 h       752.9 h
+...
+Best tried: Ford + Gate. It saves 765.2 h a year, and beats the present road on 3 of 3 days.
+It beats the runner-up, Barn + Ford, on 1 of 3 days.
+```
+
+Every arrangement is tried in every period, so a run takes about as long as the periods would one by
+one. The ranking goes by the yearly loss: the time that all drivers lose for each hour simulated,
+times `hours_a_year`, added up over the periods. A "day" is that day of all the periods together,
+weighted in the same way. A period in which nobody arrives loses nothing, but somebody has to arrive
+in at least one.
+
+- **The report** names any periods in which the best is worse than the present road. Each period then
+  has a table of the present road, the year's first-ranked arrangement and, if another loses less in
+  that period, the one that loses least.
+- **The picture** charts hours saved a year, and what each period gains or loses. The film and the
+  "Now and with pullouts" chart show the period with traffic in which the first-ranked arrangement
+  saves most hours a year. `--period` picks another, in which somebody has to arrive.
+- **The CSV** covers every period in your order, and has `period` as its first column.
 
 ## The model's limits
 
@@ -101,6 +145,10 @@ NOTES.md says more about how the drivers behave.
 - **The same drivers.** It's proved that the results for the present road and for every arrangement
   come from the same drivers, arriving at the same times. That the film and the CSV show those
   drivers too is only tested.
+- **Periods.** It's proved that each period gets the drivers that it would have as the only traffic,
+  and that an arrangement's figures for it come from those drivers, with the same pullouts in every
+  period. The rules below are proved or tested for any drivers, so they cover each period. That a
+  period's table and CSV rows match a run of it alone, and the refusals, are only tested.
 - **Starting to overtake.** It's proved that a driver only pulls out if all the road that their plan
   needs is in sight, and has no oncoming vehicle on it or alongside, even one that's just leaving.
   That road allows two seconds to spare from anyone coming at the top speed. Sight is proved to stay
@@ -123,9 +171,12 @@ NOTES.md says more about how the drivers behave.
   leave a pullout stays 2 m short of the next vehicle in their lane. That no two vehicles ever
   touch, which also depends on those behind, overtaking or parked, is only tested.
 - **The best.** It's proved that the totals add up the days' figures, that the ranking goes by the
-  time that all drivers lose, and that the verdict names a best exactly when the winner loses less
-  than the present road. No arrangement has more new pullouts than you asked for. Counting each
-  day's figures, averaging them, and which arrangements get tried are only tested.
+  exact time that all drivers lose, weighted by each period's hours, and that the verdict names a best
+  exactly when the winner loses less than the present road. One that gains in no period never counts
+  as helping, and there's an "It's worse" line exactly when a named best loses more in some period.
+  No arrangement has more new pullouts than you asked for. Counting each day's figures, turning them
+  into averages and hours, counting the days won, which arrangements get tried, and the names in that
+  line and where it's shown are only tested.
 - **The report and the picture** are otherwise only tested.
 
 The main tests use random roads, and check the results in a second way:
