@@ -1,7 +1,10 @@
 # Notes
 
 ## Open questions
-None. The owner has settled the earlier ones, and README.md gives them as the model's limits.
+- Should an arrangement that `--show` asks about join the ranking, if the search didn't reach it? For
+  now it doesn't, and "tried" means tried by the search. So "You asked about" can give a larger saving
+  than "Best tried", as with more sites than `-n`, or give one after "No arrangement that was tried
+  improves on the present road". Without periods, such an arrangement has no row in the report.
 
 ## Rules that must always hold
 1. Every comparison uses the same drivers, arriving at the same times.
@@ -14,6 +17,9 @@ None. The owner has settled the earlier ones, and README.md gives them as the mo
 7. Each period has exactly the drivers and figures that it would have as the description's only
    traffic, whatever other periods there are, in whatever order.
 8. The same pullouts stand in every period, and rules 1 to 5 hold in each.
+9. The arrangement that `--show` asks about meets the same drivers as the present road, under the same
+   driving rules.
+10. The order in which `--show` names its sites changes nothing.
 
 ## Other rules
 - Each day starts with an empty road, and runs until its last driver has left. Time moves in half
@@ -41,8 +47,10 @@ None. The owner has settled the earlier ones, and README.md gives them as the mo
   or overlaps another on its side, is refused. So is a road on which nobody ever arrives.
 - Every candidate is tried alone. The best 30 arrangements of each size are then tried with each
   other site added, which covers every pair of up to 31 candidates.
-- If nothing helps, the verdict says so, and the picture still shows the best that was tried. Any
-  saving counts as helping, even one that's given as "under 0.1 s" a trip or "under 0.1 h" a year.
+- If nothing helps, the verdict says so, and the picture still shows the best that was tried, or the
+  one that was asked about. Any saving counts as helping, even one that's given as "under 0.1 s" a
+  trip or "under 0.1 h" a year.
+- If several of `--show`'s names are wrong, the refusal names the one that sorts first.
 - The runner-up "ties" only if it loses exactly as much as the best, before rounding. If nothing
   helps, no runner-up is named.
 - Periods' names are compared exactly, as sites' are, both for repeats and by `--period`. That option
@@ -54,6 +62,7 @@ None. The owner has settled the earlier ones, and README.md gives them as the mo
   is one, and a car only if there's nothing else. Of those that use the most of them, it's the one
   whose queue on the present road is the median.
 - On the maps, an arrow at each site points the way that the traffic it serves is driving.
-- The picture grows taller to fit every period, and any "It's worse" line.
+- The picture grows taller to fit every period, and any "It's worse" or "You asked about" line.
+  Those lines wrap if they're long.
 - The map's hillside and trees are a sketch, from the road's heights and sight distances. On a
   crowded map or chart, the names of sites that weren't chosen may be left out.
