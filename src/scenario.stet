@@ -135,6 +135,26 @@ fn Traffic.problem(self) -> Text? {
   none
 }
 
+// The indexes of the candidates with these names, in the description's order.
+pub fn Scenario.find_candidates(self, names: [Text]) -> List<Int> {
+  // Sorting keeps even the refusal from depending on the names' order.
+  if @naming_problem(names.sorted()) is some(message) { fail Invalid { message } }
+  List.filled_by(@sites.size, index => index).filter(index => names.has(@sites[index].name))
+}
+
+fn Scenario.naming_problem(self, names: [Text]) -> Text? {
+  for name in names {
+    if not @sites.any(site => site.name == name) { return "there's no site named {name}" }
+    if @sites.any(site => site.name == name and site.exists) {
+      return "{name} already exists, so it isn't a candidate"
+    }
+
+    if names.count(other => other == name) > 1 { return "{name} is named more than once" }
+  }
+
+  none
+}
+
 pub fn Scenario.has_periods(self) -> Bool { @traffic.periods is not none }
 
 pub fn Scenario.periods(self) -> [Period] { @traffic.periods else [] }

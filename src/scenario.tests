@@ -1,3 +1,5 @@
+import ./samples
+
 const example: Str = embed "../examples/larch-pass.json"
 const yearly: Str = embed "../examples/mill-hill.json"
 
@@ -89,4 +91,30 @@ test "a damaged description is read or refused" (position: u16, byte: u8) {
   source[Int(position) % source.size] = byte
   scenario = parse(source) catch _ { return }
   expect scenario.length_m() >= 40.0
+}
+
+test "candidates are found in the description's order, however they're named" {
+  var names: List<Text> = ["Spring", "Quarry gate", "Chapel"]
+  names.swap(0, each(0..3))
+  names.swap(1, each(1..3))
+  expect samples.larch_pass().find_candidates(names) == [1, 2, 3]
+}
+
+fn naming_refusal(names: [Text]) -> Text {
+  var plan = samples.mill_hill()
+  plan.sites[1].exists = true
+  _ = plan.find_candidates(names) catch e { return e.message }
+  "accepted"
+}
+
+test "a name has to be exactly a candidate's, and be given once" {
+  name = each("barn", "Bar", "Barn ", "Barn + Gate", "")
+  expect naming_refusal(["Gate", name]) == "there's no site named {name}"
+  expect naming_refusal(["Barn", "Ford"]) == "Ford already exists, so it isn't a candidate"
+  expect naming_refusal(["Gate", "Barn", "Gate"]) == "Gate is named more than once"
+}
+
+test "the order of several wrong names doesn't change the refusal" {
+  expect naming_refusal(["Well", "Ford", "Chapel"]) == "there's no site named Chapel"
+  expect naming_refusal(["Chapel", "Ford", "Well"]) == "there's no site named Chapel"
 }
