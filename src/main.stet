@@ -20,10 +20,15 @@ data Options {
   speed: PlaybackSpeed = 8.0,    // play N times faster than life
   events: cli.File?,             // save every arrival, overtake and stop here, as CSV
   period: Text?,                 // film this period, in place of the one that gains most
+  show: List<Text>,              // show this site in place of the best; give it once for each site
 }
 
 Options is cli.Cli {
-  road as "ROAD", picture as "PICTURE", pullouts as "-n --pullouts", period as "--period NAME"
+  road as "ROAD",
+  picture as "PICTURE",
+  pullouts as "-n --pullouts",
+  period as "--period NAME",
+  show as "--show NAME"
 }
 
 // The ways that a run can fail. Each one holds the message for the user.
@@ -59,14 +64,17 @@ fn find_period(plan: Scenario, year: [Sample], name: Str) -> Int {
 fn run(options: Options) {
   source = io.read(options.road.path()) catch e { fail Failure.bad_input("{e}") }
   plan = scenario.parse(source) catch e { fail Failure.bad_input(e.message) }
+  asked_sites = plan.find_candidates(options.show) catch e { fail Failure.bad_input(e.message) }
   keep_apart("the picture", options.picture, options.road)
   if options.events is some(events) { keep_apart("--events", events, options.road) }
 
   year = drivers.draw_year(plan)
-  asked_for = options.period.map(name => find_period(plan, year, name))
-  findings = study.compare(plan, year, options.pullouts)
+  asked_period = options.period.map(name => find_period(plan, year, name))
+  var findings = study.compare(plan, year, options.pullouts)
+  if not asked_sites.is_empty() { findings.ask_about(plan, year, asked_sites) }
+
   best = findings.best().built
-  period = asked_for
+  period = asked_period
     else film.choose_period(year, findings)
     else fail Failure.bad_input("no vehicle ever arrives: give more traffic, minutes or days")
 

@@ -227,6 +227,11 @@ test "the year's best needn't be each period's" with scenarios {
 
       """
     expect run_command("road.json out.svg") == CommandResult { stdout }
+
+    // Asking about the best adds a line, and no row.
+    answer = "You asked about: Ford + Gate. It saves 765.2 h a year."
+    expect run_command("road.json out.svg --show Gate --show Ford")
+      == CommandResult { stdout: stdout.replace("\nMorning,", "{answer}\n\nMorning,") }
   })
 }
 
@@ -264,6 +269,10 @@ test "a period that's worse off is named, and one with no drivers loses nothing"
 
       """
     expect run_command("road.json out.svg") == CommandResult { stdout }
+
+    answer = "You asked about: Top. It saves 273.7 h a year."
+    expect run_command("road.json out.svg --show Top")
+      == CommandResult { stdout: stdout.replace("Festival.\n", "Festival.\n{answer}\n") }
   })
 }
 
@@ -435,5 +444,112 @@ test "--period has to name a period where somebody arrives" with scenarios {
 
     describe_road(going_up, [top])
     expect refusal("--period Morning") == "there's no period named Morning"
+  })
+}
+
+const both_ways =
+  `"outbound": { "cars": 250, "campers": 15 }, "inbound": { "cars": 150, "campers": 8 }`
+
+test "--show adds a line with what its arrangement saves" with scenarios {
+  with_tool(() => {
+    describe_road(both_ways, [barn, ford, gate])
+    stdout = """
+      Mill Hill, 2.25 km
+      613 drivers over 3 simulated days of 30 min, the same in every comparison
+
+                               Lost per  Lost by  Lost by   Queuing  Longest
+      New pullouts                 trip     cars   others  per trip    queue  Overtakes  Stops
+      None (the present road)    21.1 s   22.3 s    0.5 s    41.3 s       13          0      0
+      Barn + Ford                11.9 s   11.9 s   12.7 s    22.4 s        9          0     27
+      Ford + Gate                14.0 s   14.3 s   10.0 s    27.3 s       10          0     21
+      Ford                       14.4 s   14.7 s    9.4 s    28.6 s       10          0     18
+      Barn + Gate                14.5 s   14.9 s    8.4 s    27.0 s       11          0     17
+      Barn                       14.9 s   15.4 s    7.7 s    28.3 s       11          0     14
+      Gate                       20.7 s   21.9 s    1.2 s    40.0 s       13          0      3
+
+      Best tried: Barn + Ford. It saves 9.2 s a trip, and beats the present road on 3 of 3 days.
+      It beats the runner-up, Ford + Gate, on 3 of 3 days.
+      You asked about: Barn + Gate. It saves 6.5 s a trip.
+
+      """
+    expect run_command("road.json out.svg --show Gate --show Barn") == CommandResult { stdout }
+  })
+}
+
+test "--show says so if its arrangement saves nothing" with scenarios {
+  with_tool(() => {
+    describe_road(`"outbound": { "cars": 250, "campers": 15 }`, [barn, ford, gate])
+    stdout = """
+      Mill Hill, 2.25 km
+      383 drivers over 3 simulated days of 30 min, the same in every comparison
+
+                               Lost per  Lost by  Lost by   Queuing  Longest
+      New pullouts                 trip     cars   others  per trip    queue  Overtakes  Stops
+      None (the present road)    29.3 s   31.5 s    0.1 s    53.7 s       13          0      0
+      Ford                       18.6 s   19.1 s   11.8 s    33.3 s       10          0     18
+      Barn                       19.4 s   20.2 s    9.6 s    32.8 s       11          0     14
+      Gate                       29.3 s   31.5 s    0.1 s    53.7 s       13          0      0
+
+      Best tried: Ford. It saves 10.7 s a trip, and beats the present road on 3 of 3 days.
+      It beats the runner-up, Barn, on 2 of 3 days.
+      You asked about: Gate. It doesn't improve on the present road.
+
+      """
+    expect run_command("road.json out.svg -n 1 --show Gate") == CommandResult { stdout }
+  })
+}
+
+test "--show gives hours a year, and adds a row to each period's table" with scenarios {
+  with_tool(() => {
+    periods = listing([("Morning", 400, going_up), ("Evening", 400, going_down)])
+    describe_road(periods, [barn, ford, gate])
+    stdout = """
+      Mill Hill, 2.25 km
+      1,259 drivers over 3 simulated days of 30 min in each period, the same in every comparison
+
+      New pullouts             Lost a year  Saved a year
+      None (the present road)     2727.8 h         0.0 h
+      Ford + Gate                 1962.6 h       765.2 h
+      Barn + Ford                 1974.9 h       752.9 h
+      Barn + Gate                 2031.6 h       696.2 h
+      Ford                        2206.7 h       521.1 h
+      Barn                        2275.7 h       452.0 h
+      Gate                        2483.6 h       244.1 h
+
+      Best tried: Ford + Gate. It saves 765.2 h a year, and beats the present road on 3 of 3 days.
+      It beats the runner-up, Barn + Ford, on 1 of 3 days.
+      You asked about: Barn + Gate. It saves 696.2 h a year.
+
+      Morning, 400 h a year
+                               Lost per  Lost by  Lost by   Queuing  Longest
+      New pullouts                 trip     cars   others  per trip    queue  Overtakes  Stops
+      None (the present road)    36.9 s   39.7 s    0.5 s    69.8 s       19          0      0
+      Ford + Gate                25.9 s   26.8 s   14.3 s    48.5 s       19          0     28
+      Barn + Ford                21.0 s   20.9 s   21.9 s    36.0 s       18          0     45
+      Barn + Gate                27.3 s   28.4 s   13.2 s    48.4 s       18          0     24
+
+      Evening, 400 h a year
+                               Lost per  Lost by  Lost by   Queuing  Longest
+      New pullouts                 trip     cars   others  per trip    queue  Overtakes  Stops
+      None (the present road)    21.4 s   22.7 s    2.6 s    50.3 s       23          0      0
+      Ford + Gate                16.1 s   16.2 s   14.5 s    34.8 s       14          0     23
+      Barn + Gate                16.1 s   16.2 s   14.5 s    34.8 s       14          0     23
+
+      """
+    expect run_command(
+      "road.json out.svg --show Barn --show Gate --period Evening --events out.csv"
+    ) == CommandResult { stdout }
+  })
+}
+
+test "--show has to name a candidate, and only once" with scenarios {
+  with_tool(() => {
+    describe_road(both_ways, [barn, ford, gate])
+    expect refusal("--show Barn --show Chapel") == "there's no site named Chapel"
+    expect refusal("--show Barn,Gate") == "there's no site named Barn,Gate"
+    expect refusal("--show Gate --show Gate") == "Gate is named more than once"
+
+    describe_road(both_ways, [barn, ford.replace(" }", `, "exists": true }`), gate])
+    expect refusal("--show Ford") == "Ford already exists, so it isn't a candidate"
   })
 }

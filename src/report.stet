@@ -60,7 +60,13 @@ pub fn verdict(plan: Scenario, findings: Study) -> Text {
     return "No arrangement that was tried improves on the present road."
   }
 
-  saved = saving(plan, findings, best)
+  "Best tried: {site_names(plan, best)}. It saves {benefit(plan, findings, best)}, "
+    + "and beats the present road on {days_better(best, findings.present)}."
+}
+
+// What an arrangement that helps saves, as in "4.2 s a trip".
+fn benefit(plan: Scenario, findings: Study, trial: Trial) -> Text {
+  saved = saving(plan, findings, trial)
   amount = if saved.round_to(1) > 0.0 {
     saving_words(plan, saved)
   } else {
@@ -68,8 +74,7 @@ pub fn verdict(plan: Scenario, findings: Study) -> Text {
   }
 
   span = if plan.has_periods() { "year" } else { "trip" }
-  "Best tried: {site_names(plan, best)}. It saves {amount} a {span}, "
-    + "and beats the present road on {days_better(best, findings.present)}."
+  "{amount} a {span}"
 }
 
 // The line that goes with the verdict, if it names a best that's worse in some periods.
@@ -90,6 +95,18 @@ pub fn warning(plan: Scenario, findings: Study) -> Text? {
 
   if names.is_empty() { return none }
   "It's worse than the present road in: {names.join(", ")}."
+}
+
+// The line about the arrangement that someone asked about, if there is one.
+pub fn answer(plan: Scenario, findings: Study) -> Text? {
+  asked = try findings.asked
+  effect = if findings.helps(asked) {
+    "It saves {benefit(plan, findings, asked)}."
+  } else {
+    "It doesn't improve on the present road."
+  }
+
+  "You asked about: {site_names(plan, asked)}. {effect}"
 }
 
 fn days_better(trial: Trial, other: Trial) -> Text {
@@ -130,12 +147,18 @@ fn trip_table(plan: Scenario, present: Trial, trials: [Trial], period: Int) -> T
   unicode.format_table(rows, [:left, :right, :right, :right, :right, :right, :right, :right])
 }
 
-// The year's best, and then this period's own best if that's another.
+// The year's best, this period's own best, and the one that was asked about, without repeats.
 fn contenders(findings: Study, period: Int) -> List<Trial> {
   rank = findings.tried.find_min_by(trial => trial.periods[period].loss())
     else panic("there's always a candidate")
 
-  if rank == 0 { [findings.best()] } else { [findings.best(), findings.tried[rank]] }
+  var trials: List<Trial> = [findings.best()]
+  if rank > 0 { trials.push(findings.tried[rank]) }
+  if findings.asked is some(asked) and not trials.any(trial => trial.built == asked.built) {
+    trials.push(asked)
+  }
+
+  trials
 }
 
 fn yearly_row(plan: Scenario, findings: Study, name: Str, trial: Trial) -> List<Text> {
@@ -172,6 +195,7 @@ pub fn summary(plan: Scenario, findings: Study) -> Text {
   }
 
   if warning(plan, findings) is some(line) { text.add("{replace_control_chars(line)}\n") }
+  if answer(plan, findings) is some(line) { text.add("{replace_control_chars(line)}\n") }
   for index, period in plan.periods() {
     text.add("\n{replace_control_chars(period.name)}, {period.hours_a_year} h a year\n")
     text.add(trip_table(plan, findings.present, contenders(findings, index), index))

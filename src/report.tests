@@ -177,3 +177,68 @@ test "a period's name can't add a line to the summary, or send codes to the term
   expect summaries[1].contains("worse") and summaries[1].lines().size == summaries[0].lines().size
   expect not summaries[1].contains("\u{1b}")
 }
+
+test "the answer gives any saving as the verdict would, and none for a tie or a loss" {
+  (ticks, effect) = each(
+    (316, "It saves 2.1 s a trip."),
+    (399, "It saves under 0.1 s a trip."),
+    (400, "It doesn't improve on the present road."),
+    (401, "It doesn't improve on the present road."),
+  )
+
+  // The answer is the same whether or not the search found anything that helps.
+  findings = Study {
+    present: trial([], [400, 400]),
+    tried: [trial([1], [400, each(0, 500)])],
+    asked: trial([0, 2], [400, ticks]),
+  }
+
+  plan = samples.larch_pass(days: 2)
+  expect summary(plan, findings)
+    == summary(plan, Study { ..findings, asked: none })
+      + "You asked about: Sawmill + Chapel. {effect}\n"
+}
+
+test "the answer goes by the whole year, to the tick" {
+  plan = with_periods([("Fair", 1), ("Summer", 1000)])
+  (at_the_fair, effect) =
+    each((999, "It saves under 0.1 h a year."), (1000, "It doesn't improve on the present road."))
+
+  findings = Study {
+    present: yearly_trial(plan, [], [0, 7]),
+    tried: [yearly_trial(plan, [0], [0, 0])],
+    asked: yearly_trial(plan, [1], [at_the_fair, 6]),
+  }
+
+  expect answer(plan, findings) == "You asked about: Ford. {effect}"
+}
+
+test "a period's table has the arrangement that was asked about once, even if it ties" {
+  plan = with_periods([("Summer", 1000), ("Fair", 1)])
+  tried = [yearly_trial(plan, [0], [1, 5]), yearly_trial(plan, [1], [2, 4])]
+  (asked, in_summer, at_the_fair) = each(
+    (tried[0], "Barn", "Barn, Ford"),
+    (tried[1], "Barn, Ford", "Barn, Ford"),
+    (yearly_trial(plan, [0, 2], [1, 5]), "Barn, Barn + Gate", "Barn, Ford, Barn + Gate"),
+    (yearly_trial(plan, [0, 1], [0, 0]), "Barn, Barn + Ford", "Barn, Ford, Barn + Ford"),
+  )
+
+  findings = Study { present: yearly_trial(plan, [], [9, 9]), tried, asked }
+  for period, names in [in_summer, at_the_fair] {
+    expect contenders(findings, period).map(each => site_names(plan, each)).join(", ") == names
+  }
+}
+
+test "a name can't add a line to the answer, or send codes to the terminal" {
+  var plan = samples.larch_pass()
+  plan.sites[1].name = "Quarry\n\u{1b}[2J"
+  findings = Study {
+    present: trial([], [400]),
+    tried: [trial([0], [100])],
+    asked: trial([1], [200]),
+  }
+
+  printed = summary(plan, findings)
+  expect printed.lines().size == summary(samples.larch_pass(), findings).lines().size
+  expect printed.contains("Quarry") and not printed.contains("\u{1b}")
+}

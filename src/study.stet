@@ -14,7 +14,8 @@ pub data Outcome { hours_a_year: HoursAYear, days: List<Tally>, total: Tally }
 // One arrangement's results in every period. `built` has its sites' indexes, in order.
 pub data Trial { built: List<Int>, periods: List<Outcome> }
 
-pub data Study { present: Trial, tried: List<Trial> }
+// `asked` is an arrangement that someone asked about. It has no part in the ranking.
+pub data Study { present: Trial, tried: List<Trial>, asked: Trial? = none }
 
 // The slow drivers' waits count against an arrangement.
 spec fn Outcome.all_ticks(self) -> Int { @total.cars.ticks + @total.slow_vehicles.ticks }
@@ -119,6 +120,11 @@ fn with_one_more(plan: Scenario, trials: [Trial]) -> List<List<Int>> {
   }
 
   arrangements.keys()
+}
+
+// Drives the same traffic past this arrangement, whether or not the search reached it.
+pub fn Study.ask_about(edit self, plan: Scenario, year: [Sample], built: [Int]) {
+  @asked = try_out(plan, year, built)
 }
 
 pub fn Study.best(self) -> read Trial { @tried[0] }

@@ -24,6 +24,18 @@ test "only the shortlist is extended, and an existing pullout isn't a candidate"
   expect tried.all(trial => trial.built.size == 1 or trial.built.has(best_alone))
 }
 
+test "an arrangement beyond the search has the figures that a wider search gives it" {
+  var plan = samples.mill_hill()
+  plan.traffic.minutes = 8
+  year = drivers.draw_year(plan)
+  narrow = compare(plan, year, 1)
+  for trial in compare(plan, year, 3).tried {
+    var study = copy narrow
+    study.ask_about(plan, year, trial.built)
+    expect study == Study { ..narrow, asked: trial }
+  }
+}
+
 fn a_site_each_way() -> Scenario {
   Scenario {
     ..climb(100.0),
