@@ -32,7 +32,7 @@ pub type Status = driving(queue: Int) | aside | arrived
 // One version of the road. `statuses` has the star's for each frame.
 pub data Reel { built: List<Int>, tracks: List<Track>, statuses: List<Status> }
 
-pub data Film { star: Star, frames: Int, present: Reel, best: Reel }
+pub data Film { star: Star, frames: Int, present: Reel, proposed: Reel }
 
 // Of the periods where somebody arrives, this is the first where the best arrangement saves most.
 pub fn choose_period(year: [Sample], findings: Study) -> Int? {
@@ -59,10 +59,10 @@ pub fn choose_star(plan: Scenario, days: [Day], built: [Int]) -> Star? {
   var auditions = List<Audition>()
   for index, day in days {
     present = simulation.run(plan, day, [])
-    best = simulation.run(plan, day, built)
+    proposed = simulation.run(plan, day, built)
     for direction in Direction.all {
       traffic = present.stream(direction)
-      stops = count_stops(best.stream(direction), built)
+      stops = count_stops(proposed.stream(direction), built)
       for vehicle, driver in traffic.drivers {
         auditions.push(Audition {
           star: Star { day: index, direction, vehicle, kind: driver.kind, arrival: driver.arrival },
@@ -90,14 +90,19 @@ fn count_stops(traffic: Stream, sites: [Int]) -> List<Int> {
 
 // Runs the star's day on both roads, side by side.
 pub fn shoot(plan: Scenario, day: Day, star: Star, built: [Int]) -> Film {
-  var present = Camera(plan, day, []), best = Camera(plan, day, built), closing = 0
+  var present = Camera(plan, day, []), proposed = Camera(plan, day, built), closing = 0
   while closing < closing_frames {
     present.step(star)
-    best.step(star)
-    if present.statuses.last() == :arrived and best.statuses.last() == :arrived { closing += 1 }
+    proposed.step(star)
+    if present.statuses.last() == :arrived and proposed.statuses.last() == :arrived { closing += 1 }
   }
 
-  Film { star, frames: present.statuses.size, present: present.reel([]), best: best.reel(built) }
+  Film {
+    star,
+    frames: present.statuses.size,
+    present: present.reel([]),
+    proposed: proposed.reel(built),
+  }
 }
 
 type Camera {
@@ -165,7 +170,7 @@ pub fn Film.still_frame(self) -> Int {
   var still = 0, widest = (Int.min_value(), 0)
   for frame in 0..@frames {
     (:driving(before), :driving(after)) =
-      (@present.statuses[frame], @best.statuses[frame]) else continue
+      (@present.statuses[frame], @proposed.statuses[frame]) else continue
     if (before - after, before) > widest {
       widest = (before - after, before)
       still = frame

@@ -80,14 +80,14 @@ test "the star uses the most new pullouts, and one that exists already doesn't c
 test "the film shows the queue build on both roads, and clear on one" {
   (plan, day) = (climb_with_a_site(), camper_and_cars(2))
   film = shoot(plan, day, choose_star(plan, [day], [0]) else panic("no star"), [0])
-  var present = copy film.present.statuses, best = copy film.best.statuses
+  var present = copy film.present.statuses, proposed = copy film.proposed.statuses
   present.dedup()
-  best.dedup()
+  proposed.dedup()
   expect present == [:driving(0), :driving(1), :driving(2), :arrived]
-  expect best == [:driving(0), :driving(1), :driving(2), :aside, :driving(0), :arrived]
+  expect proposed == [:driving(0), :driving(1), :driving(2), :aside, :driving(0), :arrived]
 
-  expect film.present.tracks.size == 3 and film.best.tracks.size == 3
+  expect film.present.tracks.size == 3 and film.proposed.tracks.size == 3
   expect film.present.star_track().shots.size == day.outbound[0].alone_ticks
   expect film.present.statuses[film.still_frame()] == :driving(2)
-  expect film.best.statuses[film.still_frame()] == :driving(0)
+  expect film.proposed.statuses[film.still_frame()] == :driving(0)
 }

@@ -26,7 +26,7 @@ table drawn_width(kind: Kind) -> F64 {
 // Films the day, and expects no two vehicles to be drawn on top of each other in any frame.
 fn check_nobody_touches(plan: Scenario, day: Day, built: [Int]) {
   star = film.choose_star(plan, [day], built) else return
-  tracks = film.shoot(plan, day, star, built).best.tracks
+  tracks = film.shoot(plan, day, star, built).proposed.tracks
   lanes = tracks.map(track => lane_offsets(track).map(lane => lane * side(plan, track.direction)))
   for first, a in tracks {
     for second, b in tracks[..first] {

@@ -36,7 +36,7 @@ pub fn draw(plan: Scenario, findings: Study, period: Int, footage: Film, speed: 
 
   title = "Behind the {footage.star.kind.noun()}: {plan.name}"
   verdict = report.verdict(plan, findings)
-  pullouts = if footage.best.built.size == 1 { "a pullout" } else { "pullouts" }
+  pullouts = if footage.proposed.built.size == 1 { "a pullout" } else { "pullouts" }
   proposal = "With {pullouts} at {report.site_names(plan, findings.best())}"
   full_width = width - 2.0 * margin
 
@@ -67,7 +67,7 @@ pub fn draw(plan: Scenario, findings: Study, period: Int, footage: Film, speed: 
       </g>
       <g transform="translate({width - margin - panel_width} {panel_top})">
         {heading(report.in_period(plan, period, proposal), look.new_colour)}
-        {panel(plan, way, view, footage.best, timeline)}
+        {panel(plan, way, view, footage.proposed, timeline)}
       </g>
       <g transform="translate({margin} 682)">{legend()}</g>
       <g transform="translate({width - margin} 682)" text-anchor="end" fill="{faint_ink}">
