@@ -23,8 +23,9 @@ fn describe(plan: Scenario, action: Action, arrival: Int) -> (Text, Text) {
   }
 }
 
-// For each period, every day's events on the present road, and then with the `best` sites built.
-pub fn to_csv(plan: Scenario, year: [Sample], best: [Int]) -> Text {
+// For each period, every day's events on the present road, and then on the road called `name`,
+// which has the `built` sites.
+pub fn to_csv(plan: Scenario, year: [Sample], name: Str, built: [Int]) -> Text {
   var sheet = csv.Writer.for_people(',')
   add_row(edit sheet, plan, [
     "period", "road", "day", "direction", "time_s", "vehicle", "kind", "driven_m", "event",
@@ -34,7 +35,7 @@ pub fn to_csv(plan: Scenario, year: [Sample], best: [Int]) -> Text {
   for index, sample in year {
     period = if plan.has_periods() { plan.periods()[index].name } else { "" }
     add_road(edit sheet, period, "present", plan, sample.days, [])
-    add_road(edit sheet, period, "best", plan, sample.days, best)
+    add_road(edit sheet, period, name, plan, sample.days, built)
   }
 
   sheet.take_text()

@@ -91,7 +91,7 @@ fn check_day(plan: Scenario, day: Day, built: [Int], direction: Direction, rows:
 fn check_record(seed: Int) -> Text {
   (plan, built) = random_proposal(seed)
   days = drivers.draw_days(plan)
-  record = to_csv(plan, [Sample { days }], built)
+  record = to_csv(plan, [Sample { days }], "best", built)
   sheet = csv.rows(record, ',')
   for index, day in days {
     for direction in Direction.all {

@@ -73,18 +73,19 @@ fn run(options: Options) {
   var findings = study.compare(plan, year, options.pullouts)
   if not asked_sites.is_empty() { findings.ask_about(plan, year, asked_sites) }
 
-  best = findings.best().built
+  built = findings.shown().built
   period = asked_period
     else film.choose_period(year, findings)
     else fail Failure.bad_input("no vehicle ever arrives: give more traffic, minutes or days")
 
   days = year[period].days
-  star = film.choose_star(plan, days, best) else panic("somebody arrives in that period")
-  footage = film.shoot(plan, days[star.day], star, best)
+  star = film.choose_star(plan, days, built) else panic("somebody arrives in that period")
+  footage = film.shoot(plan, days[star.day], star, built)
   save(options.picture, poster.draw(plan, findings, period, footage, options.speed).xml())
   if options.events is some(events) {
     keep_apart("--events", events, options.picture)  // This can only tell once the picture exists.
-    save(events, event_log.to_csv(plan, year, best))
+    road_name = if findings.asked is none { "best" } else { "asked" }
+    save(events, event_log.to_csv(plan, year, road_name, built))
   }
 
   summary = report.summary(plan, findings)

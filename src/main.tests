@@ -4,6 +4,7 @@ import json
 import server/scenarios { CommandResult, read_file, run_command, write_file }
 import ./picture/audience
 import ./samples
+import ./scenario { Site }
 
 const hill = """
   \{
@@ -551,5 +552,54 @@ test "--show has to name a candidate, and only once" with scenarios {
 
     describe_road(both_ways, [barn, ford.replace(" }", `, "exists": true }`), gate])
     expect refusal("--show Ford") == "Ford already exists, so it isn't a candidate"
+  })
+}
+
+// The report, the picture and the record for road.json.
+fn outputs(options: Str) -> (Text, Text, Text) {
+  ran = run_command("road.json out.svg --events log.csv {options}")
+  expect ran.exit_code == 0
+  (
+    ran.stdout,
+    read_file("out.svg") else panic("no picture"),
+    read_file("log.csv") else panic("no record"),
+  )
+}
+
+test "--show films and records what deleting the other candidates would" with scenarios {
+  with_tool(() => {
+    var plan = samples.mill_hill()
+    plan.traffic.minutes = 15
+    plan.sites.push(Site { name: "Top", at_m: 2000.0, direction: :outbound, exists: true })
+    write_file("road.json", json.encode(plan))
+    (printed, picture, record) = outputs("-n 1 --show Barn --show Gate")
+    expect audience.watch(plan, picture, 8.0) == [0, 2]
+
+    _ = plan.sites.remove(1)
+    write_file("road.json", json.encode(plan))
+    (printed_alone, picture_alone, record_alone) = outputs("-n 2")
+    expect printed_alone.contains("Best tried: Barn + Gate. ")
+    expect record == record_alone.replace(",best,", ",asked,") and record != record_alone
+
+    // Its rows are the same in each period's table, but the search with -n 1 doesn't rank it.
+    rows = [printed, printed_alone].map(text => lines_with(text, "Barn + Gate  "))
+    expect rows[0].size == 2 and rows[0] == rows[1][1..]
+    for words in ["With pullouts at", "Both sides follow"] {
+      expect lines_with(picture, words)[0] == lines_with(picture_alone, words)[0]
+    }
+  })
+}
+
+fn lines_with(text: Str, words: Str) -> List<Text> {
+  text.lines().filter(line => line.contains(words)).map(line => copy line)
+}
+
+test "the order of --show's names changes no output" with scenarios {
+  with_tool(() => {
+    describe_road(both_ways, [gate, barn, ford], minutes: 8)
+    first = outputs("--show Barn --show Ford --show Gate")
+    expect first.0.contains("You asked about: Gate + Barn + Ford. ")
+    expect outputs("--show Gate --show Barn --show Ford") == first
+    expect outputs("--show Ford --show Barn --show Gate") == first
   })
 }

@@ -90,7 +90,7 @@ pub fn warning(plan: Scenario, findings: Study) -> Text? {
 
   var names = List<Text>()
   for index, period in plan.periods() {
-    if findings.gain_in(index) < 0 { names.push(period.name) }
+    if findings.gain_in(findings.best(), index) < 0 { names.push(period.name) }
   }
 
   if names.is_empty() { return none }

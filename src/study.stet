@@ -129,16 +129,19 @@ pub fn Study.ask_about(edit self, plan: Scenario, year: [Sample], built: [Int]) 
 
 pub fn Study.best(self) -> read Trial { @tried[0] }
 
+// The arrangement that the picture and the record set beside the present road.
+pub fn Study.shown(self) -> read Trial { @asked else @best() }
+
 // The average over one period's trips, which is negative if the arrangement makes things worse.
 pub fn Study.seconds_saved(self, trial: Trial, period: Int) -> F64 {
   (before, after) = (@present.periods[period].total, trial.periods[period].total)
   before.everyone().seconds_each() - after.everyone().seconds_each()
 }
 
-// How much of one period's `loss` the best arrangement saves. It's negative if that's worse off.
-pub fn Study.gain_in(self, period: Int) -> i128 {
+// How much of one period's `loss` an arrangement saves. It's negative if that period is worse off.
+pub fn Study.gain_in(self, trial: Trial, period: Int) -> i128 {
   now = @present.periods[period]
-  now.loss() - now.weigh(@best().periods[period].total)
+  now.loss() - now.weigh(trial.periods[period].total)
 }
 
 pub fn Study.helps(self, trial: Trial) -> Bool {

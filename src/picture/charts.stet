@@ -23,7 +23,7 @@ pub fn draw(plan: Scenario, way: Route, findings: Study, period: Int) -> List<Ht
     card(
       0,
       report.in_period(plan, period, "Now (red) and with pullouts (green)"),
-      figures(findings.present.periods[period].total, findings.best().periods[period].total),
+      figures(findings.present.periods[period].total, findings.shown().periods[period].total),
     ),
     card(1, "{saved} by each site alone", profile(plan, way, findings)),
     card(2, "{saved}: best of {tried}", ranking(plan, findings)),
@@ -109,7 +109,7 @@ fn profile(plan: Scenario, way: Route, findings: Study) -> Html {
     [index] = trial.built else continue
     site = plan.sites[index]
     anchor = profile_point(way, site.at_m)
-    is_bold = findings.best().built.has(index)
+    is_bold = findings.shown().built.has(index)
     colour = if is_bold { new_colour } else { faint_ink }
     marks.push(
       "<circle transform='translate({anchor.svg()})' r='6' fill='{colour}' stroke='#fff'/>"
@@ -150,7 +150,7 @@ fn ranking(plan: Scenario, findings: Study) -> Html {
   var rows = List<Html>()
   for index, trial in findings.tried.first_items(ranking_rows) {
     saved = saving(plan, findings, trial)
-    colour = if index == 0 { new_colour } else { faint_ink }
+    colour = if trial.built == findings.shown().built { new_colour } else { faint_ink }
     rows.push("""
       <g transform="translate({padding} {66 + 34 * index})">
         {fitted(report.site_names(plan, trial), 15.0, 240.0)}

@@ -16,11 +16,12 @@ fn trial(built: [Int], car: Int, slow: Int, queuing: Int, longest_queue: Int) ->
   Trial { built, periods: [Outcome { hours_a_year: 1, days: [total], total }] }
 }
 
-fn card_marks(column: Int) -> List<Mark> {
+fn card_marks(column: Int, asked: Trial? = none) -> List<Mark> {
   plan = samples.larch_pass()
   findings = Study {
     present: trial([], 40, 5, 100, 10),
     tried: [trial([0, 2], 10, 25, 60, 4), trial([2], 30, 20, 70, 8), trial([0], 40, 10, 90, 11)],
+    asked,
   }
 
   marks_on(column, plan, findings, 0)
@@ -111,4 +112,20 @@ test "with periods, the first chart is of the one that it names, and the others 
   expect words(ranked)
     == ["Hours saved a year: best of 2 arrangements", "Gate", "green 100.0 h", "Barn", "50.0 h"]
   expect bar_lengths(ranked) == [140.0, 70.0]
+}
+
+test "an arrangement that's asked about has its figures charted, and takes the highlight" {
+  asked = trial([2], 30, 20, 70, 8)
+  expect words(card_marks(0, asked)).filter(text => text.starts_with("green"))
+    == ["green 70.0 s", "green 30.0 s", "green 20.0 s", "green 8"]
+  expect words(card_marks(1, asked))[1..3] == ["green Chapel: 5.0 s", "Sawmill: -1.0 s"]
+  expect words(card_marks(2, asked))[1..]
+    == ["Sawmill + Chapel", "20.0 s", "Chapel", "green 5.0 s", "Sawmill", "-1.0 s"]
+  expect bar_lengths(card_marks(2, asked)) == bar_lengths(card_marks(2))
+}
+
+test "one that the search didn't reach has only its sites highlighted" {
+  asked = trial([0, 1, 3], 5, 5, 5, 1)
+  expect words(card_marks(1, asked))[1..3] == ["Chapel: 5.0 s", "green Sawmill: -1.0 s"]
+  expect words(card_marks(2, asked)) == words(card_marks(2)).map(text => text.replace("green ", ""))
 }

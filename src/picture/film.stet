@@ -34,10 +34,10 @@ pub data Reel { built: List<Int>, tracks: List<Track>, statuses: List<Status> }
 
 pub data Film { star: Star, frames: Int, present: Reel, proposed: Reel }
 
-// Of the periods where somebody arrives, this is the first where the best arrangement saves most.
+// Of the periods where somebody arrives, this is the first where the shown arrangement saves most.
 pub fn choose_period(year: [Sample], findings: Study) -> Int? {
   periods = List.filled_by(year.size, index => index).filter(index => year[index].has_drivers())
-  periods.max_by(period => findings.gain_in(period))
+  periods.max_by(period => findings.gain_in(findings.shown(), period))
 }
 
 data Audition { star: Star, new_stops: Int, holding_ticks: Int }

@@ -35,6 +35,11 @@ test "the film is of the first period that gains most, but never of one with no 
 
   expect choose_period(year, findings) == chosen
   expect choose_period(year[..1], findings) is none
+
+  // The same goes for an arrangement that's asked about, wherever the best gains most.
+  best = samples.yearly_trial(plan, [1], each([0, 0, 100], [0, 100, 0]))
+  expect choose_period(year, Study { ..findings, tried: [best], asked: findings.tried[0] })
+    == chosen
 }
 
 test "the star has the middling queue of those who pull aside" {

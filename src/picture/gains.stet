@@ -1,5 +1,5 @@
-// The chart of what each period gains or loses with the best arrangement. It grows to fit them all,
-// and reads down the left column and then the right.
+// The chart of what each period gains or loses with the shown arrangement. It grows to fit them
+// all, and reads down the left column and then the right.
 import markup
 import /src/report
 import /src/scenario { Scenario }
@@ -20,7 +20,7 @@ pub fn height(plan: Scenario) -> F64 { 50.0 + row_height * F64(rows_per_column(p
 pub fn draw(plan: Scenario, findings: Study) -> Html {
   saved = List.filled_by(
     plan.periods().size,
-    period => report.yearly_hours(plan, findings.gain_in(period)),
+    period => report.yearly_hours(plan, findings.gain_in(findings.shown(), period)),
   )
 
   // The bars share a scale, and run left from zero for a loss.
@@ -39,7 +39,7 @@ pub fn draw(plan: Scenario, findings: Study) -> Html {
     rows.push("<g transform='translate({x} {y})'>{drawn}</g>")
   }
 
-  title = "What each period gains or loses a year with {report.site_names(plan, findings.best())}"
+  title = "What each period gains or loses a year with {report.site_names(plan, findings.shown())}"
   """
     <rect width="{2.0 * column_width}" height="{height(plan)}" rx="8" fill="#fff"/>
     <g transform="translate({padding} 29)" font-weight="bold">

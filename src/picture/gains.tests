@@ -1,12 +1,15 @@
 import /src/samples { with_periods, yearly_trial }
 import ./viewer { Drawing, Mark }
 
-// Each period loses 7,200 ticks on the present road, and these with the best arrangement.
-fn chart(lost_ticks: [Int]) -> List<Mark> {
+// Each period loses 7,200 ticks on the present road, and these with the shown arrangement.
+fn chart(lost_ticks: [Int], is_asked: Bool = false) -> List<Mark> {
   plan = with_periods([("Summer", 400), ("Night", 5000), ("Festival", 60), ("Fair", 1)])
-  findings = Study {
-    present: yearly_trial(plan, [], [7200; 4]),
-    tried: [yearly_trial(plan, [1, 2], lost_ticks)],
+  present = yearly_trial(plan, [], [7200; 4])
+  shown = yearly_trial(plan, [1, 2], lost_ticks)
+  findings = if is_asked {
+    Study { present, tried: [yearly_trial(plan, [0], [0; 4])], asked: shown }
+  } else {
+    Study { present, tried: [shown] }
   }
 
   drawn: Html = "<svg>{draw(plan, findings)}</svg>"
@@ -20,7 +23,7 @@ fn bars(marks: [Mark], attribute: Str) -> List<F64> {
 }
 
 test "each period has its hours in words, and a bar that goes right for a gain or left for a loss" {
-  marks = chart([3600, 7200, 14_400, 7201])
+  marks = chart([3600, 7200, 14_400, 7201], is_asked: each(false, true))
   expect marks.filter(mark => mark.tag.name == "text").map(mark => (mark.text, mark.fill)) == [
     ("What each period gains or loses a year with Ford + Gate", ""),
     ("Summer", ""),

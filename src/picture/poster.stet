@@ -1,4 +1,5 @@
-// The whole picture: the present road on the left, and the best arrangement tried on the right.
+// The whole picture: the present road on the left, and on the right the arrangement that was asked
+// about, or else the best tried.
 import markup
 import unicode/wrapping
 import /src/report
@@ -37,7 +38,7 @@ pub fn draw(plan: Scenario, findings: Study, period: Int, footage: Film, speed: 
   title = "Behind the {footage.star.kind.noun()}: {plan.name}"
   verdict = report.verdict(plan, findings)
   pullouts = if footage.proposed.built.size == 1 { "a pullout" } else { "pullouts" }
-  proposal = "With {pullouts} at {report.site_names(plan, findings.best())}"
+  proposal = "With {pullouts} at {report.site_names(plan, findings.shown())}"
   full_width = width - 2.0 * margin
 
   // A warning pushes the film and the charts down, and the periods' chart goes below them.
