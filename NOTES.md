@@ -64,5 +64,7 @@
 - On the maps, an arrow at each site points the way that the traffic it serves is driving.
 - The picture grows taller to fit every period, and any "It's worse" or "You asked about" line.
   Those lines wrap if they're long.
+- If the names that were asked about come to over 100 characters, the picture's headings give their
+  number, as in "the 15 sites that you asked about".
 - The map's hillside and trees are a sketch, from the road's heights and sight distances. On a
   crowded map or chart, the names of sites that weren't chosen may be left out.

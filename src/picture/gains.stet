@@ -39,7 +39,7 @@ pub fn draw(plan: Scenario, findings: Study) -> Html {
     rows.push("<g transform='translate({x} {y})'>{drawn}</g>")
   }
 
-  title = "What each period gains or loses a year with {report.site_names(plan, findings.shown())}"
+  title = "What each period gains or loses a year with {report.shown_names(plan, findings)}"
   """
     <rect width="{2.0 * column_width}" height="{height(plan)}" rx="8" fill="#fff"/>
     <g transform="translate({padding} 29)" font-weight="bold">

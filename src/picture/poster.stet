@@ -20,8 +20,8 @@ const width = 1600.0
 const margin = 24.0
 const panel_top = 100.0
 const heading_height = 42.0
-const warning_size = 19.0
-const warning_spacing = 26.0
+const note_size = 19.0
+const note_spacing = 26.0
 const charts_bottom = 960.0
 const card_gap = 16.0
 
@@ -38,12 +38,12 @@ pub fn draw(plan: Scenario, findings: Study, period: Int, footage: Film, speed: 
   title = "Behind the {footage.star.kind.noun()}: {plan.name}"
   verdict = report.verdict(plan, findings)
   pullouts = if footage.proposed.built.size == 1 { "a pullout" } else { "pullouts" }
-  proposal = "With {pullouts} at {report.site_names(plan, findings.shown())}"
+  proposal = "With {pullouts} at {report.shown_names(plan, findings)}"
   full_width = width - 2.0 * margin
 
-  // A warning pushes the film and the charts down, and the periods' chart goes below them.
-  warning = warning_lines(plan, findings, full_width)
-  drop = warning_spacing * F64(warning.size)
+  // Notes push the film and the charts down, and the periods' chart goes below them.
+  notes = note_lines(plan, findings, full_width)
+  drop = note_spacing * F64(notes.size)
   var periods: Html = "", bottom = drop + charts_bottom
   if plan.has_periods() {
     periods =
@@ -60,7 +60,7 @@ pub fn draw(plan: Scenario, findings: Study, period: Int, footage: Film, speed: 
     <defs>{overview.backdrop(way)}{view.backdrop(way)}</defs>
     <rect width="{width}" height="{height}" fill="#f6f3ea"/>
     <g transform="translate({margin} 48)" font-weight="bold">{fitted(title, 32.0, full_width)}</g>
-    <g transform="translate({margin} 81)">{fitted(verdict, 21.0, full_width)}{warning}</g>
+    <g transform="translate({margin} 81)">{fitted(verdict, 21.0, full_width)}{notes}</g>
     <g transform="translate(0 {drop})">
       <g transform="translate({margin} {panel_top})">
         {heading(report.in_period(plan, period, "The present road"), look.present_colour)}
@@ -84,19 +84,23 @@ pub fn draw(plan: Scenario, findings: Study, period: Int, footage: Film, speed: 
     """
 }
 
-fn warning_lines(plan: Scenario, findings: Study, room: F64) -> List<Html> {
-  warning = report.warning(plan, findings) else return []
+// What goes under the verdict, wrapped to fit.
+fn note_lines(plan: Scenario, findings: Study, room: F64) -> List<Html> {
+  notes = [
+    (report.warning(plan, findings), look.present_colour),
+    (report.answer(plan, findings), look.new_colour),
+  ]
+
   var lines = List<Html>()
-  for index, line in wrapping.at_spaces(
-    warning,
-    room,
-    text => look.text_width(text, warning_size),
-  ) {
-    lines.push("""
-      <g transform="translate(0 {warning_spacing * F64(index + 1)})" fill="{look.present_colour}">
-        {fitted(line, warning_size, room)}
-      </g>
-      """)
+  for (note, colour) in notes {
+    words = note else continue
+    for line in wrapping.at_spaces(words, room, text => look.text_width(text, note_size)) {
+      lines.push("""
+        <g transform="translate(0 {note_spacing * F64(lines.size + 1)})" fill="{colour}">
+          {fitted(line, note_size, room)}
+        </g>
+        """)
+    }
   }
 
   lines

@@ -40,16 +40,24 @@ test "a viewer that can't animate shows the queue, the verdict and what the colo
 }
 
 // A picture of these periods, of which the first gains and the rest each lose `extra_ticks` more.
-fn yearly_marks(names: [Text], extra_ticks: Int) -> List<Mark> {
-  plan = samples.with_periods(List.filled_by(names.size, index => (names[index][..], 100)))
+// Someone asks about sites with the `asked` names, which do the same as the best.
+fn yearly_marks(names: [Text], extra_ticks: Int, asked: [Text] = []) -> List<Mark> {
+  var plan = samples.with_periods(List.filled_by(names.size, index => (names[index][..], 100)))
   lost = List.filled_by(names.size, index => if index == 0 { 0 } else { 7200 + extra_ticks })
-  findings = Study {
+  var findings = Study {
     present: samples.yearly_trial(plan, [], List.filled(names.size, 7200)),
     tried: [samples.yearly_trial(plan, [0], lost)],
   }
 
+  if not asked.is_empty() {
+    built = List.filled_by(asked.size, index => plan.sites.size + index)
+    findings.asked = samples.yearly_trial(plan, built, lost)
+    plan.sites.extend(asked.map(name => Site { name, at_m: 100.0, direction: :inbound }))
+  }
+
   day = Day { outbound: samples.convoy(plan, [:camper]), inbound: [] }
-  footage = film.shoot(plan, day, film.choose_star(plan, [day], [0]) else panic("no star"), [0])
+  star = film.choose_star(plan, [day], findings.shown().built) else panic("no star")
+  footage = film.shoot(plan, day, star, findings.shown().built)
   Drawing(draw(plan, findings, 0, footage, 8.0).xml()).marks()
 }
 
@@ -68,9 +76,38 @@ test "the year's verdict heads the picture, with a warning only if a best is wor
   expect texts[1].text.starts_with(verdict) and texts[2].text == next
 }
 
-test "however many periods there are, their words are full size, apart and on the page" {
+test "the answer goes under the verdict and any warning, and its sites head the right side" {
+  (extra_ticks, above, effect) = each(
+    (0, "Best tried: Barn.", "It saves 100.0 h a year."),
+    (72, "It's worse", "It saves 99.0 h a year."),
+    (7200, "No arrangement", "It doesn't improve on the present road."),
+  )
+
+  marks = yearly_marks(["Summer", "Fair"], extra_ticks, asked: ["<Ox>", "Well"])
+  texts = marks
+    .filter(mark => mark.tag.name == "text")
+    .sorted_by(mark => mark.point.y)
+    .map(mark => mark.text)
+  at = texts.find_where(text => text.starts_with(above)) else panic("no verdict")
+  expect texts[at + 1..at + 4] == [
+    "You asked about: <Ox> + Well. {effect}",
+    "The present road — Summer",
+    "With pullouts at <Ox> + Well — Summer",
+  ]
+}
+
+test "the headings count the sites that were asked about, if their names would be too small" {
+  marks = yearly_marks(["Summer"], 0, asked: List.filled_by(8, index => "Field gate {index}"))
+  expect marks.map(mark => mark.text).filter(text => text.contains("the 8 sites")) == [
+    "With pullouts at the 8 sites that you asked about — Summer",
+    "What each period gains or loses a year with the 8 sites that you asked about",
+  ]
+}
+
+test "however many periods and sites there are, their words are full size, apart and on the page" {
   names = List.filled_by(each(1, 2, 7, 8, 40), index => "Weekend mornings in season {index}")
-  marks = yearly_marks(names, 72)
+  asked = List.filled_by(each(0, 30), index => "Field gate {index}")
+  marks = yearly_marks(names, 72, asked)
   [_, _, right, bottom] = (marks[0].tag.get("viewbox") else "").words()
       .filter_map(word => word.to_float())
     else panic("no view box")
@@ -96,4 +133,5 @@ test "however many periods there are, their words are full size, apart and on th
 
   expect seen.contains("{names[0]} gains 100.0 h") and seen.contains(names[1..].join(", "))
   expect names[1..].all(name => seen.contains("{name} loses 1.0 h"))
+  expect seen.contains(asked.join(" + "))
 }
