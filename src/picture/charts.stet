@@ -124,6 +124,9 @@ fn profile(plan: Scenario, way: Route, findings: Study) -> Html {
     taken.push(Area.around(anchor, 11.0, 11.0))
   }
 
+  // A site that was asked about may rank last, and still has to find room for its name.
+  if findings.asked is not none { names.sort_by(label => not label.is_bold) }
+
   (low, high) = way.height_range()
   (right, base) = (width - padding, height - 30.0)
   extent = "{plan.from} to {plan.to}: {report.kilometres(way.length_m)}, "

@@ -1,4 +1,5 @@
 import /src/samples { with_periods, yearly_trial }
+import /src/scenario { Site }
 import /src/study { Outcome, Trial }
 import /src/tally { Loss }
 import ./overview
@@ -128,4 +129,17 @@ test "one that the search didn't reach has only its sites highlighted" {
   asked = trial([0, 1, 3], 5, 5, 5, 1)
   expect words(card_marks(1, asked))[1..3] == ["Chapel: 5.0 s", "green Sawmill: -1.0 s"]
   expect words(card_marks(2, asked)) == words(card_marks(2)).map(text => text.replace("green ", ""))
+}
+
+test "a crowded hill names the site that's asked about, although it saves least" {
+  sites = List.filled_by(30, index => Site {
+    name: "Field gate {index}",
+    at_m: F64(1000 + 50 * ((index + 16) % 30)),
+    direction: :outbound,
+  })
+
+  tried = List.filled_by(sites.size, index => trial([index], index, 5, 5, 5))
+  findings = Study { present: trial([], 40, 5, 100, 10), tried, asked: tried[each(20..30)] }
+  marks = marks_on(1, Scenario { ..samples.larch_pass(), sites }, findings, 0)
+  expect words(marks).count(text => text.starts_with("green Field gate")) == 1
 }
