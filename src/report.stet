@@ -110,6 +110,20 @@ pub fn warning(plan: Scenario, findings: Study) -> Text? {
 
 // The line about the arrangement that someone asked about, if there is one.
 pub fn answer(plan: Scenario, findings: Study) -> Text? {
+  // Whoever asks is answered, and is promised a saving exactly when less time is lost.
+  claim (result is none) == (findings.asked is none)
+  claim if result is some(line) and findings.asked is some(trial) {
+    line.ends_with(
+      if trial.loss() >= findings.present.loss() {
+        "It doesn't improve on the present road."
+      } else if plan.has_periods() {
+        " a year."
+      } else {
+        " a trip."
+      }
+    )
+  }
+
   asked = try findings.asked
   effect = if findings.helps(asked) {
     "It saves {benefit(plan, findings, asked)}."

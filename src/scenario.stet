@@ -137,9 +137,39 @@ fn Traffic.problem(self) -> Text? {
 
 // The indexes of the candidates with these names, in the description's order.
 pub fn Scenario.find_candidates(self, names: [Text]) -> List<Int> {
+  // Any number of candidates can be named, once each, and nothing else can.
+  claim succeeds == every name in names {
+    @is_candidate(name) and names.count(other => other == name) == 1
+  }
+
+  claim if succeeds {
+    (every index, site in @sites { result.has(index) == names.has(site.name) })
+      and (every index in result { @sites.get(index)?.exists == false })
+      and every later in 1..result.size { result[later - 1] < result[later] }
+  }
+
   // Sorting keeps even the refusal from depending on the names' order.
-  if @naming_problem(names.sorted()) is some(message) { fail Invalid { message } }
-  List.filled_by(@sites.size, index => index).filter(index => names.has(@sites[index].name))
+  sorted = names.sorted()
+  if @naming_problem(sorted) is some(message) { fail Invalid { message } }
+  List.filled_by(@sites.size, index => index).filter(index => sorted.has(@sites[index].name))
+}
+
+spec fn Scenario.is_candidate(self, name: Str) -> Bool {
+  (any site in @sites { site.name == name }) and every site in @sites {
+    if site.name == name { not site.exists }
+  }
+}
+
+pub proof fn order_of_names_is_ignored(plan: Scenario, names: [Text], shuffled: [Text]) {
+  require is_permutation(names, shuffled)
+
+  claim plan.candidates_or_none(names) == plan.candidates_or_none(shuffled)
+
+  permutation_sorted(names.sorted(), shuffled.sorted(), (first, second) => first < second)
+}
+
+fn Scenario.candidates_or_none(self, names: [Text]) -> List<Int>? {
+  @find_candidates(names) catch _ { return none }
 }
 
 fn Scenario.naming_problem(self, names: [Text]) -> Text? {

@@ -124,6 +124,11 @@ fn with_one_more(plan: Scenario, trials: [Trial]) -> List<List<Int>> {
 
 // Drives the same traffic past this arrangement, whether or not the search reached it.
 pub fn Study.ask_about(edit self, plan: Scenario, year: [Sample], built: [Int]) {
+  // It meets the drivers that the present road met, under the same rules, and the ranking stands.
+  proved require @present == try_out(plan, year, [])
+  claim @asked == try_out(plan, year, built)
+  claim @present == old @present and @tried == old @tried
+
   @asked = try_out(plan, year, built)
 }
 
