@@ -1,5 +1,6 @@
 #!/usr/bin/env python3
 """Runs the built program, $PROGRAM, on a long and busy road, and checks the picture's animations."""
+import csv
 import json
 import os
 import subprocess
@@ -47,3 +48,17 @@ for animation in animations:
 
 # Both roads play to one clock.
 assert len({animation.get("dur") for animation in animations}) == 1
+
+# Every candidate can be asked about at once, far beyond what the search reaches.
+names = [site["name"] for site in road["sites"] if not site["exists"]]
+command = [os.environ["PROGRAM"], "road.json", "road.svg", "-n", "1", "--events", "log.csv"]
+report = subprocess.check_output(command + [f"--show={name}" for name in names[::-1]], text=True)
+answer = report.splitlines()[-1]
+assert answer.startswith(f"You asked about: {' + '.join(names)}. It saves "), report
+assert sum(line.startswith("Site") for line in report.splitlines()) == 15, report
+assert answer in " ".join("".join(tree.parse("road.svg").getroot().itertext()).split())
+
+with open("log.csv") as file:
+    finishes = [row["road"] for row in csv.DictReader(file) if row["event"] == "finishes"]
+
+assert finishes.count("present") == finishes.count("asked") == len(finishes) / 2 > 0
