@@ -67,4 +67,5 @@
 - If the names that were asked about come to over 100 characters, the picture's headings give their
   number, as in "the 15 sites that you asked about".
 - The map's hillside and trees are a sketch, from the road's heights and sight distances. On a
-  crowded map or chart, the names of sites that weren't chosen may be left out.
+  crowded map or chart, the names of sites that weren't chosen may be left out. So may some that
+  were asked about, if there are too many to fit.

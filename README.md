@@ -28,6 +28,7 @@ can't animate shows a still of the queue.
 | `--speed N` | Play N times faster than life. The default is 8. |
 | `--events FILE` | Save every arrival, overtake and stop on both roads, as CSV. |
 | `--period NAME` | Film this period. The report and the CSV don't change. |
+| `--show NAME` | Show your own arrangement in place of the best. Give it once for each site. |
 
 To print the picture or the CSV, name /dev/stdout. The report then goes to standard error.
 
@@ -122,6 +123,27 @@ in at least one.
   saves most hours a year. `--period` picks another, in which somebody has to arrive.
 - **The CSV** covers every period in your order, and has `period` as its first column.
 
+## "What about the barn and the gate instead?"
+
+    tmp/main examples/mill-hill.json tmp/asked.svg --show Barn --show Gate
+
+```
+Best tried: Ford + Gate. It saves 765.2 h a year, and beats the present road on 3 of 3 days.
+It beats the runner-up, Barn + Ford, on 1 of 3 days.
+You asked about: Barn + Gate. It saves 696.2 h a year.
+```
+
+Name any candidates, in any order, and more than `-n` if you like. Names match exactly. A site that's
+unknown, already exists or is named twice is refused, and nothing is written.
+
+- **The report** gains that line, and each period's table gains a last row for your arrangement,
+  unless it has one. The ranking, the verdict and any "It's worse" line are still about what the
+  search tried, so an arrangement that it didn't reach can save more than the "Best tried".
+- **The picture** has the line too. Its right side, the "Now and with pullouts" chart and the periods'
+  chart show your arrangement, and the filmed period and vehicle are chosen for it. `--period` still
+  works. The other two charts highlight it and its sites, where they appear.
+- **The CSV** has it as the second road, called `asked` in place of `best`.
+
 ## The model's limits
 
 - **Best means the least time lost by everyone,** in both directions, including the time that slow
@@ -174,9 +196,15 @@ NOTES.md says more about how the drivers behave.
   exact time that all drivers lose, weighted by each period's hours, and that the verdict names a best
   exactly when the winner loses less than the present road. One that gains in no period never counts
   as helping, and there's an "It's worse" line exactly when a named best loses more in some period.
-  No arrangement has more new pullouts than you asked for. Counting each day's figures, turning them
+  Nothing in the ranking has more new pullouts than `-n`. Counting each day's figures, turning them
   into averages and hours, counting the days won, which arrangements get tried, and the names in that
   line and where it's shown are only tested.
+- **The one that you ask about.** It's proved that its figures come from the same drivers and driving
+  rules as the present road's, and that asking leaves the ranking alone. Your names are accepted
+  exactly when each is a candidate's and is given once, and they pick just those sites, in the
+  description's order, whatever order you give them in. Its line gives a saving exactly when it loses
+  less than the present road. The amount and the names in that line, where it's shown, its rows, the
+  picture, the CSV, and that a refusal writes nothing are only tested.
 - **The report and the picture** are otherwise only tested.
 
 The main tests use random roads, and check the results in a second way:

@@ -20,7 +20,7 @@ data Options {
   speed: PlaybackSpeed = 8.0,    // play N times faster than life
   events: cli.File?,             // save every arrival, overtake and stop here, as CSV
   period: Text?,                 // film this period, in place of the one that gains most
-  show: List<Text>,              // show this site in place of the best; give it once for each site
+  show: List<Text>,              // a site of an arrangement to show in place of the best
 }
 
 Options is cli.Cli {
