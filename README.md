@@ -164,48 +164,49 @@ NOTES.md says more about how the drivers behave.
 
 ## What's proved, and what isn't
 
+The proofs cover the simulation, the ranking and a few of the report's decisions. Reading your
+description and options, converting their units and handing them to the proved code are only tested.
+So are the picture, the CSV, every name and number in the report, and where its lines appear.
+
 - **The same drivers.** It's proved that the results for the present road and for every arrangement
-  come from the same drivers, arriving at the same times. That the film and the CSV show those
-  drivers too is only tested.
+  come from the same drivers, arriving at the same times.
 - **Periods.** It's proved that each period gets the drivers that it would have as the only traffic,
-  and that an arrangement's figures for it come from those drivers, with the same pullouts in every
-  period. The rules below are proved or tested for any drivers, so they cover each period. That a
-  period's table and CSV rows match a run of it alone, and the refusals, are only tested.
-- **Starting to overtake.** It's proved that a driver only pulls out if all the road that their plan
-  needs is in sight, and has no oncoming vehicle on it or alongside, even one that's just leaving.
-  That road allows two seconds to spare from anyone coming at the top speed. Sight is proved to stay
-  within the distances that you gave for the sections. Converting your units, the value of the top
-  speed, and that drivers do overtake when they can are only tested.
-- **Finishing an overtake.** It's proved that the plan gets right past one or two vehicles within 20
-  seconds, and ends short of the next. It's also proved that a passer's move is the next in their
-  plan, that a driver being passed doesn't speed up, and that no plan or move in the lane exceeds the
-  top speed. Those proofs are each about one decision or move. That a whole pass goes to plan, and
-  that nobody comes out of a pullout into it, are only tested.
-- **Order.** It's proved that replaying the record gives the order of the vehicles on the road. This
-  rests on a check of every move as the program runs, which would stop it if one vehicle got past
-  another without overtaking. That the saved CSV gives the same order is only tested.
+  and that every arrangement in the ranking is run with each period's drivers. The driving rules below
+  are the same in every period.
+- **Starting to overtake.** A driver plans the whole pass first. It's proved that they pull out only
+  if all the road that it needs is in sight, with no oncoming vehicle on it or alongside. That road
+  leaves two seconds to spare from anyone coming at the top speed. Sight is proved to stay within the
+  sections' sight distances. That the top speed is 110% of the limit, and that drivers do overtake
+  when they can, are only tested.
+- **Finishing an overtake.** It's proved that the planned pass gets right past one or two vehicles
+  within 20 seconds, and ends short of the next. It's also proved, one move at a time, that the passer
+  keeps to the plan, that a driver being passed doesn't speed up, and that nobody on the road exceeds
+  the top speed. That a whole pass goes to plan, and that nobody comes out of a pullout into it, are
+  only tested.
+- **Order.** It's proved that the recorded entries, overtakes, stops and finishes account for the
+  order of the vehicles on the road. This rests on a check of every move as the program runs, which
+  would stop it if one vehicle got past another without overtaking.
 - **Queues and pullouts** are only tested: who counts as queuing, when a driver pulls aside, and that
-  they stop only at a pullout that the arrangement has.
+  the simulated road has just the existing pullouts and the arrangement's, in the right places.
 - **Nobody vanishes.** It's proved that each vehicle that entered is on the road exactly once, pulled
   aside, or past the far end, and that a day ends only when all of its drivers have reached that end.
-  That each day does end, and that the picture shows every vehicle, are only tested.
-- **No collisions.** It's proved that a driver who follows, comes on to the road or picks a gap to
-  leave a pullout stays 2 m short of the next vehicle in their lane. That no two vehicles ever
-  touch, which also depends on those behind, overtaking or parked, is only tested.
-- **The best.** It's proved that the totals add up the days' figures, that the ranking goes by the
-  exact time that all drivers lose, weighted by each period's hours, and that the verdict names a best
-  exactly when the winner loses less than the present road. One that gains in no period never counts
-  as helping, and there's an "It's worse" line exactly when a named best loses more in some period.
-  Nothing in the ranking has more new pullouts than `-n`. Counting each day's figures, turning them
-  into averages and hours, counting the days won, which arrangements get tried, and the names in that
-  line and where it's shown are only tested.
-- **The one that you ask about.** It's proved that its figures come from the same drivers and driving
-  rules as the present road's, and that asking leaves the ranking alone. Your names are accepted
-  exactly when each is a candidate's and is given once, and they pick just those sites, in the
-  description's order, whatever order you give them in. Its line gives a saving exactly when it loses
-  less than the present road. The amount and the names in that line, where it's shown, its rows, the
-  picture, the CSV, and that a refusal writes nothing are only tested.
-- **The report and the picture** are otherwise only tested.
+  That each day does end is only tested.
+- **No collisions.** It's proved that a driver who follows, comes on to the road or leaves a pullout
+  doesn't move to within 2 m of the vehicle ahead in their lane. That no two vehicles ever touch,
+  which also depends on those behind, overtaking or parked, is only tested.
+- **The ranking.** It's proved that the totals add up the days' figures, that the ranking goes by the
+  unrounded total of time lost, weighted by each period's hours, and that nothing in it has more new
+  pullouts than `-n`. Counting each day's figures, including the time lost, and choosing which
+  arrangements to try are only tested.
+- **The verdict.** It's proved that it says "Best tried" exactly when the first in the ranking loses
+  less than the present road, so never when that one gains in no period. It's also proved that such a
+  verdict has an "It's worse" line exactly when that arrangement loses more in some period. Which
+  sites and periods those lines name, the saving and the days won are only tested.
+- **The one that you ask about.** It's proved that your names are accepted exactly when each is a
+  candidate's and is given once, and that they pick just those sites, whatever order you give them in.
+  It's also proved that the arrangement meets the present road's drivers under the same driving rules,
+  that asking leaves the ranking alone, and that its line gives a saving exactly when it loses less
+  than the present road. That nothing is written when a name is refused is only tested.
 
 The main tests use random roads, and check the results in a second way:
 
