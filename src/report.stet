@@ -2,7 +2,7 @@
 import printf { replace_control_chars }
 import unicode
 import ./scenario { Scenario }
-import ./study { Study, Trial }
+import ./study { Study, Trial, weighted_ticks }
 import ./tally { Tally }
 import ./units
 
@@ -65,6 +65,13 @@ pub fn verdict(plan: Scenario, findings: Study) -> Text {
   claim result.starts_with(
     if findings.best().loss() < findings.present.loss() { "Best tried" } else { "No arrangement" }
   )
+
+  // The meeting is never told that nothing helps when something does, whoever thought of it.
+  claim if result.starts_with("No arrangement") {
+    now = weighted_ticks(findings.present.periods)
+    (every trial in findings.tried { weighted_ticks(trial.periods) >= now })
+      and if findings.asked is some(trial) { weighted_ticks(trial.periods) >= now }
+  }
 
   best = findings.best()
   if not findings.helps(best) {

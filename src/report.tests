@@ -9,10 +9,10 @@ fn trial(built: [Int], lost_ticks: [Int]) -> Trial {
 }
 
 test "the summary ranks the arrangements, and says how clear the win is" {
-  findings = Study {
-    present: trial([], [400, 400]),
-    tried: [trial([0, 2], [100, 300]), trial([2], [300, 200])],
-  }
+  findings = Study(present: trial([], [400, 400]), tried: [
+    trial([0, 2], [100, 300]),
+    trial([2], [300, 200]),
+  ])
 
   expect summary(samples.larch_pass(days: 2), findings).lines() == [
     "Larch Pass road, 3.8 km",
@@ -30,10 +30,10 @@ test "the summary ranks the arrangements, and says how clear the win is" {
 }
 
 test "an arrangement that ties with the present road, or is worse, isn't said to help" {
-  findings = Study {
-    present: trial([], [400]),
-    tried: [trial([1], [each(400, 401)]), trial([2], [each(401, 500)])],
-  }
+  findings = Study(present: trial([], [400]), tried: [
+    trial([1], [each(400, 401)]),
+    trial([2], [each(401, 500)]),
+  ])
 
   expect verdict(samples.larch_pass(), findings)
     == "No arrangement that was tried improves on the present road."
@@ -47,16 +47,16 @@ test "the runner-up ties only if it loses exactly as much, whatever happens on e
     (101, "It beats the runner-up, Chapel, on 1 of 2 days."),
   )
 
-  findings = Study {
-    present: trial([], [400, 400]),
-    tried: [trial([0], [100, 300]), trial([2], [300, second_day])],
-  }
+  findings = Study(present: trial([], [400, 400]), tried: [
+    trial([0], [100, 300]),
+    trial([2], [300, second_day]),
+  ])
 
   expect summary(samples.larch_pass(days: 2), findings).lines().last() == line
 }
 
 test "a saving too small to show isn't given as nothing, and no figure is minus nothing" {
-  findings = Study { present: trial([], [400, 400]), tried: [trial([0], [400, 399])] }
+  findings = Study(present: trial([], [400, 400]), tried: [trial([0], [400, 399])])
   expect verdict(samples.larch_pass(), findings)
     == "Best tried: Sawmill. It saves under 0.1 s a trip, and beats the present road on 1 of 2 days."
   expect seconds(-0.025) == "0.0 s" and seconds(-0.06) == "-0.1 s"
@@ -64,7 +64,7 @@ test "a saving too small to show isn't given as nothing, and no figure is minus 
 
 test "the verdict never promises nothing, however small the saving" {
   better = trial([0], [400, 400, 400 - each(1..20)])
-  findings = Study { present: trial([], [400, 400, 400]), tried: [better] }
+  findings = Study(present: trial([], [400, 400, 400]), tried: [better])
   amounts = verdict(samples.larch_pass(), findings).words().filter_map(word => word.to_float())
   expect amounts[0] > 0.0 and amounts[0].is_near(findings.seconds_saved(better, 0), 0.1)
 }
@@ -73,7 +73,7 @@ test "a name can't add a line to the summary, or send codes to the terminal" {
   var plan = samples.larch_pass()
   plan.name = "Larch\u{1b}[2J"
   for edit site in plan.sites { site.name += "\nBest tried: Mine" }
-  findings = Study { present: trial([], [400]), tried: [trial([0], [100]), trial([1], [200])] }
+  findings = Study(present: trial([], [400]), tried: [trial([0], [100]), trial([1], [200])])
   lines = summary(plan, findings).lines()
   expect lines.size == summary(samples.larch_pass(), findings).lines().size
   expect not lines.any(line => line.char_list().any(char => char.is_unsafe_to_print()))
@@ -94,14 +94,11 @@ test "each figure is in its own column, averaged over the drivers that it's abou
 
 test "the yearly ranking gives hours lost and saved, and never minus nothing" {
   plan = with_periods([("Fair", 1), ("Summer", 1000)])
-  findings = Study {
-    present: yearly_trial(plan, [], [7200, 7200]),
-    tried: [
-      yearly_trial(plan, [0], [1800, 3600]),
-      yearly_trial(plan, [1], [7201, 7200]),
-      yearly_trial(plan, [2], [0, 7272]),
-    ],
-  }
+  findings = Study(present: yearly_trial(plan, [], [7200, 7200]), tried: [
+    yearly_trial(plan, [0], [1800, 3600]),
+    yearly_trial(plan, [1], [7201, 7200]),
+    yearly_trial(plan, [2], [0, 7272]),
+  ])
 
   expect summary(plan, findings).lines()[1..11] == [
     "20 drivers over 1 simulated day of 60 min in each period, the same in every comparison",
@@ -125,10 +122,9 @@ test "one tick over the year helps, and gains that are exactly cancelled don't" 
     (1001, "No arrangement"),
   )
 
-  findings = Study {
-    present: yearly_trial(plan, [], [0, 7]),
-    tried: [yearly_trial(plan, [0], [at_the_fair, 6])],
-  }
+  findings = Study(present: yearly_trial(plan, [], [0, 7]), tried: [
+    yearly_trial(plan, [0], [at_the_fair, 6]),
+  ])
 
   expect verdict(plan, findings).starts_with(words)
 }
@@ -143,23 +139,23 @@ test "the periods that are worse off follow the runner-up, in order, if a best i
   plan = with_periods([("Winter", 1), ("Summer", 1), ("Night", 1), ("Festival", 1)])
   present = yearly_trial(plan, [], [50, 50, 50, 50])
   next = yearly_trial(plan, [1], [51, 40, 50, 59])
-  findings = Study { present, tried: [yearly_trial(plan, [0], [51, 39, 50, 59]), next] }
+  findings = Study(present, tried: [yearly_trial(plan, [0], [51, 39, 50, 59]), next])
   expect summary(plan, findings).lines()[9..13] == [
     "It beats the runner-up, Ford, on 1 of 1 day.",
     "It's worse than the present road in: Winter, Festival.",
     "",
     "Winter, 1 h a year",
   ]
-  expect not summary(plan, Study { present, tried: [next] }).contains("worse")
+  expect not summary(plan, Study(present, tried: [next])).contains("worse")
 }
 
 test "a period's table adds the highest ranked of those that lose least there, if that's less" {
   plan = with_periods([("Summer", 1000), ("Fair", 1)])
   lost = [each(1..4), each(1..4), each(1..4)]
-  findings = Study {
+  findings = Study(
     present: yearly_trial(plan, [], [9, each(0, 9)]),
     tried: List.filled_by(3, site => yearly_trial(plan, [site], [site, lost[site]])),
-  }
+  )
 
   var expected: List<Int> = [0]
   if lost[1] < lost[0] and lost[1] <= lost[2] { expected.push(1) }
@@ -171,7 +167,7 @@ test "a period's name can't add a line to the summary, or send codes to the term
   summaries = ["Fair", "Fair\n\u{1b}[2J"].map(name => {
     plan = with_periods([("Summer", 1000), (name, 1)])
     present = yearly_trial(plan, [], [9, 0])
-    summary(plan, Study { present, tried: [yearly_trial(plan, [0], [0, 9])] })
+    summary(plan, Study(present, tried: [yearly_trial(plan, [0], [0, 9])]))
   })
 
   expect summaries[1].contains("worse") and summaries[1].lines().size == summaries[0].lines().size
@@ -187,15 +183,15 @@ test "the answer gives any saving as the verdict would, and none for a tie or a 
   )
 
   // The answer is the same whether or not the search found anything that helps.
-  findings = Study {
+  findings = Study(
     present: trial([], [400, 400]),
     tried: [trial([1], [400, each(0, 500)])],
     asked: trial([0, 2], [400, ticks]),
-  }
+  )
 
   plan = samples.larch_pass(days: 2)
   expect summary(plan, findings)
-    == summary(plan, Study { ..findings, asked: none })
+    == summary(plan, Study(findings.present, findings.tried))
       + "You asked about: Sawmill + Chapel. {effect}\n"
 }
 
@@ -204,11 +200,11 @@ test "the answer goes by the whole year, to the tick" {
   (at_the_fair, effect) =
     each((999, "It saves under 0.1 h a year."), (1000, "It doesn't improve on the present road."))
 
-  findings = Study {
+  findings = Study(
     present: yearly_trial(plan, [], [0, 7]),
     tried: [yearly_trial(plan, [0], [0, 0])],
     asked: yearly_trial(plan, [1], [at_the_fair, 6]),
-  }
+  )
 
   expect answer(plan, findings) == "You asked about: Ford. {effect}"
 }
@@ -223,7 +219,7 @@ test "a period's table has the arrangement that was asked about once, even if it
     (yearly_trial(plan, [0, 1], [0, 0]), "Barn, Barn + Ford", "Barn, Ford, Barn + Ford"),
   )
 
-  findings = Study { present: yearly_trial(plan, [], [9, 9]), tried, asked }
+  findings = Study(present: yearly_trial(plan, [], [9, 9]), tried, asked)
   for period, names in [in_summer, at_the_fair] {
     expect contenders(findings, period).map(each => site_names(plan, each)).join(", ") == names
   }
@@ -232,11 +228,7 @@ test "a period's table has the arrangement that was asked about once, even if it
 test "a name can't add a line to the answer, or send codes to the terminal" {
   var plan = samples.larch_pass()
   plan.sites[1].name = "Quarry\n\u{1b}[2J"
-  findings = Study {
-    present: trial([], [400]),
-    tried: [trial([0], [100])],
-    asked: trial([1], [200]),
-  }
+  findings = Study(present: trial([], [400]), tried: [trial([0], [100])], asked: trial([1], [200]))
 
   printed = summary(plan, findings)
   expect printed.lines().size == summary(samples.larch_pass(), findings).lines().size

@@ -14,13 +14,35 @@ pub data Outcome { hours_a_year: HoursAYear, days: List<Tally>, total: Tally }
 // One arrangement's results in every period. `built` has its sites' indexes, in order.
 pub data Trial { built: List<Int>, periods: List<Outcome> }
 
-// `asked` is an arrangement that someone asked about. It has no part in the ranking.
-pub data Study { present: Trial, tried: List<Trial>, asked: Trial? = none }
+// `tried` is the ranking, with the best first. `asked` is an arrangement that someone asked about.
+pub type Study {
+  pub readonly present: Trial,
+  pub readonly tried: List<Trial>,
+  pub readonly asked: Trial?,
+}
+  // Whatever was asked about has been tried.
+  claim if @asked is some(trial) { @tried.has(trial) }
+
+  // Nothing that was tried beats one that's ranked above it.
+  claim every lower in 0..@tried.size {
+    every higher in 0..lower { not beats(@tried[lower], @tried[higher]) }
+  }
+
+spec fn beats(trial: Trial, other: Trial) -> Bool {
+  (lost, other_lost) = (weighted_ticks(trial.periods), weighted_ticks(other.periods))
+  lost < other_lost or (lost == other_lost and trial.built.size < other.built.size)
+}
+
+// Ranks the arrangements. A tie goes to the fewest pullouts, and then to the one that's given
+// first.
+pub fn Study.new(present: Trial, tried: [Trial], asked: Trial? = none) -> Study {
+  Study { present, tried: tried.sorted_by(trial => (trial.loss(), trial.built.size)), asked }
+}
 
 // The slow drivers' waits count against an arrangement.
 spec fn Outcome.all_ticks(self) -> Int { @total.cars.ticks + @total.slow_vehicles.ticks }
 
-spec fn weighted_ticks(periods: [Outcome]) -> Int {
+pub spec fn weighted_ticks(periods: [Outcome]) -> Int {
   periods.sum(period => period.all_ticks() * period.hours_a_year)
 }
 
@@ -65,6 +87,12 @@ spec fn is_arrangement(plan: Scenario, built: [Int], most: Int) -> Bool {
   built.size <= most and every index in built { plan.sites.get(index)?.exists == false }
 }
 
+spec fn has_no_repeats(trials: [Trial]) -> Bool {
+  every later in 0..trials.size {
+    every earlier in 0..later { trials[earlier].built != trials[later].built }
+  }
+}
+
 // Tries each candidate alone, and then adds one site at a time, up to `most` pullouts. The best
 // comes first, and a tie goes to the fewest pullouts.
 pub fn compare(
@@ -83,14 +111,16 @@ pub fn compare(
     every higher in 0..lower { result.tried[higher].loss() <= result.tried[lower].loss() }
   }
 
-  // The village is never offered more pullouts than it asked for, or one that it already has.
+  // The search never offers more pullouts than `most`, or one that the village already has.
   claim every trial in result.tried { is_arrangement(plan, trial.built, most) }
+  claim has_no_repeats(result.tried)
 
   present = try_out(plan, year, [])
   var tried = List<Trial>(), latest: List<Trial> = [present]
   for size in 0..most {
-    invariant every trial in tried { is_arrangement(plan, trial.built, most) }
+    invariant every trial in tried { is_arrangement(plan, trial.built, min(size, most)) }
     invariant every trial in latest { is_arrangement(plan, trial.built, size) }
+    invariant has_no_repeats(tried) and every trial in latest { trial.built.size == size }
     invariant every trial in tried { trial == try_out(plan, year, trial.built) }
 
     arrangements = with_one_more(plan, latest.first_items(shortlist))
@@ -99,7 +129,7 @@ pub fn compare(
     latest.sort_by(trial => trial.loss())
   }
 
-  Study { present, tried: tried.sorted_by(trial => trial.loss()) }
+  Study(present, tried)
 }
 
 fn with_one_more(plan: Scenario, trials: [Trial]) -> List<List<Int>> {
@@ -129,10 +159,20 @@ pub fn Study.ask_about(edit self, plan: Scenario, year: [Sample], built: [Int]) 
   claim @asked == try_out(plan, year, built)
   claim @present == old @present and @tried == old @tried
 
+  // It's ranked just once, even if the search had it already.
+  proved require every trial in @tried { trial == try_out(plan, year, trial.built) }
+  claim if has_no_repeats(old @tried) { has_no_repeats(@tried) }
+
   @asked = try_out(plan, year, built)
 }
 
 pub fn Study.best(self) -> read Trial { @tried[0] }
+
+// Nothing beats the best, whether the search found it or someone asked about it.
+pub proof fn best_is_unbeaten(findings: Study) {
+  claim every trial in findings.tried { not beats(trial, findings.best()) }
+  claim if findings.asked is some(trial) { not beats(trial, findings.best()) }
+}
 
 // The arrangement that the picture and the record set beside the present road.
 pub fn Study.shown(self) -> read Trial { @asked else @best() }

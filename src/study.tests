@@ -32,7 +32,7 @@ test "an arrangement beyond the search has the figures that a wider search gives
   for trial in compare(plan, year, 3).tried {
     var study = copy narrow
     study.ask_about(plan, year, trial.built)
-    expect study == Study { ..narrow, asked: trial }
+    expect study == Study(narrow.present, narrow.tried, asked: trial)
   }
 }
 

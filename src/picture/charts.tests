@@ -19,11 +19,11 @@ fn trial(built: [Int], car: Int, slow: Int, queuing: Int, longest_queue: Int) ->
 
 fn card_marks(column: Int, asked: Trial? = none) -> List<Mark> {
   plan = samples.larch_pass()
-  findings = Study {
+  findings = Study(
     present: trial([], 40, 5, 100, 10),
     tried: [trial([0, 2], 10, 25, 60, 4), trial([2], 30, 20, 70, 8), trial([0], 40, 10, 90, 11)],
     asked,
-  }
+  )
 
   marks_on(column, plan, findings, 0)
 }
@@ -99,10 +99,10 @@ test "the ranking gives each arrangement's saving, and no bar for a loss" {
 
 test "with periods, the first chart is of the one that it names, and the others are of the year" {
   plan = with_periods([("Morning", 100), ("Evening", 1000)])
-  findings = Study {
-    present: yearly_trial(plan, [], [7200, 1440]),
-    tried: [yearly_trial(plan, [2], [7200, 720]), yearly_trial(plan, [0], [3600, 1440])],
-  }
+  findings = Study(present: yearly_trial(plan, [], [7200, 1440]), tried: [
+    yearly_trial(plan, [2], [7200, 720]),
+    yearly_trial(plan, [0], [3600, 1440]),
+  ])
 
   [now, sites, ranked] =
     [0, 1, 2].map(column => marks_on(column, plan, findings, 1)) else panic("three cards")
@@ -139,7 +139,7 @@ test "a crowded hill names the site that's asked about, although it saves least"
   })
 
   tried = List.filled_by(sites.size, index => trial([index], index, 5, 5, 5))
-  findings = Study { present: trial([], 40, 5, 100, 10), tried, asked: tried[each(20..30)] }
+  findings = Study(present: trial([], 40, 5, 100, 10), tried, asked: tried[each(20..30)])
   marks = marks_on(1, Scenario { ..samples.larch_pass(), sites }, findings, 0)
   expect words(marks).count(text => text.starts_with("green Field gate")) == 1
 }

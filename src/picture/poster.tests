@@ -44,16 +44,13 @@ test "a viewer that can't animate shows the queue, the verdict and what the colo
 fn yearly_marks(names: [Text], extra_ticks: Int, asked: [Text] = []) -> List<Mark> {
   var plan = samples.with_periods(List.filled_by(names.size, index => (names[index][..], 100)))
   lost = List.filled_by(names.size, index => if index == 0 { 0 } else { 7200 + extra_ticks })
-  var findings = Study {
+  built = List.filled_by(asked.size, index => plan.sites.size + index)
+  plan.sites.extend(asked.map(name => Site { name, at_m: 100.0, direction: :inbound }))
+  findings = Study(
     present: samples.yearly_trial(plan, [], List.filled(names.size, 7200)),
     tried: [samples.yearly_trial(plan, [0], lost)],
-  }
-
-  if not asked.is_empty() {
-    built = List.filled_by(asked.size, index => plan.sites.size + index)
-    findings.asked = samples.yearly_trial(plan, built, lost)
-    plan.sites.extend(asked.map(name => Site { name, at_m: 100.0, direction: :inbound }))
-  }
+    asked: if asked.is_empty() { none } else { samples.yearly_trial(plan, built, lost) },
+  )
 
   day = Day { outbound: samples.convoy(plan, [:camper]), inbound: [] }
   star = film.choose_star(plan, [day], findings.shown().built) else panic("no star")
