@@ -1,10 +1,7 @@
 # Notes
 
 ## Open questions
-- Should an arrangement that `--show` asks about join the ranking, if the search didn't reach it? For
-  now it doesn't, and "tried" means tried by the search. So "You asked about" can give a larger saving
-  than "Best tried", as with more sites than `-n`, or give one after "No arrangement that was tried
-  improves on the present road". Without periods, such an arrangement has no row in the report.
+None.
 
 ## Rules that must always hold
 1. Every comparison uses the same drivers, arriving at the same times.
@@ -12,8 +9,9 @@
 3. Vehicles change order only by a recorded overtake or pullout stop.
 4. No vehicle vanishes along the way.
 5. No two vehicles are ever on the same piece of road.
-6. No arrangement that was tried beats the one shown as the best, and one that doesn't help is never
-   said to. With periods, both go by the unrounded loss over the year.
+6. No arrangement that was tried, by the search or because someone asked, beats the one shown as the
+   best. None helps when the verdict says that none does, and one that doesn't help is never said to.
+   With periods, these go by the unrounded loss over the year.
 7. Each period has exactly the drivers and figures that it would have as the description's only
    traffic, whatever other periods there are, in whatever order.
 8. The same pullouts stand in every period, and rules 1 to 5 hold in each.

@@ -24,7 +24,7 @@ can't animate shows a still of the queue.
 
 | Option | |
 |-|-|
-| `-n N`, `--pullouts N` | Build at most N new pullouts. The default is 2. |
+| `-n N`, `--pullouts N` | Search for at most N new pullouts. The default is 2. |
 | `--speed N` | Play N times faster than life. The default is 8. |
 | `--events FILE` | Save every arrival, overtake and stop on both roads, as CSV. |
 | `--period NAME` | Film this period. The report and the CSV don't change. |
@@ -136,9 +136,10 @@ You asked about: Barn + Gate. It saves 696.2 h a year.
 Name any candidates, in any order, and more than `-n` if you like. Names match exactly. A site that's
 unknown, already exists or is named twice is refused, and nothing is written.
 
+- **The ranking** has your arrangement exactly once, since it has been tried. So it can be the best,
+  the runner-up or a period's own best. A tie goes to fewer pullouts, and then to the search's.
 - **The report** gains that line, and each period's table gains a last row for your arrangement,
-  unless it has one. The ranking, the verdict and any "It's worse" line are still about what the
-  search tried, so an arrangement that it didn't reach can save more than the "Best tried".
+  unless it has one.
 - **The picture** has the line too. Its right side, the "Now and with pullouts" chart and the periods'
   chart show your arrangement, and the filmed period and vehicle are chosen for it. `--period` still
   works. The other two charts highlight it and its sites, where they appear.
@@ -195,18 +196,22 @@ So are the picture, the CSV, every name and number in the report, and where its 
   doesn't move to within 2 m of the vehicle ahead in their lane. That no two vehicles ever touch,
   which also depends on those behind, overtaking or parked, is only tested.
 - **The ranking.** It's proved that the totals add up the days' figures, that the ranking goes by the
-  unrounded total of time lost, weighted by each period's hours, and that nothing in it has more new
-  pullouts than `-n`. Counting each day's figures, including the time lost, and choosing which
-  arrangements to try are only tested.
+  unrounded total of time lost, weighted by each period's hours, and that a tie goes to fewer
+  pullouts. Nothing that was tried, by the search or because you asked, beats the best or is ranked
+  twice, and the search offers no more new pullouts than `-n`. Counting each day's figures, including
+  the time lost, choosing which arrangements to try and giving any other tie to the search's are only
+  tested.
 - **The verdict.** It's proved that it says "Best tried" exactly when the first in the ranking loses
-  less than the present road, so never when that one gains in no period. It's also proved that such a
-  verdict has an "It's worse" line exactly when that arrangement loses more in some period. Which
-  sites and periods those lines name, the saving and the days won are only tested.
+  less than the present road, so never when that one gains in no period, and that nothing that was
+  tried helps when it says that nothing does. It's also proved that "Best tried" has an "It's worse"
+  line exactly when that arrangement loses more in some period. Which sites and periods those lines
+  name, the saving and the days won are only tested.
 - **The one that you ask about.** It's proved that your names are accepted exactly when each is a
   candidate's and is given once, and that they pick just those sites, whatever order you give them in.
   It's also proved that the arrangement meets the present road's drivers under the same driving rules,
-  that asking leaves the ranking alone, and that its line gives a saving exactly when it loses less
-  than the present road. That nothing is written when a name is refused is only tested.
+  that it's in the ranking, that nothing else joins or leaves that, and that its line gives a saving
+  exactly when it loses less than the present road. That nothing is written when a name is refused is
+  only tested.
 
 The main tests use random roads, and check the results in a second way:
 

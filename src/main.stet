@@ -16,7 +16,7 @@ type PlaybackSpeed = F64 where 0.1 <= it <= 1000.0, "must be 0.1 to 1000"
 data Options {
   road: cli.File,                // the road, its traffic and the sites, as JSON
   picture: cli.File,             // where to save the animated SVG
-  pullouts: scenario.Count = 2,  // build at most N new pullouts
+  pullouts: scenario.Count = 2,  // search for at most N new pullouts
   speed: PlaybackSpeed = 8.0,    // play N times faster than life
   events: cli.File?,             // save every arrival, overtake and stop here, as CSV
   period: Text?,                 // film this period, in place of the one that gains most

@@ -581,9 +581,9 @@ test "--show films and records what deleting the other candidates would" with sc
     expect printed_alone.contains("Best tried: Barn + Gate. ")
     expect record == record_alone.replace(",best,", ",asked,") and record != record_alone
 
-    // Its rows are the same in each period's table, but the search with -n 1 doesn't rank it.
+    // Its rows are the same in the ranking and in each period's table.
     rows = [printed, printed_alone].map(text => lines_with(text, "Barn + Gate  "))
-    expect rows[0].size == 2 and rows[0] == rows[1][1..]
+    expect rows[0].size == 3 and rows[0] == rows[1]
     for words in ["With pullouts at", "Both sides follow"] {
       expect lines_with(picture, words)[0] == lines_with(picture_alone, words)[0]
     }

@@ -195,6 +195,11 @@ test "the answer gives any saving as the verdict would, and none for a tie or a 
       + "You asked about: Sawmill + Chapel. {effect}\n"
 }
 
+test "an arrangement that was asked about is put forward if it's the only one that helps" {
+  findings = Study(trial([], [400]), [trial([1], [500])], asked: trial([0, 2], [300]))
+  expect verdict(samples.larch_pass(), findings).starts_with("Best tried: Sawmill + Chapel. ")
+}
+
 test "the answer goes by the whole year, to the tick" {
   plan = with_periods([("Fair", 1), ("Summer", 1000)])
   (at_the_fair, effect) =
@@ -216,7 +221,8 @@ test "a period's table has the arrangement that was asked about once, even if it
     (tried[0], "Barn", "Barn, Ford"),
     (tried[1], "Barn, Ford", "Barn, Ford"),
     (yearly_trial(plan, [0, 2], [1, 5]), "Barn, Barn + Gate", "Barn, Ford, Barn + Gate"),
-    (yearly_trial(plan, [0, 1], [0, 0]), "Barn, Barn + Ford", "Barn, Ford, Barn + Ford"),
+    (yearly_trial(plan, [0, 1], [0, 0]), "Barn + Ford", "Barn + Ford"),
+    (yearly_trial(plan, [0, 1], [3, 0]), "Barn, Barn + Ford", "Barn, Barn + Ford"),
   )
 
   findings = Study(present: yearly_trial(plan, [], [9, 9]), tried, asked)

@@ -33,10 +33,12 @@ spec fn beats(trial: Trial, other: Trial) -> Bool {
   lost < other_lost or (lost == other_lost and trial.built.size < other.built.size)
 }
 
-// Ranks the arrangements. A tie goes to the fewest pullouts, and then to the one that's given
-// first.
+// Ranks what the search tried, along with any arrangement that was asked about. A tie goes to the
+// fewest pullouts, and then to the search's.
 pub fn Study.new(present: Trial, tried: [Trial], asked: Trial? = none) -> Study {
-  Study { present, tried: tried.sorted_by(trial => (trial.loss(), trial.built.size)), asked }
+  var ranking = copy tried
+  if asked is some(trial) { ranking.push_unique(trial) }
+  Study { present, tried: ranking.sorted_by(trial => (trial.loss(), trial.built.size)), asked }
 }
 
 // The slow drivers' waits count against an arrangement.
@@ -152,18 +154,20 @@ fn with_one_more(plan: Scenario, trials: [Trial]) -> List<List<Int>> {
   arrangements.keys()
 }
 
-// Drives the same traffic past this arrangement, whether or not the search reached it.
+// Drives the same traffic past this arrangement and ranks it, whether or not the search reached it.
 pub fn Study.ask_about(edit self, plan: Scenario, year: [Sample], built: [Int]) {
-  // It meets the drivers that the present road met, under the same rules, and the ranking stands.
+  // It meets the drivers that the present road and the others met, under the same rules.
   proved require @present == try_out(plan, year, [])
-  claim @asked == try_out(plan, year, built)
-  claim @present == old @present and @tried == old @tried
-
-  // It's ranked just once, even if the search had it already.
   proved require every trial in @tried { trial == try_out(plan, year, trial.built) }
-  claim if has_no_repeats(old @tried) { has_no_repeats(@tried) }
+  claim @asked == try_out(plan, year, built) and @present == old @present
 
-  @asked = try_out(plan, year, built)
+  // It's ranked just once, and nothing else joins the ranking or leaves it.
+  proved require has_no_repeats(@tried)
+  claim has_no_repeats(@tried)
+  claim every trial in old @tried { @tried.has(trial) }
+  claim every trial in @tried { (old @tried).has(trial) or @asked == trial }
+
+  self = Study(@present, @tried, asked: try_out(plan, year, built))
 }
 
 pub fn Study.best(self) -> read Trial { @tried[0] }

@@ -24,15 +24,17 @@ test "only the shortlist is extended, and an existing pullout isn't a candidate"
   expect tried.all(trial => trial.built.size == 1 or trial.built.has(best_alone))
 }
 
-test "an arrangement beyond the search has the figures that a wider search gives it" {
+test "an arrangement beyond the search has the figures and the rank that a wider search gives it" {
   var plan = samples.mill_hill()
   plan.traffic.minutes = 8
   year = drivers.draw_year(plan)
   narrow = compare(plan, year, 1)
-  for trial in compare(plan, year, 3).tried {
+  wide = compare(plan, year, 3)
+  for trial in wide.tried {
     var study = copy narrow
     study.ask_about(plan, year, trial.built)
-    expect study == Study(narrow.present, narrow.tried, asked: trial)
+    expect study.present == narrow.present and study.asked == trial
+    expect study.tried == wide.tried.filter(other => narrow.tried.has(other) or other == trial)
   }
 }
 
@@ -103,4 +105,12 @@ test "a day is won by that day of all the periods together, weighted by their ho
 test "a single tick counts, however large the year's loss" {
   huge = 1 << 60
   expect losing([1], [huge]).loss() - losing([0], [huge]).loss() == 1
+}
+
+test "a tie goes to fewer pullouts, and then to the search's arrangement" {
+  tie = losing([1], [1])
+  searched: List<List<Int>> = [[3], [2, 3], [1, 2, 3]]
+  tried = searched.map(built => Trial { ..tie, built })
+  expect Study(tie, tried, asked: Trial { ..tie, built: [0, 1] }).tried.map(trial => trial.built)
+    == [[3], [2, 3], [0, 1], [1, 2, 3]]
 }

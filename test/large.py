@@ -55,7 +55,7 @@ command = [os.environ["PROGRAM"], "road.json", "road.svg", "-n", "1", "--events"
 report = subprocess.check_output(command + [f"--show={name}" for name in names[::-1]], text=True)
 answer = report.splitlines()[-1]
 assert answer.startswith(f"You asked about: {' + '.join(names)}. It saves "), report
-assert sum(line.startswith("Site") for line in report.splitlines()) == 15, report
+assert sum(line.startswith("Site") for line in report.splitlines()) == 15 + 1, report
 assert answer in " ".join("".join(tree.parse("road.svg").getroot().itertext()).split())
 
 with open("log.csv") as file:

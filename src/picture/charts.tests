@@ -125,10 +125,16 @@ test "an arrangement that's asked about has its figures charted, and takes the h
   expect bar_lengths(card_marks(2, asked)) == bar_lengths(card_marks(2))
 }
 
-test "one that the search didn't reach has only its sites highlighted" {
+test "one that the search didn't reach is ranked and counted, and is highlighted with its sites" {
   asked = trial([0, 1, 3], 5, 5, 5, 1)
   expect words(card_marks(1, asked))[1..3] == ["Chapel: 5.0 s", "green Sawmill: -1.0 s"]
-  expect words(card_marks(2, asked)) == words(card_marks(2)).map(text => text.replace("green ", ""))
+  ranked = words(card_marks(2, asked))
+  expect ranked[..3] == [
+    "Time saved per trip: best of 4 arrangements",
+    "Sawmill + Quarry gate + Spring",
+    "green 28.0 s",
+  ]
+  expect ranked[3..] == words(card_marks(2))[1..].map(text => text.replace("green ", ""))
 }
 
 test "a crowded hill names the site that's asked about, although it saves least" {
