@@ -773,3 +773,13 @@ test "an arrangement that's asked about can be the runner-up, and a period's bes
     expect run_command("road.json out.svg -n 1 --show Barn --show Ford") == CommandResult { stdout }
   })
 }
+
+test "another description is never replaced by the picture or the record" with scenarios {
+  outputs = each("steep.json", "out.svg --events steep.json")
+  with_tool(() => {
+    before = read_file("steep.json")
+    refused = run_command("hill.json {outputs}")
+    expect refused.exit_code == 2 and refused.stdout == "" and refused.stderr.contains("steep.json")
+    expect read_file("steep.json") == before
+  })
+}
