@@ -10,6 +10,10 @@ import ./report
 import ./scenario { Scenario }
 import ./study
 
+// Nothing is ever written under a name that a description could have.
+claim before save(file, _) { not file.text().lower_ascii().ends_with(".json") }
+claim never uses files except [files.read, save]
+
 type PlaybackSpeed = F64 where 0.1 <= it <= 1000.0, "must be 0.1 to 1000"
 
 // Tests sites for pullouts on a mountain road, and animates the best beside the present road.
