@@ -47,6 +47,17 @@ fn keep_apart(option: Str, output: cli.File, other: cli.File) {
   if is_same { fail Failure.bad_input("{option} needs a file of its own") }
 }
 
+// Refuses an output that could replace a description, whether that's `road` or another.
+fn spare_descriptions(option: Str, output: cli.File, road: cli.File) {
+  if output.text().lower_ascii().ends_with(".json") {
+    fail Failure.bad_input(
+      "{option} needs a file of its own, but {output.text()} is named like a description"
+    )
+  }
+
+  keep_apart(option, output, road)
+}
+
 fn is_stdout(file: cli.File) -> Bool { file.text() is "/dev/stdout" | "/dev/fd/1" }
 
 fn save(file: cli.File, contents: Str) {
@@ -69,8 +80,8 @@ fn run(options: Options) {
   source = io.read(options.road.path()) catch e { fail Failure.bad_input("{e}") }
   plan = scenario.parse(source) catch e { fail Failure.bad_input(e.message) }
   asked_sites = plan.find_candidates(options.show) catch e { fail Failure.bad_input(e.message) }
-  keep_apart("the picture", options.picture, options.road)
-  if options.events is some(events) { keep_apart("--events", events, options.road) }
+  spare_descriptions("the picture", options.picture, options.road)
+  if options.events is some(events) { spare_descriptions("--events", events, options.road) }
 
   year = drivers.draw_year(plan)
   asked_period = options.period.map(name => find_period(plan, year, name))

@@ -88,8 +88,15 @@ test "the report, the picture and the record are all about the same traffic" wit
 test "an output never replaces the description, and one that can't be saved is reported"
     with scenarios {
   with_tool(() => {
-    expect run_command("hill.json out.svg --events ./hill.json")
+    write_file("hill.txt", hill)
+    expect run_command("hill.txt out.svg --events ./hill.txt")
       == CommandResult { exit_code: 2, stderr: "pullouts: --events needs a file of its own\n" }
+    expect run_command("hill.txt hill.txt").exit_code == 2 and read_file("hill.txt") == hill
+    expect run_command("hill.json out.svg --events ./hill.json") == CommandResult {
+      exit_code: 2,
+      stderr: "pullouts: --events needs a file of its own, but ./hill.json is named like a description\n",
+    }
+
     expect run_command("hill.json hill.json").exit_code == 2
     expect run_command("hill.json new.svg --events new.svg").exit_code == 2
     expect run_command("hill.json missing/out.svg").exit_code == 3
@@ -781,5 +788,22 @@ test "another description is never replaced by the picture or the record" with s
     refused = run_command("hill.json {outputs}")
     expect refused.exit_code == 2 and refused.stdout == "" and refused.stderr.contains("steep.json")
     expect read_file("steep.json") == before
+  })
+}
+
+test "an output's name can't end in .json, in capitals or not, even if it's new" with scenarios {
+  (name, is_refused) = each(
+    ("new.json", true),
+    ("NEW.JSON", true),
+    ("a.svg.Json", true),
+    (".json", true),
+    ("a.json.svg", false),
+    ("json", false),
+  )
+  outputs = each("{name}", "out.svg --events {name}")
+  with_tool(() => {
+    ran = run_command("hill.json {outputs}")
+    expect ran.exit_code == if is_refused { 2 } else { 0 }
+    expect ran.stderr.contains(name) == is_refused and (read_file(name) is none) == is_refused
   })
 }
