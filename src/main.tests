@@ -807,3 +807,14 @@ test "an output's name can't end in .json, in capitals or not, even if it's new"
     expect ran.stderr.contains(name) == is_refused and (read_file(name) is none) == is_refused
   })
 }
+
+test "one file for both outputs is refused, and is left as it was, or absent" with scenarios {
+  (events, exists) = (each("log.csv", "./log.csv"), each(true, false))
+  with_tool(() => {
+    if exists { write_file("log.csv", "my log") }
+    before = read_file("log.csv")
+    expect run_command("hill.json log.csv --events {events}")
+      == CommandResult { exit_code: 2, stderr: "pullouts: --events needs a file of its own\n" }
+    expect read_file("log.csv") == before
+  })
+}
