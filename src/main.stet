@@ -116,6 +116,9 @@ fn report_error(exit_code: u8, message: Str) -> u8 {
 }
 
 fn main() -> u8 {
+  // A run that's refused leaves every file as it was, and makes no new one.
+  claim if result == 2 { save never called }
+
   options = cli.read<Options>("pullouts") catch e { return cli.report(e) }
   run(options) catch failure {
     return match failure {
