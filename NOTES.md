@@ -18,6 +18,7 @@ None.
 9. The arrangement that `--show` asks about meets the same drivers as the present road, under the same
    driving rules.
 10. The order in which `--show` names its sites changes nothing.
+11. A run that exits 2 leaves every file as it was, and leaves no new one.
 
 ## Other rules
 - Each day starts with an empty road, and runs until its last driver has left. Time moves in half
@@ -49,6 +50,9 @@ None.
   one that was asked about. Any saving counts as helping, even one that's given as "under 0.1 s" a
   trip or "under 0.1 h" a year.
 - If several of `--show`'s names are wrong, the refusal names the one that sorts first.
+- The picture and the CSV can't be one file, by any spelling or link, even a hard one. A disk that
+  ignores capitals can hide that for a new file, as with `LOG.csv --events log.csv`. Then only the
+  picture is saved, and the exit code is 3.
 - The runner-up "ties" only if it loses exactly as much as the best, before rounding. If nothing
   helps, no runner-up is named.
 - Periods' names are compared exactly, as sites' are, both for repeats and by `--period`. That option

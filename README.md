@@ -211,8 +211,9 @@ So are the picture, the CSV, every name and number in the report, and where its 
   candidate's and is given once, and that they pick just those sites, whatever order you give them in.
   It's also proved that the arrangement meets the present road's drivers under the same driving rules,
   that it's in the ranking, that nothing else joins or leaves that, and that its line gives a saving
-  exactly when it loses less than the present road. That nothing is written when a name is refused is
-  only tested.
+  exactly when it loses less than the present road.
+- **Your files.** It's proved that a run that exits 2 has written no file, and that no run writes to a
+  name that ends in `.json`. Telling that two names lead to one file is only tested.
 
 The main tests use random roads, and check the results in a second way:
 

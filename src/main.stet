@@ -1,5 +1,6 @@
 // The command. Only this module touches files.
 import cli
+import file_details { resolve_link }
 import io
 import system
 import ./drivers { Sample }
@@ -38,13 +39,24 @@ Options is cli.Cli {
 // The ways that a run can fail. Each one holds the message for the user.
 type Failure = bad_input(Text) | write_failed(Text)
 
-// Refuses to write the output that `option` names over another file that this run uses.
-fn keep_apart(option: Str, output: cli.File, other: cli.File) {
-  is_same = io.is_same_file(output.path(), other.path()) catch e {
-    fail Failure.write_failed("{e}")
+// Whether both names lead to one file, which needn't exist yet.
+fn is_one_file(first: cli.File, second: cli.File) -> Bool {
+  lead_to_one_file(first.path(), second.path()) catch e { fail Failure.write_failed("{e}") }
+}
+
+// Only missing files are compared by their full paths, since a pipe has none.
+fn lead_to_one_file(first: Path, second: Path) -> Bool {
+  if io.stat(first) is not none or io.stat(second) is not none {
+    return io.is_same_file(first, second)
   }
 
-  if is_same { fail Failure.bad_input("{option} needs a file of its own") }
+  (one, other) = (resolve_link(first), resolve_link(second))
+  io.is_within(one, other) and io.is_within(other, one)
+}
+
+// Refuses to write the output that `option` names over another file that this run uses.
+fn keep_apart(option: Str, output: cli.File, other: cli.File) {
+  if is_one_file(output, other) { fail Failure.bad_input("{option} needs a file of its own") }
 }
 
 // Refuses an output that could replace a description, whether that's `road` or another.
@@ -81,7 +93,10 @@ fn run(options: Options) {
   plan = scenario.parse(source) catch e { fail Failure.bad_input(e.message) }
   asked_sites = plan.find_candidates(options.show) catch e { fail Failure.bad_input(e.message) }
   spare_descriptions("the picture", options.picture, options.road)
-  if options.events is some(events) { spare_descriptions("--events", events, options.road) }
+  if options.events is some(events) {
+    spare_descriptions("--events", events, options.road)
+    keep_apart("--events", events, options.picture)
+  }
 
   year = drivers.draw_year(plan)
   asked_period = options.period.map(name => find_period(plan, year, name))
@@ -98,7 +113,11 @@ fn run(options: Options) {
   footage = film.shoot(plan, days[star.day], star, built)
   save(options.picture, poster.draw(plan, findings, period, footage, options.speed).xml())
   if options.events is some(events) {
-    keep_apart("--events", events, options.picture)  // This can only tell once the picture exists.
+    // A disk that ignores capitals only shows that two new names are one file once it exists.
+    if is_one_file(events, options.picture) {
+      fail Failure.write_failed("--events needs a file of its own, so only the picture was saved")
+    }
+
     road_name = if findings.asked is none { "best" } else { "asked" }
     save(events, event_log.to_csv(plan, year, road_name, built))
   }

@@ -818,3 +818,15 @@ test "one file for both outputs is refused, and is left as it was, or absent" wi
     expect read_file("log.csv") == before
   })
 }
+
+test "a disk that ignores capitals doesn't let the record replace the picture" with scenarios {
+  with_tool(() => {
+    scenarios.main_host().edit_disk(disk => { disk.ignores_case = true })
+    write_file("log.csv", "my log")
+    expect run_command("hill.json LOG.csv --events log.csv").exit_code == 2
+    expect read_file("log.csv") == "my log"
+
+    expect run_command("hill.json NEW --events new").exit_code == 3
+    expect read_file("NEW")?.starts_with("<svg") == true
+  })
+}

@@ -44,3 +44,6 @@ check_refused("/dev/stdout", "/dev/fd/1")
 assert run("link", "sub/log.csv").returncode == 0
 assert pathlib.Path("log.csv").read_text().startswith("<svg")
 assert pathlib.Path("sub/log.csv").read_text().startswith("period,")
+
+# So is a pipe, although it has no path to compare.
+assert run("new.svg", "/dev/fd/1").stdout.startswith("period,")
