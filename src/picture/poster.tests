@@ -3,6 +3,7 @@ import /src/samples
 import /src/scenario { Site }
 import ./audience
 import ./geometry { Area }
+import ./reader
 import ./viewer { Drawing, Mark }
 
 test "both sides show the traffic that was simulated" {
@@ -52,6 +53,11 @@ fn yearly_marks(names: [Text], extra_ticks: Int, asked: [Text] = []) -> List<Mar
     asked: if asked.is_empty() { none } else { samples.yearly_trial(plan, built, lost) },
   )
 
+  still(plan, findings)
+}
+
+// The picture of these findings, with a film of a lone camper.
+fn still(plan: Scenario, findings: Study) -> List<Mark> {
   day = Day { outbound: samples.convoy(plan, [:camper]), inbound: [] }
   star = film.choose_star(plan, [day], findings.shown().built) else panic("no star")
   footage = film.shoot(plan, day, star, findings.shown().built)
@@ -131,4 +137,27 @@ test "however many periods and sites there are, their words are full size, apart
   expect seen.contains("{names[0]} gains 100.0 h") and seen.contains(names[1..].join(", "))
   expect names[1..].all(name => seen.contains("{name} loses 1.0 h"))
   expect seen.contains(asked.join(" + "))
+}
+
+fn mill_hill_with(names: [Str]) -> Scenario {
+  var plan = samples.mill_hill()
+  for index, name in names { plan.sites[index].name = name }
+  plan
+}
+
+test "the ranking's names are whole and clear of the bars, in capitals or seven to a row" {
+  (plan, most) = each(
+    (mill_hill_with(["WOODMAN'S BARN", "MEADOW CROSSING", "COMMON GATE"]), 2),
+    (samples.larch_pass(), 7),
+  )
+
+  findings = study.compare(plan, drivers.draw_year(plan), most)
+  reader.check_ranking(plan, findings, still(plan, findings))
+}
+
+test "a name in capitals stays inside both maps" {
+  (ford, gate) = each(("MEADOW CROSSING", "COMMON GATE"), ("Ford", "Gate"))
+  plan = mill_hill_with(["MEADOW CROSSING SOUTH", ford, gate])
+  maps = reader.read_maps(still(plan, study.compare(plan, drivers.draw_year(plan), 2)))
+  expect maps.map(names => plan.sites.all(site => names.has(site.name))) == [true, true]
 }

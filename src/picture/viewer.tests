@@ -1,7 +1,7 @@
 // Plays an SVG as a browser would, so that tests can ask what's shown where, and when. It knows
-// translations, fills and visibility, and calls none of the code that wrote them.
+// translations, fills, type and visibility, and calls none of the code that wrote them.
 import html
-import ./geometry { Point }
+import ./geometry { Area, Point }
 
 // An element that's showing. Its point is a text's anchor or a shape's origin, on the whole page.
 pub data Mark {
@@ -10,6 +10,46 @@ pub data Mark {
   point: Point,
   fill: Text,
   window: Point,  // the corner of the innermost <svg> around it
+  depth: Int = 0,
+  font: Font = Font {},
+}
+
+pub data Font { size: F64 = 16.0, weight: Text = "400", anchor: Text = "start" }
+
+// The widths of Arial's characters from the space to the tilde, in thousandths of the font's size.
+const regular_widths = [
+  278, 278, 355, 556, 556, 889, 667, 191, 333, 333, 389, 584, 278, 333, 278, 278, 556, 556, 556,
+  556, 556, 556, 556, 556, 556, 556, 278, 278, 584, 584, 584, 556, 1015, 667, 667, 722, 722, 667,
+  611, 778, 722, 278, 500, 667, 556, 833, 722, 778, 667, 778, 722, 667, 611, 722, 667, 944, 667,
+  667, 611, 278, 278, 278, 469, 556, 333, 556, 556, 500, 556, 556, 278, 556, 556, 222, 222, 500,
+  222, 833, 556, 556, 556, 556, 333, 500, 278, 556, 500, 722, 500, 500, 500, 334, 260, 334, 584,
+]
+
+const bold_widths = [
+  278, 333, 474, 556, 556, 889, 722, 238, 333, 333, 389, 584, 278, 333, 278, 278, 556, 556, 556,
+  556, 556, 556, 556, 556, 556, 556, 333, 333, 584, 584, 584, 611, 975, 722, 722, 722, 722, 667,
+  611, 778, 722, 278, 556, 722, 611, 833, 722, 778, 667, 778, 722, 667, 611, 722, 667, 944, 667,
+  667, 611, 333, 278, 333, 584, 556, 333, 556, 611, 556, 611, 556, 333, 611, 611, 278, 278, 556,
+  278, 889, 611, 611, 611, 611, 389, 556, 333, 611, 556, 778, 556, 556, 500, 389, 280, 389, 584,
+]
+
+// The box around a text, in Arial. Any other character is taken to be a square.
+pub fn Mark.area(self) -> Area {
+  widths = if @font.weight is "bold" | "700" { bold_widths } else { regular_widths }
+  thousandths = @text.char_list().sum(char => widths.get(Int(char) - 32) else 1000)
+  width = @font.size * F64(thousandths) / 1000.0
+  left = match @font.anchor {
+    "middle" => @point.x - width / 2.0
+    "end" => @point.x - width
+    else => @point.x
+  }
+
+  Area {
+    left,
+    top: @point.y - 0.9 * @font.size,
+    right: left + width,
+    bottom: @point.y + 0.2 * @font.size,
+  }
 }
 
 pub fn Mark.has(self, attribute: Str, value: Str) -> Bool { @tag.get(attribute) == value }
@@ -107,5 +147,12 @@ fn Element.mark(self, outer: Mark, frame: Frame?) -> Mark? {
   }
 
   window = if @tag.name == "svg" { point } else { outer.window }
-  Mark { tag: @tag, text: @text, point, fill: @value("fill", frame) else outer.fill, window }
+  font = Font {
+    size: @tag.get("font-size").map(size => number(size)) else outer.font.size,
+    weight: @tag.get("font-weight") else outer.font.weight,
+    anchor: @tag.get("text-anchor") else outer.font.anchor,
+  }
+
+  fill = @value("fill", frame) else outer.fill
+  Mark { tag: @tag, text: @text, point, fill, window, depth: outer.depth + 1, font }
 }
