@@ -1,3 +1,4 @@
+import random
 import /src/drivers { Day, Sample }
 import /src/samples
 import /src/scenario { Site }
@@ -160,4 +161,67 @@ test "a name in capitals stays inside both maps" {
   plan = mill_hill_with(["MEADOW CROSSING SOUTH", ford, gate])
   maps = reader.read_maps(still(plan, study.compare(plan, drivers.draw_year(plan), 2)))
   expect maps.map(names => plan.sites.all(site => names.has(site.name))) == [true, true]
+}
+
+const alphabets: List<Text> = [
+  "abcdefghijklmnopqrstuvwxyz     ",
+  "ABCDEFGHIJKLMNOPQRSTUVWXYZ'    ",
+  "0123456789!#$%&()*+,-./:;<=>?[]_~ ",
+  "WMwm@",
+  "山道峠",
+]
+
+fn random_name(edit rng: random.Rng, longest: Int) -> Text {
+  letters = alphabets[rng.below(alphabets.size)].char_list()
+  var name = "A"
+  for _ in 0..rng.below(longest) { name.push_char(letters[rng.below(letters.size)]) }
+  name
+}
+
+// Up to 16 sites with any names, and made-up results. Some are at the ends, or at the same place.
+fn random_findings(seed: Int, longest_name: Int) -> (Scenario, Study) {
+  var rng = random.new(seed)
+  var plan = Scenario {
+    ..samples.with_periods([("Summer", 8000)]),
+    road: samples.random_road(seed).road,
+  }
+
+  length = plan.length_m()
+  plan.sites = List.filled_by(rng.between(1, 16), _ => {
+    share = if rng.chance(0.3) { F64(rng.below(3)) / 2.0 } else { rng.float() }
+    Site {
+      name: random_name(edit rng, longest_name),
+      at_m: 20.0 + share * (length - 40.0),
+      direction: :inbound,
+    }
+  })
+
+  indexes = List.filled_by(plan.sites.size, index => index)
+  var arrangements = indexes.map(index => List.filled(1, index))
+  for index in indexes {
+    arrangements.push_unique(indexes.filter(other => other == index or rng.chance(0.4)))
+  }
+
+  tried = arrangements.map(built => samples.yearly_trial(plan, built, [rng.below(9000)]))
+  asked = if rng.chance(0.5) { rng.choice(tried) } else { none }
+  (plan, Study(samples.yearly_trial(plan, [], [7200]), tried, asked))
+}
+
+test "whatever the sites are called, each row of the ranking can be read" {
+  (plan, findings) = random_findings(each(0..20), longest_name: each(12, 40, 300))
+  reader.check_ranking(plan, findings, still(plan, findings))
+}
+
+test "whatever the sites are called, the maps' names stay inside, and include a new pullout's" {
+  (plan, findings) = random_findings(each(0..20), longest_name: each(12, 40, 300))
+  names = reader.read_maps(still(plan, findings))[1]
+  expect findings.shown().built.any(index => {
+    whole = plan.sites[index].name
+    names.has(whole)
+      or names.any(
+        name => name.strip_suffix("…") is some(start)
+          and start.char_count() >= 40
+          and whole.starts_with(start)
+      )
+  })
 }
