@@ -225,3 +225,26 @@ test "whatever the sites are called, the maps' names stay inside, and include a 
       )
   })
 }
+
+fn six_sites() -> Scenario {
+  var plan = samples.mill_hill()
+  for (name, at_m) in [("Chapel", 1000.0), ("Quarry gate", 1100.0), ("Viewpoint", 1400.0)] {
+    plan.sites.push(Site { name, at_m, direction: :outbound })
+  }
+
+  plan
+}
+
+fn a_site_near_the_end() -> Scenario {
+  var plan = samples.larch_pass()
+  plan.sites.retain(site => site.name is "Chapel" | "Viewpoint")
+  plan.sites[1].at_m = 3650.0
+  plan
+}
+
+test "a site has its name and figure, among others, near an end or with a long name" {
+  long_name = "Lay-by opposite the old sawmill, below the gate"
+  plan = each(six_sites(), a_site_near_the_end(), mill_hill_with(["Barn", "Ford", long_name]))
+  findings = study.compare(plan, drivers.draw_year(plan), 2)
+  expect reader.unlabelled_sites(plan, findings, still(plan, findings)) == []
+}

@@ -76,3 +76,15 @@ pub fn read_maps(page: [Mark]) -> List<List<Text>> {
     names.map(name => name.text)
   })
 }
+
+// The sites whose names and figures aren't on the "each site alone" chart.
+pub fn unlabelled_sites(plan: Scenario, findings: Study, page: [Mark]) -> List<Text> {
+  words = wording(read_card(page, 1))
+  findings.tried
+    .filter(trial => trial.built.size == 1 and not words.contains(label(plan, findings, trial)))
+    .map(trial => report.site_names(plan, trial))
+}
+
+fn label(plan: Scenario, findings: Study, trial: Trial) -> Text {
+  squeezed("{report.site_names(plan, trial)}: {figure(plan, findings, trial)}")
+}
