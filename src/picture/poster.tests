@@ -248,3 +248,8 @@ test "a site has its name and figure, among others, near an end or with a long n
   findings = study.compare(plan, drivers.draw_year(plan), 2)
   expect reader.unlabelled_sites(plan, findings, still(plan, findings)) == []
 }
+
+test "whatever the sites are called, and wherever they are, each dot is joined to its own label" {
+  (plan, findings) = random_findings(each(0..20), longest_name: each(12, 40, 300))
+  reader.check_sites(plan, findings, still(plan, findings))
+}

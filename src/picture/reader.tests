@@ -2,7 +2,7 @@
 import /src/report
 import /src/scenario { Scenario }
 import /src/study { Study, Trial }
-import ./geometry { Area }
+import ./geometry { Area, Point }
 import ./viewer { Mark }
 
 fn box(mark: Mark) -> Area {
@@ -87,4 +87,47 @@ pub fn unlabelled_sites(plan: Scenario, findings: Study, page: [Mark]) -> List<T
 
 fn label(plan: Scenario, findings: Study, trial: Trial) -> Text {
   squeezed("{report.site_names(plan, trial)}: {figure(plan, findings, trial)}")
+}
+
+fn corners(line: Mark) -> List<Point> {
+  (line.tag.get("points") else panic("no points")).words().map(pair => {
+    point = viewer.read_point(pair)
+    Point(line.point.x + point.x, line.point.y + point.y)
+  })
+}
+
+// Every site has a line from its own dot to its label, and no label touches a line, a dot or the
+// road.
+pub fn check_sites(plan: Scenario, findings: Study, page: [Mark]) {
+  expect unlabelled_sites(plan, findings, page) == []
+
+  marks = read_card(page, 1)
+  road = corners(marks.first_where(mark => mark.tag.name == "polyline") else panic("no road"))
+  dots = marks.filter(mark => mark.tag.name == "circle").map(mark => mark.point)
+  var drawing =
+    dots.map(dot => Area.around(dot, 12.0, 12.0)) + road.map(point => Area.around(point, 2.0, 2.0))
+  var waiting = findings.tried.filter(trial => trial.built.size == 1)
+  for at, leader in marks {
+    if not leader.has("class", "leader") { continue }
+
+    [start, bend, end] = corners(leader) else panic("three corners")
+    drawing.push(Area.enclosing([start, bend]))
+    expect dots.has(start) and road.any(point => point.distance(start) < 6.0)
+
+    lines = marks[at + 1..].chunks_by(mark => mark.tag.name[..]).first() else panic("no label")
+    expect lines.any(line => line.area().overlaps(Area.around(end, 10.0, 2.0)))
+
+    share = (start.x - road[0].x) / (road[road.size - 1].x - road[0].x)
+    found = waiting.find_where(trial => {
+      label(plan, findings, trial) == wording(lines)
+        and share.is_near(plan.sites[trial.built[0]].at_m / plan.length_m(), 0.001)
+    })
+
+    _ = waiting.remove(found else panic("{wording(lines)} is joined to the wrong dot"))
+  }
+
+  expect waiting.is_empty()
+  for words in texts(page).map(line => line.area()) {
+    expect not drawing.any(area => area.overlaps(words))
+  }
 }

@@ -72,7 +72,7 @@ fn number(text: Str) -> F64 { text.to_float() else panic("{text} isn't a number"
 
 fn required(tag: html.Tag, name: Str) -> Text { tag.get(name) else panic("no {name}") }
 
-fn read_point(text: Str) -> Point {
+pub fn read_point(text: Str) -> Point {
   numbers = text.replace(",", " ").words().map(word => number(word))
   Point(numbers[0], numbers.get(1) else 0.0)
 }
