@@ -6,13 +6,15 @@ import /src/study { Study }
 import /src/tally { Tally }
 import ./geometry { Area, Point, point_list, short }
 import ./labels { Label }
-import ./look { faint_ink, fitted, ink, new_colour, present_colour }
+import ./lettering { fitted }
+import ./look { faint_ink, ink, new_colour, present_colour }
 import ./route { Route }
 
 const width = 501.0
 const height = 258.0
 const spacing = 525.5
 const padding = 16.0
+const inner_width = width - 2.0 * padding
 const ranking_rows = 6
 
 // The first chart is of one period, and the others are of the whole year.
@@ -34,7 +36,7 @@ fn card(column: Int, title: Str, content: Html) -> Html {
   """
     <g transform="translate({F64(column) * spacing})">
       <rect width="{width}" height="{height}" rx="8" fill="#fff"/>
-      <g transform="translate({padding} 29)" font-weight="bold">{fitted(title, 18.0, width)}</g>
+      <g transform="translate({padding} 29)" font-weight="bold">{fitted(title, 18.0, inner_width)}</g>
       {content}
     </g>
     """
@@ -136,7 +138,7 @@ fn profile(plan: Scenario, way: Route, findings: Study) -> Html {
     <polyline points="{point_list(line)}" fill="none" stroke="{ink}" stroke-width="2"/>
     {marks}
     {labels.draw(names, Area { left: 4.0, top: 38.0, right: width - 4.0, bottom: base }, taken)}
-    <g transform="translate({padding} {height - 11.0})" fill="{faint_ink}">{fitted(extent, 14.0, width)}</g>
+    <g transform="translate({padding} {height - 11.0})" fill="{faint_ink}">{fitted(extent, 14.0, inner_width)}</g>
     """
 }
 

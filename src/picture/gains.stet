@@ -5,7 +5,8 @@ import /src/report
 import /src/scenario { Scenario }
 import /src/study { Study }
 import ./geometry { short }
-import ./look { faint_ink, fitted }
+import ./lettering { fitted }
+import ./look { faint_ink }
 
 const column_width = 776.0
 const padding = 16.0

@@ -2,6 +2,7 @@
 import markup
 import math { pi }
 import ./geometry { Area, Point, short }
+import ./lettering
 import ./look
 
 pub data Label { text: Text, anchor: Point, colour: Text, is_bold: Bool }
@@ -41,7 +42,7 @@ pub fn draw(labels: [Label], frame: Area, take taken: List<Area>, vital: [Area] 
 }
 
 fn find_room(label: Label, frame: Area, taken: [Area]) -> Area? {
-  (width, height) = (look.text_width(label.text, font_size), font_size + 2.0)
+  (width, height) = (lettering.text_width(label.text, font_size), font_size + 2.0)
   for distance in [7.0, 14.0, 22.0, 28.0] {
     for bearing in bearings {
       heading = (bearing - 2.0) * pi / 4.0

@@ -1,6 +1,5 @@
 // What the parts of the picture have in common.
 import markup
-import unicode
 import /src/lane { Whereabouts }
 import /src/scenario { Direction, Scenario }
 import ./film { Track }
@@ -75,12 +74,4 @@ pub fn lane_offsets(track: Track) -> List<F64> {
   }
 
   offsets
-}
-
-// About how wide a text is. The viewer chooses the font, so this errs on the wide side.
-pub fn text_width(text: Str, size: F64) -> F64 { F64(unicode.display_width(text)) * size * 0.58 }
-
-// A line of text, in smaller type if it would be too wide.
-pub fn fitted(text: Str, size: F64, room: F64) -> Html {
-  "<text font-size='{min(size, room / text_width(text, 1.0)).round_to(1)}'>{text}</text>"
 }

@@ -12,7 +12,8 @@ import ./close_up { CloseUp }
 import ./film { Film, Reel }
 import ./gains
 import ./geometry { Point }
-import ./look { faint_ink, fitted, ink, panel_width }
+import ./lettering { fitted }
+import ./look { faint_ink, ink, panel_width }
 import ./overview
 import ./route { Route }
 
@@ -94,7 +95,7 @@ fn note_lines(plan: Scenario, findings: Study, room: F64) -> List<Html> {
   var lines = List<Html>()
   for (note, colour) in notes {
     words = note else continue
-    for line in wrapping.at_spaces(words, room, text => look.text_width(text, note_size)) {
+    for line in wrapping.at_spaces(words, room, text => lettering.text_width(text, note_size)) {
       lines.push("""
         <g transform="translate(0 {note_spacing * F64(lines.size + 1)})" fill="{colour}">
           {fitted(line, note_size, room)}

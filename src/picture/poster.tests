@@ -127,7 +127,7 @@ test "however many periods and sites there are, their words are full size, apart
 
     size = mark.tag.get("font-size")?.to_float() else 14.0
     (x, y) = (mark.point.x, mark.point.y)
-    length = look.text_width(mark.text, size)
+    length = lettering.text_width(mark.text, size)
     area = Area { left: x, top: y - size, right: x + length, bottom: y + size / 4.0 }
     expect size >= 14.0 and Area { left: 0.0, top: 0.0, right, bottom }.contains(area)
     expect not taken.any(other => other.overlaps(area))

@@ -1,0 +1,15 @@
+import ./viewer { Drawing, Font, Mark }
+
+test "no ASCII character is wider in Arial than it's measured to be, bold or not" {
+  weight = each("400", "700")
+  for code in 32..127 {
+    text = "{Char(u8(code))}"
+    mark = Mark { ..Drawing("<text/>").marks()[0], text, font: Font { size: 100.0, weight } }
+    expect mark.area().width() <= text_width(text, 100.0)
+  }
+}
+
+test "an accent takes no room, and a wide character takes at least a square" {
+  expect text_width("Mühle, Ŵ", 10.0) == text_width("Muhle, W", 10.0)
+  expect text_width(each("峠", "한", "Щ", "→", "🚐"), 10.0) >= 10.0
+}
