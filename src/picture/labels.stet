@@ -8,6 +8,8 @@ import ./look
 pub data Label { text: Text, anchor: Point, colour: Text, is_bold: Bool }
 
 const font_size = 14.0
+const line_height = 16.0
+const margin = 4.0
 
 // Where to try, in eighths of a turn from straight up.
 const bearings = [0.0, 4.0, 1.0, -1.0, 3.0, -3.0, 2.0, -2.0, 0.5, -0.5, 3.5, -3.5]
@@ -25,14 +27,12 @@ pub fn draw(labels: [Label], frame: Area, take taken: List<Area>, vital: [Area] 
       if room is none and label.is_bold { room = find_room(label, frame, taken[first..]) }
     }
 
-    spot = room else continue
-    taken.push(spot)
+    Spot { area, lines } = room else continue
+    taken.push(area)
 
-    (x, y) = (short(spot.centre().x), short(spot.bottom - 3.0))
+    words = lettering.stacked(lines, Point(area.centre().x, area.top + 13.0), line_height)
     weight = if label.is_bold { 700 } else { 400 }
-    drawn.push(
-      "<text x='{x}' y='{y}' fill='{label.colour}' font-weight='{weight}'>{label.text}</text>"
-    )
+    drawn.push("<g fill='{label.colour}' font-weight='{weight}'>{words}</g>")
   }
 
   """
@@ -41,15 +41,33 @@ pub fn draw(labels: [Label], frame: Area, take taken: List<Area>, vital: [Area] 
     """
 }
 
-fn find_room(label: Label, frame: Area, taken: [Area]) -> Area? {
-  (width, height) = (lettering.text_width(label.text, font_size), font_size + 2.0)
+data Spot { area: Area, lines: List<Text> }
+
+// A label is cut short if it's wider than the frame, and wraps if there's no room for one line.
+fn find_room(label: Label, frame: Area, taken: [Area]) -> Spot? {
+  widest = frame.width() - 2.0 * margin
+  text = lettering.shortened(label.text, font_size, widest)
+  for room in [widest, 240.0, 140.0] {
+    lines = lettering.wrap([text], font_size, room)
+    (width, height) = (lettering.block_width(lines, font_size), line_height * F64(lines.size))
+    if free_area(label.anchor, width, height, frame, taken) is some(area) {
+      return Spot { area, lines }
+    }
+  }
+
+  none
+}
+
+fn free_area(anchor: Point, width: F64, height: F64, frame: Area, taken: [Area]) -> Area? {
+  // It slides sideways to stay inside the frame.
+  (leftmost, rightmost) = (frame.left + margin + width / 2.0, frame.right - margin - width / 2.0)
   for distance in [7.0, 14.0, 22.0, 28.0] {
     for bearing in bearings {
       heading = (bearing - 2.0) * pi / 4.0
-      edge = label.anchor.moved(heading, distance)
-      centre = Point(edge.x + heading.cos() * width / 2.0, edge.y + heading.sin() * height / 2.0)
-      spot = Area.around(centre, width, height)
-      if frame.contains(spot) and not taken.any(other => other.overlaps(spot)) { return spot }
+      edge = anchor.moved(heading, distance)
+      x = min(max(edge.x + heading.cos() * width / 2.0, leftmost), rightmost)
+      area = Area.around(Point(x, edge.y + heading.sin() * height / 2.0), width, height)
+      if frame.contains(area) and not taken.any(other => other.overlaps(area)) { return area }
     }
   }
 
@@ -59,8 +77,8 @@ fn find_room(label: Label, frame: Area, taken: [Area]) -> Area? {
 test "a label goes above its anchor, or else below, or else nowhere" {
   frame = Area.around(Point(0.0, 0.0), 400.0, 400.0)
   label = Label { text: "Mill", anchor: frame.centre(), colour: look.ink, is_bold: false }
-  expect find_room(label, frame, [])?.bottom == -7.0
-  expect find_room(label, frame, [Area { ..frame, bottom: 0.0 }])?.top == 7.0
+  expect find_room(label, frame, [])?.area.bottom == -7.0
+  expect find_room(label, frame, [Area { ..frame, bottom: 0.0 }])?.area.top == 7.0
   expect find_room(label, frame, [frame]) is none
 }
 

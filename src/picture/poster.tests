@@ -4,7 +4,7 @@ import /src/samples
 import /src/scenario { Site }
 import ./audience
 import ./geometry { Area }
-import ./reader
+import ./reader { squeezed }
 import ./viewer { Drawing, Mark }
 
 test "both sides show the traffic that was simulated" {
@@ -160,7 +160,7 @@ test "a name in capitals stays inside both maps" {
   (ford, gate) = each(("MEADOW CROSSING", "COMMON GATE"), ("Ford", "Gate"))
   plan = mill_hill_with(["MEADOW CROSSING SOUTH", ford, gate])
   maps = reader.read_maps(still(plan, study.compare(plan, drivers.draw_year(plan), 2)))
-  expect maps.map(names => plan.sites.all(site => names.has(site.name))) == [true, true]
+  expect maps.map(names => plan.sites.all(site => names.has(squeezed(site.name)))) == [true, true]
 }
 
 const alphabets: List<Text> = [
@@ -216,7 +216,7 @@ test "whatever the sites are called, the maps' names stay inside, and include a 
   (plan, findings) = random_findings(each(0..20), longest_name: each(12, 40, 300))
   names = reader.read_maps(still(plan, findings))[1]
   expect findings.shown().built.any(index => {
-    whole = plan.sites[index].name
+    whole = squeezed(plan.sites[index].name)
     names.has(whole)
       or names.any(
         name => name.strip_suffix("…") is some(start)
@@ -246,7 +246,9 @@ test "a site has its name and figure, among others, near an end or with a long n
   long_name = "Lay-by opposite the old sawmill, below the gate"
   plan = each(six_sites(), a_site_near_the_end(), mill_hill_with(["Barn", "Ford", long_name]))
   findings = study.compare(plan, drivers.draw_year(plan), 2)
-  expect reader.unlabelled_sites(plan, findings, still(plan, findings)) == []
+  page = still(plan, findings)
+  expect reader.read_maps(page).all(names => plan.sites.all(site => names.has(squeezed(site.name))))
+  expect reader.unlabelled_sites(plan, findings, page) == []
 }
 
 test "whatever the sites are called, and wherever they are, each dot is joined to its own label" {

@@ -17,7 +17,7 @@ fn box(mark: Mark) -> Area {
 fn texts(marks: [Mark]) -> List<Mark> { marks.filter(mark => mark.tag.name == "text") }
 
 // A line may end anywhere, so words are compared without their spaces.
-fn squeezed(text: Str) -> Text { text.replace(" ", "") }
+pub fn squeezed(text: Str) -> Text { text.replace(" ", "") }
 
 fn wording(marks: [Mark]) -> Text { squeezed(texts(marks).map(mark => mark.text).join("")) }
 
@@ -66,14 +66,17 @@ pub fn check_ranking(plan: Scenario, findings: Study, page: [Mark]) {
   }
 }
 
-// The names on the two maps, each of which has to be inside its map.
+// The squeezed names on the two maps, each of which has to be inside its map.
 pub fn read_maps(page: [Mark]) -> List<List<Text>> {
   page.filter(mark => mark.has("href", "#map")).map(map => {
     (left, top) = (map.window.x, map.window.y)
     frame = Area { left, top, right: left + 764.0, bottom: top + 350.0 }
-    names = texts(page).filter(mark => mark.window == map.window)
-    expect names.all(name => name.font.size >= 12.0 and frame.contains(name.area()))
-    names.map(name => name.text)
+    marks = page.filter(mark => mark.window == map.window)
+    expect texts(marks).all(line => line.font.size >= 12.0 and frame.contains(line.area()))
+    marks
+      .chunks_by(mark => mark.tag.name == "text")
+      .map(lines => wording(lines))
+      .filter(name => not name.is_empty())
   })
 }
 
