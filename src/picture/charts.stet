@@ -7,32 +7,41 @@ import /src/tally { Tally }
 import ./geometry { Area, Point, point_list, short }
 import ./labels { Label }
 import ./lettering { fitted }
-import ./look { faint_ink, ink, new_colour, present_colour }
+import ./look { Block, faint_ink, ink, new_colour, present_colour }
 import ./route { Route }
 
 const width = 501.0
-const height = 258.0
+const least_height = 258.0
 const spacing = 525.5
 const padding = 16.0
 const inner_width = width - 2.0 * padding
+
 const ranking_rows = 6
+const name_size = 15.0
+const line_height = 18.0
+const bars_left = 240.0
 
 // The first chart is of one period, and the others are of the whole year.
-pub fn draw(plan: Scenario, way: Route, findings: Study, period: Int) -> List<Html> {
+pub fn draw(plan: Scenario, way: Route, findings: Study, period: Int) -> Block {
   tried = findings.tried.size.with_noun("arrangement", "arrangements")
   saved = if plan.has_periods() { "Hours saved a year" } else { "Time saved per trip" }
-  [
+  ranked = ranking(plan, findings)
+  height = max(least_height, ranked.height)
+  cards: List<Html> = [
     card(
       0,
+      height,
       report.in_period(plan, period, "Now (red) and with pullouts (green)"),
       figures(findings.present.periods[period].total, findings.shown().periods[period].total),
     ),
-    card(1, "{saved} by each site alone", profile(plan, way, findings)),
-    card(2, "{saved}: best of {tried}", ranking(plan, findings)),
+    card(1, height, "{saved} by each site alone", profile(plan, way, findings)),
+    card(2, height, "{saved}: best of {tried}", ranked.drawn),
   ]
+
+  Block { drawn: "{cards}", height }
 }
 
-fn card(column: Int, title: Str, content: Html) -> Html {
+fn card(column: Int, height: F64, title: Str, content: Html) -> Html {
   """
     <g transform="translate({F64(column) * spacing})">
       <rect width="{width}" height="{height}" rx="8" fill="#fff"/>
@@ -130,7 +139,7 @@ fn profile(plan: Scenario, way: Route, findings: Study) -> Html {
   if findings.asked is not none { names.sort_by(label => not label.is_bold) }
 
   (low, high) = way.height_range()
-  (right, base) = (width - padding, height - 30.0)
+  (right, base) = (width - padding, least_height - 30.0)
   extent = "{plan.from} to {plan.to}: {report.kilometres(way.length_m)}, "
     + "with {(high - low).round()} m from lowest to highest"
   """
@@ -138,7 +147,7 @@ fn profile(plan: Scenario, way: Route, findings: Study) -> Html {
     <polyline points="{point_list(line)}" fill="none" stroke="{ink}" stroke-width="2"/>
     {marks}
     {labels.draw(names, Area { left: 4.0, top: 38.0, right: width - 4.0, bottom: base }, taken)}
-    <g transform="translate({padding} {height - 11.0})" fill="{faint_ink}">{fitted(extent, 14.0, inner_width)}</g>
+    <g transform="translate({padding} {least_height - 11.0})" fill="{faint_ink}">{fitted(extent, 14.0, inner_width)}</g>
     """
 }
 
@@ -149,22 +158,32 @@ fn profile_point(way: Route, at_m: F64) -> Point {
   Point(padding + (width - 2.0 * padding) * at_m / way.length_m, 132.0 - 150.0 * rise)
 }
 
-fn ranking(plan: Scenario, findings: Study) -> Html {
+// A row's names wrap, and its bar is level with the middle of them.
+fn ranking(plan: Scenario, findings: Study) -> Block {
   most = saving(plan, findings, findings.best())
   room = if plan.has_periods() { 140.0 } else { 170.0 }  // A year's hours have more digits.
-  var rows = List<Html>()
-  for index, trial in findings.tried.first_items(ranking_rows) {
+  var rows = List<Html>(), y = 66.0
+  for trial in findings.tried.first_items(ranking_rows) {
+    var names = trial.built.map(index => copy plan.sites[index].name)
+    for edit name in names[..names.size - 1] { name.add(" +") }
+    lines = lettering.wrap(names, name_size, bars_left - 8.0)
+    depth = line_height * F64(lines.size - 1)
+
     saved = saving(plan, findings, trial)
     colour = if trial.built == findings.shown().built { new_colour } else { faint_ink }
     rows.push("""
-      <g transform="translate({padding} {66 + 34 * index})">
-        {fitted(report.site_names(plan, trial), 15.0, 240.0)}
-        <g transform="translate(240)">{bar(saved, most, room, colour, saving_words(plan, saved))}</g>
+      <g transform="translate({padding} {y})" font-size="{name_size}">
+        {lettering.stacked(lines, Point(0.0, 0.0), line_height)}
+        <g transform="translate({bars_left} {depth / 2.0})">
+          {bar(saved, most, room, colour, saving_words(plan, saved))}
+        </g>
       </g>
       """)
+
+    y += depth + 34.0
   }
 
-  "{rows}"
+  Block { drawn: "{rows}", height: y - 12.0 }
 }
 
 test "a bar is in proportion, and a loss or an empty chart has none" {

@@ -30,7 +30,7 @@ fn card_marks(column: Int, asked: Trial? = none) -> List<Mark> {
 
 // Everything on one card, from the top down.
 fn marks_on(column: Int, plan: Scenario, findings: Study, period: Int) -> List<Mark> {
-  charts: Html = "<svg>{draw(plan, overview.fit_route(plan), findings, period)}</svg>"
+  charts: Html = "<svg>{draw(plan, overview.fit_route(plan), findings, period).drawn}</svg>"
   marks = Drawing(charts.xml()).marks()
   marks
     .filter(mark => (mark.point.x / spacing).floor() == F64(column))

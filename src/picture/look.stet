@@ -19,6 +19,9 @@ pub const slow_colour = "#ffd23f"
 pub const present_colour = "#b8402f"
 pub const new_colour = "#0b7f6b"
 
+// A part of the picture that's as tall as its words need.
+pub data Block { drawn: Html, height: F64 }
+
 // 1 if this direction's traffic is on the right of someone who's facing `facing`, or else -1.
 pub fn side(plan: Scenario, direction: Direction, facing: Direction = :outbound) -> F64 {
   if (plan.drive_on is :right) == (direction == facing) { 1.0 } else { -1.0 }

@@ -23,7 +23,7 @@ const panel_top = 100.0
 const heading_height = 42.0
 const note_size = 19.0
 const note_spacing = 26.0
-const charts_bottom = 960.0
+const charts_top = 702.0
 const card_gap = 16.0
 
 // `footage` is from `period`, and plays `speed` times faster than life.
@@ -45,7 +45,8 @@ pub fn draw(plan: Scenario, findings: Study, period: Int, footage: Film, speed: 
   // Notes push the film and the charts down, and the periods' chart goes below them.
   notes = note_lines(plan, findings, full_width)
   drop = note_spacing * F64(notes.size)
-  var periods: Html = "", bottom = drop + charts_bottom
+  cards = charts.draw(plan, way, findings, period)
+  var periods: Html = "", bottom = drop + charts_top + cards.height
   if plan.has_periods() {
     periods =
       "<g transform='translate({margin} {bottom + card_gap})'>{gains.draw(plan, findings)}</g>"
@@ -75,7 +76,7 @@ pub fn draw(plan: Scenario, findings: Study, period: Int, footage: Film, speed: 
       <g transform="translate({width - margin} 682)" text-anchor="end" fill="{faint_ink}">
         {fitted(caption(plan, footage, speed), 15.0, 870.0)}
       </g>
-      <g transform="translate({margin} 702)">{charts.draw(plan, way, findings, period)}</g>
+      <g transform="translate({margin} {charts_top})">{cards.drawn}</g>
     </g>
     {periods}
     <text x="{margin}" y="{bottom + 24.0}" fill="{faint_ink}">The figures cover {report.basis(plan, findings)}.

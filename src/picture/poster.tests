@@ -121,9 +121,11 @@ test "however many periods and sites there are, their words are full size, apart
     mark => mark.tag.name == "rect" and mark.fill == look.present_colour
   )?.point.y else panic("no heading")
 
-  var taken: List<Area> = [Area { left: 0.0, top, right, bottom: top + 860.0 }], seen = ""
+  card = marks.first_where(mark => mark.has("width", "501")) else panic("no chart")
+  foot = reader.box(card).bottom
+  var taken: List<Area> = [Area { left: 0.0, top, right, bottom: foot }], seen = ""
   for mark in marks {
-    if mark.tag.name != "text" or top + 20.0 < mark.point.y < top + 860.0 { continue }
+    if mark.tag.name != "text" or top + 20.0 < mark.point.y < foot { continue }
 
     size = mark.tag.get("font-size")?.to_float() else 14.0
     (x, y) = (mark.point.x, mark.point.y)

@@ -5,7 +5,7 @@ import /src/study { Study, Trial }
 import ./geometry { Area, Point }
 import ./viewer { Mark }
 
-fn box(mark: Mark) -> Area {
+pub fn box(mark: Mark) -> Area {
   [x, y, width, height] = ["x", "y", "width", "height"].map(
     name => mark.tag.get(name)?.to_float() else 0.0
   ) else panic("four numbers")
