@@ -4,10 +4,10 @@ import /src/report { saving, saving_words, seconds }
 import /src/scenario { Scenario }
 import /src/study { Study }
 import /src/tally { Tally }
-import ./geometry { Area, Point, point_list, short }
-import ./labels { Label }
+import ./geometry { Point, short }
 import ./lettering { fitted }
 import ./look { Block, faint_ink, ink, new_colour, present_colour }
+import ./profile
 import ./route { Route }
 
 const width = 501.0
@@ -15,6 +15,7 @@ const least_height = 258.0
 const spacing = 525.5
 const padding = 16.0
 const inner_width = width - 2.0 * padding
+const profile_top = 40.0
 
 const ranking_rows = 6
 const name_size = 15.0
@@ -25,8 +26,8 @@ const bars_left = 240.0
 pub fn draw(plan: Scenario, way: Route, findings: Study, period: Int) -> Block {
   tried = findings.tried.size.with_noun("arrangement", "arrangements")
   saved = if plan.has_periods() { "Hours saved a year" } else { "Time saved per trip" }
-  ranked = ranking(plan, findings)
-  height = max(least_height, ranked.height)
+  (sites, ranked) = (profile.draw(plan, way, findings, inner_width), ranking(plan, findings))
+  height = max(least_height, max(profile_top + sites.height, ranked.height))
   cards: List<Html> = [
     card(
       0,
@@ -34,7 +35,12 @@ pub fn draw(plan: Scenario, way: Route, findings: Study, period: Int) -> Block {
       report.in_period(plan, period, "Now (red) and with pullouts (green)"),
       figures(findings.present.periods[period].total, findings.shown().periods[period].total),
     ),
-    card(1, height, "{saved} by each site alone", profile(plan, way, findings)),
+    card(
+      1,
+      height,
+      "{saved} by each site alone",
+      "<g transform='translate({padding} {profile_top})'>{sites.drawn}</g>",
+    ),
     card(2, height, "{saved}: best of {tried}", ranked.drawn),
   ]
 
@@ -109,53 +115,6 @@ fn figures(before: Tally, after: Tally) -> Html {
   }
 
   "{drawn}"
-}
-
-// The road from the side, with each candidate site on it.
-fn profile(plan: Scenario, way: Route, findings: Study) -> Html {
-  line = List.filled_by(201, step => profile_point(way, way.length_m * F64(step) / 200.0))
-  var marks = List<Html>(), names = List<Label>()
-  var taken = line.map(point => Area.around(point, 3.0, 3.0))
-  for trial in findings.tried {
-    [index] = trial.built else continue
-    site = plan.sites[index]
-    anchor = profile_point(way, site.at_m)
-    is_bold = findings.shown().built.has(index)
-    colour = if is_bold { new_colour } else { faint_ink }
-    marks.push(
-      "<circle transform='translate({anchor.svg()})' r='6' fill='{colour}' stroke='#fff'/>"
-    )
-    names.push(Label {
-      text: "{site.name}: {saving_words(plan, saving(plan, findings, trial))}",
-      anchor,
-      colour,
-      is_bold,
-    })
-
-    taken.push(Area.around(anchor, 11.0, 11.0))
-  }
-
-  // A site that was asked about may rank last, and still has to find room for its name.
-  if findings.asked is not none { names.sort_by(label => not label.is_bold) }
-
-  (low, high) = way.height_range()
-  (right, base) = (width - padding, least_height - 30.0)
-  extent = "{plan.from} to {plan.to}: {report.kilometres(way.length_m)}, "
-    + "with {(high - low).round()} m from lowest to highest"
-  """
-    <polygon points="{padding},{base} {point_list(line)} {right},{base}" fill="{look.grass}"/>
-    <polyline points="{point_list(line)}" fill="none" stroke="{ink}" stroke-width="2"/>
-    {marks}
-    {labels.draw(names, Area { left: 4.0, top: 38.0, right: width - 4.0, bottom: base }, taken)}
-    <g transform="translate({padding} {least_height - 11.0})" fill="{faint_ink}">{fitted(extent, 14.0, inner_width)}</g>
-    """
-}
-
-// A road that's nearly level is drawn that way.
-fn profile_point(way: Route, at_m: F64) -> Point {
-  (low, high) = way.height_range()
-  rise = (way.pose(at_m).height_m - (low + high) / 2.0) / max(high - low, way.length_m / 50.0)
-  Point(padding + (width - 2.0 * padding) * at_m / way.length_m, 132.0 - 150.0 * rise)
 }
 
 // A row's names wrap, and its bar is level with the middle of them.
