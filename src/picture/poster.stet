@@ -42,9 +42,9 @@ pub fn draw(plan: Scenario, findings: Study, period: Int, footage: Film, speed: 
   proposal = "With {pullouts} at {report.shown_names(plan, findings)}"
   full_width = width - 2.0 * margin
 
-  // Notes push the film and the charts down, and the periods' chart goes below them.
+  // More lines push the film and the charts down, and the periods' chart goes below them.
   notes = note_lines(plan, findings, full_width)
-  drop = note_spacing * F64(notes.size)
+  drop = note_spacing * F64(notes.size - 1)
   cards = charts.draw(plan, way, findings, period)
   var periods: Html = "", bottom = drop + charts_top + cards.height
   if plan.has_periods() {
@@ -62,7 +62,7 @@ pub fn draw(plan: Scenario, findings: Study, period: Int, footage: Film, speed: 
     <defs>{overview.backdrop(way)}{view.backdrop(way)}</defs>
     <rect width="{width}" height="{height}" fill="#f6f3ea"/>
     <g transform="translate({margin} 48)" font-weight="bold">{fitted(title, 32.0, full_width)}</g>
-    <g transform="translate({margin} 81)">{fitted(verdict, 21.0, full_width)}{notes}</g>
+    <g transform="translate({margin} 81)">{notes}</g>
     <g transform="translate(0 {drop})">
       <g transform="translate({margin} {panel_top})">
         {heading(report.in_period(plan, period, "The present road"), look.present_colour)}
@@ -86,9 +86,10 @@ pub fn draw(plan: Scenario, findings: Study, period: Int, footage: Film, speed: 
     """
 }
 
-// What goes under the verdict, wrapped to fit.
+// The verdict and what goes under it, wrapped to fit.
 fn note_lines(plan: Scenario, findings: Study, room: F64) -> List<Html> {
   notes = [
+    (some(report.verdict(plan, findings)), ink),
     (report.warning(plan, findings), look.present_colour),
     (report.answer(plan, findings), look.new_colour),
   ]
@@ -97,9 +98,10 @@ fn note_lines(plan: Scenario, findings: Study, room: F64) -> List<Html> {
   for (note, colour) in notes {
     words = note else continue
     for line in wrapping.at_spaces(words, room, text => lettering.text_width(text, note_size)) {
+      size = if lines.is_empty() { 21.0 } else { note_size }
       lines.push("""
-        <g transform="translate(0 {note_spacing * F64(lines.size + 1)})" fill="{colour}">
-          {fitted(line, note_size, room)}
+        <g transform="translate(0 {note_spacing * F64(lines.size)})" fill="{colour}">
+          {fitted(line, size, room)}
         </g>
         """)
     }

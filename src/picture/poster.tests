@@ -257,3 +257,13 @@ test "whatever the sites are called, and wherever they are, each dot is joined t
   (plan, findings) = random_findings(each(0..20), longest_name: each(12, 40, 300))
   reader.check_sites(plan, findings, still(plan, findings))
 }
+
+test "the verdict is whole and full size, however many sites are in the best" {
+  (plan, findings) = random_findings(each(0..10), longest_name: 40)
+  lines = still(plan, findings)
+    .filter(mark => mark.tag.name == "text")[1..]
+    .chunks_by(mark => mark.fill == ink)
+    .map(run => copy run)[0]
+  expect lines.all(line => line.font.size >= 19.0 and line.area().right < width)
+  expect squeezed(lines.map(line => line.text).join("")) == squeezed(report.verdict(plan, findings))
+}
