@@ -1,10 +1,10 @@
 import ./viewer { Drawing, Font, Mark }
 
 test "no ASCII character is wider in Arial than it's measured to be, bold or not" {
-  weight = each("400", "700")
+  is_bold = each(false, true)
   for code in 32..127 {
     text = "{Char(u8(code))}"
-    mark = Mark { ..Drawing("<text/>").marks()[0], text, font: Font { size: 100.0, weight } }
+    mark = Mark { ..Drawing("<text/>").marks()[0], text, font: Font { size: 100.0, is_bold } }
     expect mark.area().width() <= text_width(text, 100.0)
   }
 }

@@ -14,7 +14,13 @@ pub data Mark {
   font: Font = Font {},
 }
 
-pub data Font { size: F64 = 16.0, weight: Text = "400", anchor: Text = "start" }
+pub table Anchor | share_before: F64 {
+  start          | 0.0
+  middle         | 0.5
+  end            | 1.0
+}
+
+pub data Font { size: F64 = 16.0, is_bold: Bool = false, anchor: Anchor = :start }
 
 // The widths of Arial's characters from the space to the tilde, in thousandths of the font's size.
 const regular_widths = [
@@ -35,15 +41,10 @@ const bold_widths = [
 
 // The box around a text, in Arial. Any other character is taken to be a square.
 pub fn Mark.area(self) -> Area {
-  widths = if @font.weight is "bold" | "700" { bold_widths } else { regular_widths }
+  widths = if @font.is_bold { bold_widths } else { regular_widths }
   thousandths = @text.char_list().sum(char => widths.get(Int(char) - 32) else 1000)
   width = @font.size * F64(thousandths) / 1000.0
-  left = match @font.anchor {
-    "middle" => @point.x - width / 2.0
-    "end" => @point.x - width
-    else => @point.x
-  }
-
+  left = @point.x - width * @font.anchor.share_before
   Area {
     left,
     top: @point.y - 0.9 * @font.size,
@@ -59,6 +60,7 @@ data Animation { times: List<F64>, values: List<Text> }
 data Element {
   tag: html.Tag,
   parent: Int?,
+  font: Font,
   text: Text = "",
   animations: Map<Text, Animation> = Map(),
 }
@@ -77,6 +79,14 @@ pub fn read_point(text: Str) -> Point {
   Point(numbers[0], numbers.get(1) else 0.0)
 }
 
+fn font_of(tag: html.Tag, inherited: Font) -> Font {
+  Font {
+    size: tag.get("font-size").map(size => number(size)) else inherited.size,
+    is_bold: tag.get("font-weight").map(weight => weight is "bold" | "700") else inherited.is_bold,
+    anchor: Anchor.from_name(tag.get("text-anchor") else "") else inherited.anchor,
+  }
+}
+
 pub fn Drawing.new(source: Str) -> Drawing {
   var elements = List<Element>(), open = List<Int>(), seconds = 0.0
   for token in html.tokens(source) {
@@ -90,7 +100,8 @@ pub fn Drawing.new(source: Str) -> Drawing {
         }
       }
       :start(tag) => {
-        elements.push(Element { tag, parent: open.last() })
+        inherited = open.last().map(parent => elements[parent].font) else Font {}
+        elements.push(Element { tag, parent: open.last(), font: font_of(tag, inherited) })
         if not tag.is_self_closing { open.push(elements.size - 1) }
       }
       :end(_) => _ = open.pop()
@@ -147,12 +158,6 @@ fn Element.mark(self, outer: Mark, frame: Frame?) -> Mark? {
   }
 
   window = if @tag.name == "svg" { point } else { outer.window }
-  font = Font {
-    size: @tag.get("font-size").map(size => number(size)) else outer.font.size,
-    weight: @tag.get("font-weight") else outer.font.weight,
-    anchor: @tag.get("text-anchor") else outer.font.anchor,
-  }
-
   fill = @value("fill", frame) else outer.fill
-  Mark { tag: @tag, text: @text, point, fill, window, depth: outer.depth + 1, font }
+  Mark { tag: @tag, text: @text, point, fill, window, depth: outer.depth + 1, font: @font }
 }
