@@ -19,6 +19,8 @@ None.
    driving rules.
 10. The order in which `--show` names its sites changes nothing.
 11. A run that exits 2 leaves every file as it was, and leaves no new one.
+12. Within README.md's limit, the meeting can read each ranking row's names, and the name and figure
+    of every site in the arrangement shown.
 
 ## Other rules
 - Each day starts with an empty road, and runs until its last driver has left. Time moves in half
@@ -64,10 +66,10 @@ None.
   is one, and a car only if there's nothing else. Of those that use the most of them, it's the one
   whose queue on the present road is the median.
 - On the maps, an arrow at each site points the way that the traffic it serves is driving.
-- The picture grows taller to fit every period, and any "It's worse" or "You asked about" line.
-  Those lines wrap if they're long.
+- The picture grows taller to fit every period, the verdict, and any "It's worse" or "You asked about"
+  line. Those lines wrap if they're long.
+- The ranking chart has the first six arrangements, so one that was asked about may not be on it.
+- A period's own best is the highest ranked of the arrangements that lose least in it.
 - If the names that were asked about come to over 100 characters, the picture's headings give their
   number, as in "the 15 sites that you asked about".
-- The map's hillside and trees are a sketch, from the road's heights and sight distances. On a
-  crowded map or chart, the names of sites that weren't chosen may be left out. So may some that
-  were asked about, if there are too many to fit.
+- The map's hillside and trees are a sketch, from the road's heights and sight distances.

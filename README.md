@@ -146,11 +146,24 @@ unknown, already exists or is named twice is refused, and nothing is written.
   works. The other two charts highlight it and its sites, where they appear.
 - **The CSV** has it as the second road, called `asked` in place of `best`.
 
+## Names in the picture
+
+The ranking and "each site alone" charts show their names whole, at 14 px or more, however long or many
+they are. Names wrap, and the picture grows taller. Every candidate has its name and figure at the end
+of a line from its dot. Sites at the same distance along the road share a dot.
+
+**The limit is that a map can't grow.** A name that's wider than the map, which takes about 100
+ordinary letters or 75 capitals, is cut short there with "…". One with no room beside its place is
+left off the map, where the shown arrangement's sites get first choice.
+
+All of this goes by the widths of Latin, Greek and Cyrillic letters in Arial, which Helvetica and
+Liberation Sans share, and by estimates for other scripts. In a wider font, names may touch or overrun.
+
 ## The model's limits
 
 - **Best means the least time lost by everyone,** in both directions, including the time that slow
   drivers spend in a pullout. Cost and safety don't count.
-- **Two pullouts means at most two.** One wins if a second does no good.
+- **Two pullouts means at most two.** One wins if a second does no good. `-n` limits only the search.
 - **The drivers are uncalibrated.** Their speeds and habits are plausible guesses, and don't come from
   a survey. They suit comparing sites better than forecasting seconds or hours.
 - **They overtake cautiously,** which flatters pullouts. On a 5 km climb with 40 slow vehicles an hour,
@@ -224,5 +237,6 @@ The main tests use random roads, and check the results in a second way:
 | event_log.tests | Works out the order on the road from the CSV alone |
 | picture/look.tests | Checks that no two vehicles overlap, at their size in the close-up |
 | picture/audience.tests | Plays the SVG, and compares each frame of both sides with the traffic |
+| picture/reader.tests | Reads the names on the charts and maps, at their true size in Arial |
 
 The SVG is played by a small viewer in the tests, and not by a browser.
