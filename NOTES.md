@@ -1,7 +1,8 @@
 # Notes
 
 ## Open questions
-None.
+- Should an output be refused if it's a link to another description, as out.svg could be to other.json?
+  For now only the name that's given counts, so that description is replaced.
 
 ## Rules that must always hold
 1. Every comparison uses the same drivers, arriving at the same times.

@@ -225,8 +225,8 @@ So are the picture, the CSV, every name and number in the report, and where its 
   It's also proved that the arrangement meets the present road's drivers under the same driving rules,
   that it's in the ranking, that nothing else joins or leaves that, and that its line gives a saving
   exactly when it loses less than the present road.
-- **Your files.** It's proved that a run that exits 2 has written no file, and that no run writes to a
-  name that ends in `.json`. Telling that two names lead to one file is only tested.
+- **Your files.** It's proved that a run that exits 2 has written no file, and that no output is written
+  if the name that you give it ends in `.json`. Telling that two names lead to one file is only tested.
 
 The main tests use random roads, and check the results in a second way:
 
