@@ -1,11 +1,8 @@
 # Notes
 
-## Open questions
-- Should an output be refused if it's a link to another description, as out.svg could be to other.json?
-  For now only the name that's given counts, so that description is replaced.
-
 ## Rules that must always hold
-1. Every comparison uses the same drivers, arriving at the same times.
+1. Every comparison uses the same drivers, arriving at the same times, under the same driving rules.
+   That includes an arrangement that `--show` asks about.
 2. Nobody starts overtaking without enough visible clear road.
 3. Vehicles change order only by a recorded overtake or pullout stop.
 4. No vehicle vanishes along the way.
@@ -13,14 +10,11 @@
 6. No arrangement that was tried, by the search or because someone asked, beats the one shown as the
    best. None helps when the verdict says that none does, and one that doesn't help is never said to.
    With periods, these go by the unrounded loss over the year.
-7. Each period has exactly the drivers and figures that it would have as the description's only
-   traffic, whatever other periods there are, in whatever order.
-8. The same pullouts stand in every period, and rules 1 to 5 hold in each.
-9. The arrangement that `--show` asks about meets the same drivers as the present road, under the same
-   driving rules.
-10. The order in which `--show` names its sites changes nothing.
-11. A run that exits 2 leaves every file as it was, and leaves no new one.
-12. Within README.md's limit, the meeting can read each ranking row's names, and the name and figure
+7. The same pullouts stand in every period. Each period has exactly the drivers and figures that it
+   would have as the description's only traffic, whatever other periods there are, in whatever order.
+8. The order in which `--show` names its sites changes nothing.
+9. A run that exits 2 leaves every file as it was, and leaves no new one.
+10. Within README.md's limit, the meeting can read each ranking row's names, and the name and figure
     of every site in the arrangement shown.
 
 ## Other rules

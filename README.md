@@ -31,7 +31,9 @@ can't animate shows a still of the queue.
 | `--show NAME` | Show your own arrangement in place of the best. Give it once for each site. |
 
 To print the picture or the CSV, name /dev/stdout. The report then goes to standard error. Neither
-may have a name that ends in `.json`, in capitals or not, since it could replace a description.
+may have a name that ends in `.json`, in capitals or not, since it could replace a description. Only
+the name that you give is checked for that, so a link to another description is followed, and that
+description is replaced.
 
 Time *lost* is measured against the same driver's trip on an empty road, and the ranking goes by it.
 Time *queuing* is the time spent on the road in a line behind a clearly slower vehicle. If the winner
