@@ -3,23 +3,19 @@ import server/scenarios { CommandResult, read_file, run_command, write_file }
 import /src/main { with_tool }
 import ./roads { hill }
 
-test "an output never replaces the description, and one that can't be saved is reported"
-    with scenarios {
+test "an output never replaces the description, whatever that's called" with scenarios {
   with_tool(() => {
     write_file("hill.txt", hill)
     expect run_command("hill.txt out.svg --events ./hill.txt")
       == CommandResult { exit_code: 2, stderr: "pullouts: --events needs a file of its own\n" }
     expect run_command("hill.txt hill.txt").exit_code == 2 and read_file("hill.txt") == hill
+
     expect run_command("hill.json out.svg --events ./hill.json") == CommandResult {
       exit_code: 2,
       stderr: "pullouts: --events needs a file of its own, but ./hill.json is named like a description\n",
     }
 
-    expect run_command("hill.json hill.json").exit_code == 2
-    expect run_command("hill.json new.svg --events new.svg").exit_code == 2
-    expect run_command("hill.json missing/out.svg").exit_code == 3
-    expect read_file("hill.json") == hill
-    expect run_command("hill.json out.svg --events missing/log.csv").exit_code == 3
+    expect run_command("hill.json hill.json").exit_code == 2 and read_file("hill.json") == hill
   })
 }
 
@@ -70,6 +66,15 @@ test "a disk that ignores capitals doesn't let the record replace the picture" w
 
     expect run_command("hill.json NEW --events new").exit_code == 3
     expect read_file("NEW")?.starts_with("<svg") == true
+  })
+}
+
+test "an output that can't be saved exits with 3, and one that's refused with 2" with scenarios {
+  with_tool(() => {
+    expect run_command("hill.json missing/out.svg").exit_code == 3
+    expect run_command("hill.json out.svg --events missing/log.csv").exit_code == 3
+    expect run_command("hill.json new.svg --events new.svg").exit_code == 2
+    expect read_file("hill.json") == hill
   })
 }
 

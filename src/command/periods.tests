@@ -1,128 +1,97 @@
 // A year that's described in periods, and --period.
 import json
-import server/scenarios { CommandResult, read_file, run_command, write_file }
+import server/scenarios { read_file, run_command, write_file }
 import /src/main { refusal, with_tool }
 import /src/picture/audience
 import /src/samples
+import ./reports { Report, going_down_rows, going_up_rows, only_cars_rows, pick, up_and_down_rows }
 import ./roads {
   barn, describe_farming_year, describe_road, ford, gate, going_down, going_up, listing, only_cars,
-  top,
+  top, up_and_down,
 }
 
 test "the year's best needn't be each period's" with scenarios {
   with_tool(() => {
-    describe_road(listing([("Morning", 400, going_up), ("Evening", 400, going_down)]), [
-      barn,
-      ford,
-      gate,
-    ])
-    stdout = """
-      Mill Hill, 2.25 km
-      1,259 drivers over 3 simulated days of 30 min in each period, the same in every comparison
+    describe_road(up_and_down(), [barn, ford, gate])
+    var report = Report {
+      drivers: "1,259",
+      ranking: pick(up_and_down_rows, [
+        "Ford + Gate", "Barn + Ford", "Barn + Gate", "Ford", "Barn", "Gate",
+      ]),
+      findings: [
+        "Best tried: Ford + Gate. It saves 765.2 h a year, and beats the present road on 3 of 3 days.",
+        "It beats the runner-up, Barn + Ford, on 1 of 3 days.",
+      ],
+      periods: [
+        ("Morning, 400 h a year", pick(going_up_rows, ["Ford + Gate", "Barn + Ford"])),
+        ("Evening, 400 h a year", pick(going_down_rows, ["Ford + Gate"])),
+      ],
+    }
 
-      New pullouts             Lost a year  Saved a year
-      None (the present road)     2727.8 h         0.0 h
-      Ford + Gate                 1962.6 h       765.2 h
-      Barn + Ford                 1974.9 h       752.9 h
-      Barn + Gate                 2031.6 h       696.2 h
-      Ford                        2206.7 h       521.1 h
-      Barn                        2275.7 h       452.0 h
-      Gate                        2483.6 h       244.1 h
-
-      Best tried: Ford + Gate. It saves 765.2 h a year, and beats the present road on 3 of 3 days.
-      It beats the runner-up, Barn + Ford, on 1 of 3 days.
-
-      Morning, 400 h a year
-                               Lost per  Lost by  Lost by   Queuing  Longest
-      New pullouts                 trip     cars   others  per trip    queue  Overtakes  Stops
-      None (the present road)    36.9 s   39.7 s    0.5 s    69.8 s       19          0      0
-      Ford + Gate                25.9 s   26.8 s   14.3 s    48.5 s       19          0     28
-      Barn + Ford                21.0 s   20.9 s   21.9 s    36.0 s       18          0     45
-
-      Evening, 400 h a year
-                               Lost per  Lost by  Lost by   Queuing  Longest
-      New pullouts                 trip     cars   others  per trip    queue  Overtakes  Stops
-      None (the present road)    21.4 s   22.7 s    2.6 s    50.3 s       23          0      0
-      Ford + Gate                16.1 s   16.2 s   14.5 s    34.8 s       14          0     23
-
-      """
-    expect run_command("road.json out.svg") == CommandResult { stdout }
+    expect run_command("road.json out.svg") == report.printed()
 
     // Asking about the best adds a line, and no row.
-    answer = "You asked about: Ford + Gate. It saves 765.2 h a year."
-    expect run_command("road.json out.svg --show Gate --show Ford")
-      == CommandResult { stdout: stdout.replace("\nMorning,", "{answer}\n\nMorning,") }
+    report.findings.push("You asked about: Ford + Gate. It saves 765.2 h a year.")
+    expect run_command("road.json out.svg --show Gate --show Ford") == report.printed()
   })
 }
 
 test "a period that's worse off is named, and one with no drivers loses nothing" with scenarios {
   with_tool(() => {
     describe_farming_year()
-    stdout = """
-      Mill Hill, 2.25 km
-      1,604 drivers over 3 simulated days of 30 min in each period, the same in every comparison
+    var report = Report {
+      drivers: "1,604",
+      ranking: [
+        "None (the present road)     1964.1 h         0.0 h",
+        "Top                         1690.3 h       273.7 h",
+      ],
+      findings: [
+        "Best tried: Top. It saves 273.7 h a year, and beats the present road on 3 of 3 days.",
+        "It's worse than the present road in: Festival.",
+      ],
+      periods: [
+        (
+          "Harvest, 700 h a year",
+          [
+            "None (the present road)    48.6 s   51.2 s    0.0 s    75.6 s       17          0      0",
+            "Top                        40.9 s   42.2 s   17.7 s    62.3 s       15          0     15",
+          ],
+        ),
+        (
+          "Night, 8000 h a year",
+          [
+            "None (the present road)     0.0 s    0.0 s    0.0 s     0.0 s        0          0      0",
+            "Top                         0.0 s    0.0 s    0.0 s     0.0 s        0          0      0",
+          ],
+        ),
+        ("Festival, 60 h a year", pick(only_cars_rows, ["Top"])),
+      ],
+    }
 
-      New pullouts             Lost a year  Saved a year
-      None (the present road)     1964.1 h         0.0 h
-      Top                         1690.3 h       273.7 h
+    expect run_command("road.json out.svg") == report.printed()
 
-      Best tried: Top. It saves 273.7 h a year, and beats the present road on 3 of 3 days.
-      It's worse than the present road in: Festival.
-
-      Harvest, 700 h a year
-                               Lost per  Lost by  Lost by   Queuing  Longest
-      New pullouts                 trip     cars   others  per trip    queue  Overtakes  Stops
-      None (the present road)    48.6 s   51.2 s    0.0 s    75.6 s       17          0      0
-      Top                        40.9 s   42.2 s   17.7 s    62.3 s       15          0     15
-
-      Night, 8000 h a year
-                               Lost per  Lost by  Lost by   Queuing  Longest
-      New pullouts                 trip     cars   others  per trip    queue  Overtakes  Stops
-      None (the present road)     0.0 s    0.0 s    0.0 s     0.0 s        0          0      0
-      Top                         0.0 s    0.0 s    0.0 s     0.0 s        0          0      0
-
-      Festival, 60 h a year
-                               Lost per  Lost by  Lost by   Queuing  Longest
-      New pullouts                 trip     cars   others  per trip    queue  Overtakes  Stops
-      None (the present road)     8.1 s    8.1 s    0.0 s    17.1 s        9          0      0
-      Top                         9.3 s    9.3 s    0.0 s    16.6 s        9          0     32
-
-      """
-    expect run_command("road.json out.svg") == CommandResult { stdout }
-
-    answer = "You asked about: Top. It saves 273.7 h a year."
-    expect run_command("road.json out.svg --show Top")
-      == CommandResult { stdout: stdout.replace("Festival.\n", "Festival.\n{answer}\n") }
+    report.findings.push("You asked about: Top. It saves 273.7 h a year.")
+    expect run_command("road.json out.svg --show Top") == report.printed()
   })
 }
 
 test "a site that helps in one period, but not over the year, isn't put forward" with scenarios {
   with_tool(() => {
     describe_road(listing([("Morning", 23, going_up), ("Commuters", 2000, only_cars)]), [top])
-    stdout = """
-      Mill Hill, 2.25 km
-      1,948 drivers over 3 simulated days of 30 min in each period, the same in every comparison
+    report = Report {
+      drivers: "1,948",
+      ranking: [
+        "None (the present road)     4038.0 h         0.0 h",
+        "Top                         4604.7 h      -566.7 h",
+      ],
+      findings: ["No arrangement that was tried improves on the present road."],
+      periods: [
+        ("Morning, 23 h a year", pick(going_up_rows, ["Top"])),
+        ("Commuters, 2000 h a year", pick(only_cars_rows, ["Top"])),
+      ],
+    }
 
-      New pullouts             Lost a year  Saved a year
-      None (the present road)     4038.0 h         0.0 h
-      Top                         4604.7 h      -566.7 h
-
-      No arrangement that was tried improves on the present road.
-
-      Morning, 23 h a year
-                               Lost per  Lost by  Lost by   Queuing  Longest
-      New pullouts                 trip     cars   others  per trip    queue  Overtakes  Stops
-      None (the present road)    36.9 s   39.7 s    0.5 s    69.8 s       19          0      0
-      Top                        32.7 s   34.0 s   16.0 s    59.9 s       18          0     30
-
-      Commuters, 2000 h a year
-                               Lost per  Lost by  Lost by   Queuing  Longest
-      New pullouts                 trip     cars   others  per trip    queue  Overtakes  Stops
-      None (the present road)     8.1 s    8.1 s    0.0 s    17.1 s        9          0      0
-      Top                         9.3 s    9.3 s    0.0 s    16.6 s        9          0     32
-
-      """
-    expect run_command("road.json out.svg") == CommandResult { stdout }
+    expect run_command("road.json out.svg") == report.printed()
   })
 }
 
@@ -155,41 +124,28 @@ test "each period has the figures and the record that it has alone, in any order
 
 test "--period changes the film, and neither the report nor the record" with scenarios {
   with_tool(() => {
-    describe_road(listing([("Evening", 2000, going_down), ("Morning", 100, going_up)]), [
-      barn,
-      ford,
-      gate,
-    ])
-    stdout = """
-      Mill Hill, 2.25 km
-      1,259 drivers over 3 simulated days of 30 min in each period, the same in every comparison
+    periods = listing([("Evening", 2000, going_down), ("Morning", 100, going_up)])
+    describe_road(periods, [barn, ford, gate])
+    report = Report {
+      drivers: "1,259",
+      ranking: [
+        "None (the present road)     5362.3 h         0.0 h",
+        "Gate                        4141.5 h      1220.7 h",
+        "Ford                        5232.0 h       130.3 h",
+        "Barn                        5249.3 h       113.0 h",
+      ],
+      findings: [
+        "Best tried: Gate. It saves 1220.7 h a year, and beats the present road on 3 of 3 days.",
+        "It beats the runner-up, Ford, on 3 of 3 days.",
+      ],
+      periods: [
+        ("Evening, 2000 h a year", pick(going_down_rows, ["Gate"])),
+        ("Morning, 100 h a year", pick(going_up_rows, ["Gate", "Ford"])),
+      ],
+    }
 
-      New pullouts             Lost a year  Saved a year
-      None (the present road)     5362.3 h         0.0 h
-      Gate                        4141.5 h      1220.7 h
-      Ford                        5232.0 h       130.3 h
-      Barn                        5249.3 h       113.0 h
-
-      Best tried: Gate. It saves 1220.7 h a year, and beats the present road on 3 of 3 days.
-      It beats the runner-up, Ford, on 3 of 3 days.
-
-      Evening, 2000 h a year
-                               Lost per  Lost by  Lost by   Queuing  Longest
-      New pullouts                 trip     cars   others  per trip    queue  Overtakes  Stops
-      None (the present road)    21.4 s   22.7 s    2.6 s    50.3 s       23          0      0
-      Gate                       16.1 s   16.2 s   14.5 s    34.8 s       14          0     23
-
-      Morning, 100 h a year
-                               Lost per  Lost by  Lost by   Queuing  Longest
-      New pullouts                 trip     cars   others  per trip    queue  Overtakes  Stops
-      None (the present road)    36.9 s   39.7 s    0.5 s    69.8 s       19          0      0
-      Gate                       36.9 s   39.7 s    0.5 s    69.8 s       19          0      0
-      Ford                       25.9 s   26.8 s   14.3 s    48.5 s       19          0     28
-
-      """
-    expect run_command("road.json a.svg -n 1 --events a.csv") == CommandResult { stdout }
-    expect run_command("road.json b.svg -n 1 --period Morning --events b.csv")
-      == CommandResult { stdout }
+    expect run_command("road.json a.svg -n 1 --events a.csv") == report.printed()
+    expect run_command("road.json b.svg -n 1 --period Morning --events b.csv") == report.printed()
     expect read_file("a.csv") is some(record) and read_file("b.csv") == record
     expect read_file("a.svg")?.contains("With a pullout at Gate — Evening") == true
     expect read_file("b.svg")?.contains("With a pullout at Gate — Morning") == true

@@ -2,7 +2,7 @@
 import csv
 import json
 import server/scenarios { read_file, run_command, write_file }
-import /src/main { with_tool }
+import /src/main { outputs, with_tool }
 import /src/picture/audience
 import /src/samples
 import ./roads { hill }
@@ -38,9 +38,8 @@ test "the record has the same arrivals on both roads, and a finish for each" wit
 test "the report, the picture and the record are all about the same traffic" with scenarios {
   with_tool(() => {
     plan = samples.larch_pass(days: 4)
-    write_file("pass.json", json.encode(plan))
-    printed = run_command("pass.json out.svg --speed 4 --events log.csv").stdout
-    picture = read_file("out.svg") else panic("not saved")
+    write_file("road.json", json.encode(plan))
+    (printed, picture, record) = outputs("--speed 4")
     expect not picture.contains("(day 1,")  // The first day could be filmed by accident.
 
     built = audience.watch(plan, picture, 4.0)
@@ -48,7 +47,7 @@ test "the report, the picture and the record are all about the same traffic" wit
     expect built.size == 2 and printed.contains("Best tried: {names}. ")
 
     // The table's first two rows end with their overtakes and stops.
-    rows = csv.rows(read_file("log.csv") else panic("not saved"), ',')
+    rows = csv.rows(record, ',')
     for index, road in ["present", "best"] {
       counts = ["overtakes", "pulls aside"].map(
         event => rows.count(row => row[0] == road and row[7] == event)

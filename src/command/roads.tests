@@ -23,6 +23,7 @@ pub const going_down =
 pub const both_ways =
   `"outbound": { "cars": 250, "campers": 15 }, "inbound": { "cars": 150, "campers": 8 }`
 
+pub const one_way = `"outbound": { "cars": 250, "campers": 15 }`
 pub const only_cars = `"outbound": { "cars": 900 }`
 
 pub const barn = `{ "name": "Barn", "at_m": 800, "direction": "outbound" }`
