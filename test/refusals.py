@@ -47,3 +47,13 @@ assert pathlib.Path("sub/log.csv").read_text().startswith("period,")
 
 # So is a pipe, although it has no path to compare.
 assert run("new.svg", "/dev/fd/1").stdout.startswith("period,")
+
+# Only the name that's given is checked for .json, so a link to another description is followed.
+pathlib.Path("other.json").write_text(example.read_text())
+os.symlink("other.json", "other.svg")
+assert run("other.svg", "log.csv").returncode == 0
+assert pathlib.Path("other.json").read_text().startswith("<svg")
+
+# A link to the description that's being read isn't.
+os.symlink("road.json", "road.csv")
+check_refused("new.svg", "road.csv")

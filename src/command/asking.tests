@@ -8,7 +8,10 @@ import /src/scenario { Site }
 import ./reports {
   Report, both_ways_rows, going_down_rows, going_up_rows, one_way_rows, pick, up_and_down_rows,
 }
-import ./roads { barn, both_ways, describe_road, ford, gate, one_way, up_and_down }
+import ./roads {
+  barn, beck, both_ways, describe_mill_hill, describe_moor_road, existing, fold, ford, gate, kiln,
+  one_way, up_and_down,
+}
 
 fn lines_with(text: Str, words: Str) -> List<Text> {
   text.lines().filter(line => line.contains(words)).map(line => copy line)
@@ -16,19 +19,26 @@ fn lines_with(text: Str, words: Str) -> List<Text> {
 
 test "--show has to name a candidate, and only once" with scenarios {
   with_tool(() => {
-    describe_road(both_ways, [barn, ford, gate])
+    describe_mill_hill(both_ways, [barn, ford, gate])
     expect refusal("--show Barn --show Chapel") == "there's no site named Chapel"
     expect refusal("--show Barn,Gate") == "there's no site named Barn,Gate"
     expect refusal("--show Gate --show Gate") == "Gate is named more than once"
 
-    describe_road(both_ways, [barn, ford.replace(" }", `, "exists": true }`), gate])
+    describe_mill_hill(both_ways, [barn, existing(ford), gate])
     expect refusal("--show Ford") == "Ford already exists, so it isn't a candidate"
+  })
+}
+
+test "of several wrong names, the refusal gives the one that sorts first" with scenarios {
+  with_tool(() => {
+    describe_moor_road([kiln, fold, beck])
+    expect refusal("--show Well --show Abbey") == "there's no site named Abbey"
   })
 }
 
 test "the order of --show's names changes no output" with scenarios {
   with_tool(() => {
-    describe_road(both_ways, [gate, barn, ford], minutes: 8)
+    describe_mill_hill(both_ways, [gate, barn, ford], minutes: 8)
     first = outputs("--show Barn --show Ford --show Gate")
     expect first.0.contains("You asked about: Gate + Barn + Ford. ")
     expect outputs("--show Gate --show Barn --show Ford") == first
@@ -38,7 +48,7 @@ test "the order of --show's names changes no output" with scenarios {
 
 test "--show adds a line with what its arrangement saves" with scenarios {
   with_tool(() => {
-    describe_road(both_ways, [barn, ford, gate])
+    describe_mill_hill(both_ways, [barn, ford, gate])
     report = Report {
       drivers: "613",
       ranking: pick(both_ways_rows, [
@@ -57,7 +67,7 @@ test "--show adds a line with what its arrangement saves" with scenarios {
 
 test "--show says so if its arrangement saves nothing" with scenarios {
   with_tool(() => {
-    describe_road(one_way, [barn, ford, gate])
+    describe_mill_hill(one_way, [barn, ford, gate])
     report = Report {
       drivers: "383",
       ranking: pick(one_way_rows, ["Ford", "Barn", "Gate"]),
@@ -74,7 +84,7 @@ test "--show says so if its arrangement saves nothing" with scenarios {
 
 test "--show gives hours a year, and adds a row to each period's table" with scenarios {
   with_tool(() => {
-    describe_road(up_and_down(), [barn, ford, gate])
+    describe_mill_hill(up_and_down(), [barn, ford, gate])
     report = Report {
       drivers: "1,259",
       ranking: pick(up_and_down_rows, [
@@ -102,7 +112,7 @@ test "--show gives hours a year, and adds a row to each period's table" with sce
 
 test "-n limits only the search" with scenarios {
   with_tool(() => {
-    describe_road(both_ways, [barn, ford, gate])
+    describe_mill_hill(both_ways, [barn, ford, gate])
     report = Report {
       drivers: "613",
       ranking: pick(both_ways_rows, ["Barn + Ford", "Ford", "Barn", "Gate"]),
@@ -120,7 +130,7 @@ test "-n limits only the search" with scenarios {
 test "an arrangement that's asked about is the best tried, if it beats the search's"
     with scenarios {
   with_tool(() => {
-    describe_road(up_and_down(), [barn, ford, gate])
+    describe_mill_hill(up_and_down(), [barn, ford, gate])
     report = Report {
       drivers: "1,259",
       ranking: pick(up_and_down_rows, [
@@ -145,7 +155,7 @@ test "a best that was asked about has its warning, and needn't be each period's 
     with scenarios {
   with_tool(() => {
     foot = `{ "name": "Foot", "at_m": 80, "direction": "inbound" }`
-    describe_road(up_and_down(), [barn, ford, gate, foot])
+    describe_mill_hill(up_and_down(), [barn, ford, gate, foot])
     report = Report {
       drivers: "1,259",
       ranking: pick(up_and_down_rows, ["Barn + Ford + Foot", "Ford", "Barn", "Gate", "Foot"]),
@@ -168,7 +178,7 @@ test "a best that was asked about has its warning, and needn't be each period's 
 
 test "an arrangement that's asked about loses a tie to one with fewer pullouts" with scenarios {
   with_tool(() => {
-    describe_road(one_way, [barn, ford, gate])
+    describe_mill_hill(one_way, [barn, ford, gate])
     report = Report {
       drivers: "383",
       ranking: pick(one_way_rows, ["Ford", "Ford + Gate", "Barn", "Gate"]),
@@ -185,7 +195,7 @@ test "an arrangement that's asked about loses a tie to one with fewer pullouts" 
 
 test "an arrangement that's asked about can be the runner-up, and a period's best" with scenarios {
   with_tool(() => {
-    describe_road(up_and_down(evening_hours: 2000), [barn, ford, gate])
+    describe_mill_hill(up_and_down(evening_hours: 2000), [barn, ford, gate])
     report = Report {
       drivers: "1,259",
       ranking: [

@@ -1,7 +1,7 @@
 // Which files may be written, and what happens when one can't be.
 import server/scenarios { CommandResult, read_file, run_command, write_file }
 import /src/main { with_tool }
-import ./roads { hill }
+import ./roads { beck, describe_moor_road, fold, hill, kiln }
 
 test "an output never replaces the description, whatever that's called" with scenarios {
   with_tool(() => {
@@ -75,6 +75,15 @@ test "an output that can't be saved exits with 3, and one that's refused with 2"
     expect run_command("hill.json out.svg --events missing/log.csv").exit_code == 3
     expect run_command("hill.json new.svg --events new.svg").exit_code == 2
     expect read_file("hill.json") == hill
+  })
+}
+
+test "if the picture can't be saved, there's no record and no report" with scenarios {
+  with_tool(() => {
+    describe_moor_road([kiln, fold, beck])
+    ran = run_command("road.json missing/out.svg --events out.csv")
+    expect ran.exit_code == 3 and ran.stdout == "" and ran.stderr.contains("missing")
+    expect read_file("out.csv") is none
   })
 }
 

@@ -6,13 +6,13 @@ import /src/picture/audience
 import /src/samples
 import ./reports { Report, going_down_rows, going_up_rows, only_cars_rows, pick, up_and_down_rows }
 import ./roads {
-  barn, describe_farming_year, describe_road, ford, gate, going_down, going_up, listing, only_cars,
-  top, up_and_down,
+  barn, describe_farming_year, describe_mill_hill, ford, gate, going_down, going_up, listing,
+  only_cars, top, up_and_down,
 }
 
 test "the year's best needn't be each period's" with scenarios {
   with_tool(() => {
-    describe_road(up_and_down(), [barn, ford, gate])
+    describe_mill_hill(up_and_down(), [barn, ford, gate])
     var report = Report {
       drivers: "1,259",
       ranking: pick(up_and_down_rows, [
@@ -77,7 +77,7 @@ test "a period that's worse off is named, and one with no drivers loses nothing"
 
 test "a site that helps in one period, but not over the year, isn't put forward" with scenarios {
   with_tool(() => {
-    describe_road(listing([("Morning", 23, going_up), ("Commuters", 2000, only_cars)]), [top])
+    describe_mill_hill(listing([("Morning", 23, going_up), ("Commuters", 2000, only_cars)]), [top])
     report = Report {
       drivers: "1,948",
       ranking: [
@@ -103,7 +103,7 @@ test "each period has the figures and the record that it has alone, in any order
     var tables = ""
     var record = "period,road,day,direction,time_s,vehicle,kind,driven_m,event,detail\r\n"
     for (name, hours, flows) in periods {
-      describe_road(flows, [ford], minutes: 8)
+      describe_mill_hill(flows, [ford], minutes: 8)
       alone = run_command(arguments).stdout.lines()[3..7]
       tables.add("\n{name}, {hours} h a year\n{alone.join("\n")}\n")
 
@@ -112,7 +112,7 @@ test "each period has the figures and the record that it has alone, in any order
       for line in saved.lines()[1..] { record.add("{cell},{line}\r\n") }
     }
 
-    describe_road(
+    describe_mill_hill(
       listing([("Night", 8000, ""), periods[0], periods[1], periods[2]]),
       [ford],
       minutes: 8,
@@ -125,7 +125,7 @@ test "each period has the figures and the record that it has alone, in any order
 test "--period changes the film, and neither the report nor the record" with scenarios {
   with_tool(() => {
     periods = listing([("Evening", 2000, going_down), ("Morning", 100, going_up)])
-    describe_road(periods, [barn, ford, gate])
+    describe_mill_hill(periods, [barn, ford, gate])
     report = Report {
       drivers: "1,259",
       ranking: [
@@ -173,13 +173,13 @@ test "--period has to name a period where somebody arrives" with scenarios {
     expect refusal("--period Night") == "no vehicle arrives in Night, so it can't be filmed"
     expect refusal("--period harvest") == "there's no period named harvest"
 
-    describe_road(
+    describe_mill_hill(
       listing([("Morning", 10, going_up), ("Dawn", 10, `"inbound": { "cars": 0.001 }`)]),
       [top],
     )
     expect refusal("--period Dawn") == "no vehicle arrives in Dawn, so it can't be filmed"
 
-    describe_road(going_up, [top])
+    describe_mill_hill(going_up, [top])
     expect refusal("--period Morning") == "there's no period named Morning"
   })
 }

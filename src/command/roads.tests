@@ -45,7 +45,7 @@ pub fn up_and_down(evening_hours: Int = 400) -> Text {
 }
 
 // Saves road.json.
-pub fn describe_road(traffic: Str, sites: [Str], minutes: Int = 30) {
+pub fn describe_mill_hill(traffic: Str, sites: [Str], minutes: Int = 30) {
   write_file(
     "road.json",
     """
@@ -65,8 +65,47 @@ pub fn describe_road(traffic: Str, sites: [Str], minutes: Int = 30) {
 
 pub fn describe_farming_year() {
   harvest = `"outbound": { "cars": 200, "tractors": 10 }`
-  describe_road(
+  describe_mill_hill(
     listing([("Harvest", 700, harvest), ("Night", 8000, ""), ("Festival", 60, only_cars)]),
     [top],
   )
 }
+
+// Moor Road uses the settings that Mill Hill leaves out, and has a straight to overtake on.
+const moor_traffic = """
+  "minutes": 30, "days": 4, "seed": 7,
+  "gap_seconds": \{ "min": 1.0, "max": 2.0 }, "pull_aside_queue": \{ "min": 1, "max": 3 },
+  "outbound": \{ "cars": 260, "campers": 20, "tractors": 4 },
+  "inbound": \{ "cars": 120, "lorries": 12 }
+  """
+
+pub const kiln = `{ "name": "Kiln", "at_m": 500, "direction": "outbound", "spaces": 2 }`
+pub const fold = `{ "name": "Fold", "at_m": 2100, "direction": "outbound" }`
+pub const beck = `{ "name": "Beck", "at_m": 2500, "direction": "inbound" }`
+
+// Saves road.json.
+pub fn describe_moor_road(sites: [Str], traffic: Str = moor_traffic) {
+  write_file(
+    "road.json",
+    """
+      \{
+        "name": "Moor Road", "from": "Bridge", "to": "Cairn",
+        "speed_limit_kmh": 80, "drive_on": "left",
+        "road": [
+          \{ "length_m": 800, "grade_percent": 9, "sight_m": 150, "turn_degrees": 50 },
+          \{ "length_m": 900, "grade_percent": 7, "sight_m": 900 },
+          \{ "length_m": 100, "turn_degrees": -160, "sight_m": 40 },
+          \{ "length_m": 1200, "grade_percent": -8, "sight_m": 120 }
+        ],
+        "traffic": \{ {traffic} },
+        "sites": [{sites.join(", ")}]
+      }
+      """,
+  )
+}
+
+pub fn outbound_site(name: Str, at_m: Int) -> Text {
+  "\{ \"name\": \"{name}\", \"at_m\": {at_m}, \"direction\": \"outbound\" }"
+}
+
+pub fn existing(site: Str) -> Text { site.replace(" }", `, "exists": true }`) }
