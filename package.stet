@@ -5,4 +5,4 @@ limits src/main.stet
   may read $1
   may edit $2, $--events
   only src/picture/animation may use markup.any_html
-  only src/main may use file_details.resolve_link
+  only src/output_files may use file_details.resolve_link
