@@ -53,7 +53,7 @@ pub fn kilometres(metres: F64) -> Text { "{(metres / 1000.0).round_to(2)} km" }
 
 // What the figures rest on.
 pub fn basis(plan: Scenario, findings: Study) -> Text {
-  trips = findings.present.periods.sum(period => period.total.everyone().trips)
+  trips = findings.present.outcomes.sum(period => period.total.everyone().trips)
   days = plan.traffic.days.with_noun("simulated day", "simulated days")
   scope = if plan.has_periods() { " in each period" } else { "" }
   "{trips.with_noun("driver", "drivers")} over {days} of {plan.traffic.minutes} min{scope}, "
@@ -68,9 +68,9 @@ pub fn verdict(plan: Scenario, findings: Study) -> Text {
 
   // The meeting is never told that nothing helps when something does, whoever thought of it.
   claim if result.starts_with("No arrangement") {
-    now = weighted_ticks(findings.present.periods)
-    (every trial in findings.tried { weighted_ticks(trial.periods) >= now })
-      and if findings.asked is some(trial) { weighted_ticks(trial.periods) >= now }
+    now = weighted_ticks(findings.present.outcomes)
+    (every trial in findings.ranking { weighted_ticks(trial.outcomes) >= now })
+      and if findings.asked is some(trial) { weighted_ticks(trial.outcomes) >= now }
   }
 
   best = findings.best()
@@ -100,7 +100,7 @@ pub fn warning(plan: Scenario, findings: Study) -> Text? {
   // An arrangement is never put forward in silence about a period whose drivers it slows down.
   claim (result is not none)
     == (findings.best().loss() < findings.present.loss() and any index in 0..plan.periods().size {
-      (now, after) = (findings.present.periods[index].total, findings.best().periods[index].total)
+      (now, after) = (findings.present.outcomes[index].total, findings.best().outcomes[index].total)
       after.cars.ticks + after.slow_vehicles.ticks > now.cars.ticks + now.slow_vehicles.ticks
     })
 
@@ -169,11 +169,11 @@ fn trip_table(plan: Scenario, present: Trial, trials: [Trial], period: Int) -> T
   var rows: List<List<Text>> = [
     ["", "Lost per", "Lost by", "Lost by", "Queuing", "Longest"],
     ["New pullouts", "trip", "cars", "others", "per trip", "queue", "Overtakes", "Stops"],
-    row(present_name, present.periods[period].total),
+    row(present_name, present.outcomes[period].total),
   ]
 
   for trial in trials {
-    rows.push(row(site_names(plan, trial), trial.periods[period].total))
+    rows.push(row(site_names(plan, trial), trial.outcomes[period].total))
   }
 
   unicode.format_table(rows, [:left, :right, :right, :right, :right, :right, :right, :right])
@@ -181,11 +181,11 @@ fn trip_table(plan: Scenario, present: Trial, trials: [Trial], period: Int) -> T
 
 // The year's best, this period's own best, and the one that was asked about, without repeats.
 fn contenders(findings: Study, period: Int) -> List<Trial> {
-  rank = findings.tried.find_min_by(trial => trial.periods[period].loss())
+  rank = findings.ranking.find_min_by(trial => trial.outcomes[period].loss())
     else panic("there's always a candidate")
 
   var trials: List<Trial> = [findings.best()]
-  if rank > 0 { trials.push(findings.tried[rank]) }
+  if rank > 0 { trials.push(findings.ranking[rank]) }
   if findings.asked is some(asked) and not trials.any(trial => trial.built == asked.built) {
     trials.push(asked)
   }
@@ -203,7 +203,7 @@ fn yearly_table(plan: Scenario, findings: Study) -> Text {
     yearly_row(plan, findings, present_name, findings.present),
   ]
 
-  for trial in findings.tried {
+  for trial in findings.ranking {
     rows.push(yearly_row(plan, findings, site_names(plan, trial), trial))
   }
 
@@ -216,13 +216,13 @@ pub fn summary(plan: Scenario, findings: Study) -> Text {
   ranking = if plan.has_periods() {
     yearly_table(plan, findings)
   } else {
-    trip_table(plan, findings.present, findings.tried, 0)
+    trip_table(plan, findings.present, findings.ranking, 0)
   }
 
   text.add("{ranking}\n{replace_control_chars(verdict(plan, findings))}\n")
 
   // This shows whether first place is clear, or could be down to the luck of the traffic.
-  if findings.helps(findings.best()) and findings.tried.get(1) is some(next) {
+  if findings.helps(findings.best()) and findings.ranking.get(1) is some(next) {
     text.add("{replace_control_chars(runner_up(plan, findings.best(), next))}\n")
   }
 

@@ -5,11 +5,11 @@ import ./tally { Loss }
 // Ten cars a day, who lose these numbers of ticks between them.
 fn trial(built: [Int], lost_ticks: [Int]) -> Trial {
   days = lost_ticks.map(ticks => Tally { cars: Loss { trips: 10, ticks }, stops: built.size })
-  Trial { built, periods: [Outcome { hours_a_year: 1, total: tally.sum(days), days }] }
+  Trial { built, outcomes: [Outcome { hours_a_year: 1, total: tally.sum(days), days }] }
 }
 
 test "the summary ranks the arrangements, and says how clear the win is" {
-  findings = Study(present: trial([], [400, 400]), tried: [
+  findings = Study(present: trial([], [400, 400]), searched: [
     trial([0, 2], [100, 300]),
     trial([2], [300, 200]),
   ])
@@ -30,7 +30,7 @@ test "the summary ranks the arrangements, and says how clear the win is" {
 }
 
 test "an arrangement that ties with the present road, or is worse, isn't said to help" {
-  findings = Study(present: trial([], [400]), tried: [
+  findings = Study(present: trial([], [400]), searched: [
     trial([1], [each(400, 401)]),
     trial([2], [each(401, 500)]),
   ])
@@ -47,7 +47,7 @@ test "the runner-up ties only if it loses exactly as much, whatever happens on e
     (101, "It beats the runner-up, Chapel, on 1 of 2 days."),
   )
 
-  findings = Study(present: trial([], [400, 400]), tried: [
+  findings = Study(present: trial([], [400, 400]), searched: [
     trial([0], [100, 300]),
     trial([2], [300, second_day]),
   ])
@@ -56,7 +56,7 @@ test "the runner-up ties only if it loses exactly as much, whatever happens on e
 }
 
 test "a saving too small to show isn't given as nothing, and no figure is minus nothing" {
-  findings = Study(present: trial([], [400, 400]), tried: [trial([0], [400, 399])])
+  findings = Study(present: trial([], [400, 400]), searched: [trial([0], [400, 399])])
   expect verdict(samples.larch_pass(), findings)
     == "Best tried: Sawmill. It saves under 0.1 s a trip, and beats the present road on 1 of 2 days."
   expect seconds(-0.025) == "0.0 s" and seconds(-0.06) == "-0.1 s"
@@ -64,7 +64,7 @@ test "a saving too small to show isn't given as nothing, and no figure is minus 
 
 test "the verdict never promises nothing, however small the saving" {
   better = trial([0], [400, 400, 400 - each(1..20)])
-  findings = Study(present: trial([], [400, 400, 400]), tried: [better])
+  findings = Study(present: trial([], [400, 400, 400]), searched: [better])
   amounts = verdict(samples.larch_pass(), findings).words().filter_map(word => word.to_float())
   expect amounts[0] > 0.0 and amounts[0].is_near(findings.seconds_saved(better, 0), 0.1)
 }
@@ -73,7 +73,7 @@ test "a name can't add a line to the summary, or send codes to the terminal" {
   var plan = samples.larch_pass()
   plan.name = "Larch\u{1b}[2J"
   for edit site in plan.sites { site.name += "\nBest tried: Mine" }
-  findings = Study(present: trial([], [400]), tried: [trial([0], [100]), trial([1], [200])])
+  findings = Study(present: trial([], [400]), searched: [trial([0], [100]), trial([1], [200])])
   lines = summary(plan, findings).lines()
   expect lines.size == summary(samples.larch_pass(), findings).lines().size
   expect not lines.any(line => line.char_list().any(char => char.is_unsafe_to_print()))
@@ -94,7 +94,7 @@ test "each figure is in its own column, averaged over the drivers that it's abou
 
 test "the yearly ranking gives hours lost and saved, and never minus nothing" {
   plan = with_periods([("Fair", 1), ("Summer", 1000)])
-  findings = Study(present: yearly_trial(plan, [], [7200, 7200]), tried: [
+  findings = Study(present: yearly_trial(plan, [], [7200, 7200]), searched: [
     yearly_trial(plan, [0], [1800, 3600]),
     yearly_trial(plan, [1], [7201, 7200]),
     yearly_trial(plan, [2], [0, 7272]),
@@ -122,7 +122,7 @@ test "one tick over the year helps, and gains that are exactly cancelled don't" 
     (1001, "No arrangement"),
   )
 
-  findings = Study(present: yearly_trial(plan, [], [0, 7]), tried: [
+  findings = Study(present: yearly_trial(plan, [], [0, 7]), searched: [
     yearly_trial(plan, [0], [at_the_fair, 6]),
   ])
 
@@ -139,14 +139,14 @@ test "the periods that are worse off follow the runner-up, in order, if a best i
   plan = with_periods([("Winter", 1), ("Summer", 1), ("Night", 1), ("Festival", 1)])
   present = yearly_trial(plan, [], [50, 50, 50, 50])
   next = yearly_trial(plan, [1], [51, 40, 50, 59])
-  findings = Study(present, tried: [yearly_trial(plan, [0], [51, 39, 50, 59]), next])
+  findings = Study(present, searched: [yearly_trial(plan, [0], [51, 39, 50, 59]), next])
   expect summary(plan, findings).lines()[9..13] == [
     "It beats the runner-up, Ford, on 1 of 1 day.",
     "It's worse than the present road in: Winter, Festival.",
     "",
     "Winter, 1 h a year",
   ]
-  expect not summary(plan, Study(present, tried: [next])).contains("worse")
+  expect not summary(plan, Study(present, searched: [next])).contains("worse")
 }
 
 test "a period's table adds the highest ranked of those that lose least there, if that's less" {
@@ -154,7 +154,7 @@ test "a period's table adds the highest ranked of those that lose least there, i
   lost = [each(1..4), each(1..4), each(1..4)]
   findings = Study(
     present: yearly_trial(plan, [], [9, each(0, 9)]),
-    tried: List.filled_by(3, site => yearly_trial(plan, [site], [site, lost[site]])),
+    searched: List.filled_by(3, site => yearly_trial(plan, [site], [site, lost[site]])),
   )
 
   var expected: List<Int> = [0]
@@ -167,7 +167,7 @@ test "a period's name can't add a line to the summary, or send codes to the term
   summaries = ["Fair", "Fair\n\u{1b}[2J"].map(name => {
     plan = with_periods([("Summer", 1000), (name, 1)])
     present = yearly_trial(plan, [], [9, 0])
-    summary(plan, Study(present, tried: [yearly_trial(plan, [0], [0, 9])]))
+    summary(plan, Study(present, searched: [yearly_trial(plan, [0], [0, 9])]))
   })
 
   expect summaries[1].contains("worse") and summaries[1].lines().size == summaries[0].lines().size
@@ -185,13 +185,13 @@ test "the answer gives any saving as the verdict would, and none for a tie or a 
   // The answer is the same whether or not the search found anything that helps.
   findings = Study(
     present: trial([], [400, 400]),
-    tried: [trial([1], [400, each(0, 500)])],
+    searched: [trial([1], [400, each(0, 500)])],
     asked: trial([0, 2], [400, ticks]),
   )
 
   plan = samples.larch_pass(days: 2)
   expect summary(plan, findings)
-    == summary(plan, Study(findings.present, findings.tried))
+    == summary(plan, Study(findings.present, findings.ranking))
       + "You asked about: Sawmill + Chapel. {effect}\n"
 }
 
@@ -207,7 +207,7 @@ test "the answer goes by the whole year, to the tick" {
 
   findings = Study(
     present: yearly_trial(plan, [], [0, 7]),
-    tried: [yearly_trial(plan, [0], [0, 0])],
+    searched: [yearly_trial(plan, [0], [0, 0])],
     asked: yearly_trial(plan, [1], [at_the_fair, 6]),
   )
 
@@ -216,16 +216,16 @@ test "the answer goes by the whole year, to the tick" {
 
 test "a period's table has the arrangement that was asked about once, even if it ties" {
   plan = with_periods([("Summer", 1000), ("Fair", 1)])
-  tried = [yearly_trial(plan, [0], [1, 5]), yearly_trial(plan, [1], [2, 4])]
+  searched = [yearly_trial(plan, [0], [1, 5]), yearly_trial(plan, [1], [2, 4])]
   (asked, in_summer, at_the_fair) = each(
-    (tried[0], "Barn", "Barn, Ford"),
-    (tried[1], "Barn, Ford", "Barn, Ford"),
+    (searched[0], "Barn", "Barn, Ford"),
+    (searched[1], "Barn, Ford", "Barn, Ford"),
     (yearly_trial(plan, [0, 2], [1, 5]), "Barn, Barn + Gate", "Barn, Ford, Barn + Gate"),
     (yearly_trial(plan, [0, 1], [0, 0]), "Barn + Ford", "Barn + Ford"),
     (yearly_trial(plan, [0, 1], [3, 0]), "Barn, Barn + Ford", "Barn, Barn + Ford"),
   )
 
-  findings = Study(present: yearly_trial(plan, [], [9, 9]), tried, asked)
+  findings = Study(present: yearly_trial(plan, [], [9, 9]), searched, asked)
   for period, names in [in_summer, at_the_fair] {
     expect contenders(findings, period).map(each => site_names(plan, each)).join(", ") == names
   }
@@ -234,7 +234,8 @@ test "a period's table has the arrangement that was asked about once, even if it
 test "a name can't add a line to the answer, or send codes to the terminal" {
   var plan = samples.larch_pass()
   plan.sites[1].name = "Quarry\n\u{1b}[2J"
-  findings = Study(present: trial([], [400]), tried: [trial([0], [100])], asked: trial([1], [200]))
+  findings =
+    Study(present: trial([], [400]), searched: [trial([0], [100])], asked: trial([1], [200]))
 
   printed = summary(plan, findings)
   expect printed.lines().size == summary(samples.larch_pass(), findings).lines().size

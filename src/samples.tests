@@ -40,7 +40,7 @@ pub fn yearly_trial(plan: Scenario, built: [Int], lost_ticks: [Int]) -> Trial {
     Outcome { hours_a_year: plan.periods()[index].hours_a_year, days: [total], total }
   })
 
-  Trial { built, periods }
+  Trial { built, outcomes: periods }
 }
 
 // A road with no traffic and no sites, and a limit of 80 km/h.

@@ -12,33 +12,33 @@ const shortlist_size = 30
 pub data Outcome { hours_a_year: HoursAYear, days: List<Tally>, total: Tally }
 
 // One arrangement's results in every period. `built` has its sites' indexes, in order.
-pub data Trial { built: List<Int>, periods: List<Outcome> }
+pub data Trial { built: List<Int>, outcomes: List<Outcome> }
 
-// `tried` is the ranking, with the best first. `asked` is an arrangement that someone asked about.
+// `ranking` has all that was tried, best first. `asked` is an arrangement that someone asked about.
 pub type Study {
   pub readonly present: Trial,
-  pub readonly tried: List<Trial>,
+  pub readonly ranking: List<Trial>,
   pub readonly asked: Trial?,
 }
   // Whatever was asked about has been tried.
-  claim if @asked is some(trial) { @tried.has(trial) }
+  claim if @asked is some(trial) { @ranking.has(trial) }
 
   // Nothing that was tried beats one that's ranked above it.
-  claim every lower in 0..@tried.size {
-    every higher in 0..lower { not beats(@tried[lower], @tried[higher]) }
+  claim every lower in 0..@ranking.size {
+    every higher in 0..lower { not beats(@ranking[lower], @ranking[higher]) }
   }
 
 spec fn beats(trial: Trial, other: Trial) -> Bool {
-  (lost, other_lost) = (weighted_ticks(trial.periods), weighted_ticks(other.periods))
+  (lost, other_lost) = (weighted_ticks(trial.outcomes), weighted_ticks(other.outcomes))
   lost < other_lost or (lost == other_lost and trial.built.size < other.built.size)
 }
 
 // Ranks what the search tried, along with any arrangement that was asked about. A tie goes to the
 // fewest pullouts, and then to the search's.
-pub fn Study.new(present: Trial, tried: [Trial], asked: Trial? = none) -> Study {
-  var ranking = copy tried
-  if asked is some(trial) { ranking.push_unique(trial) }
-  Study { present, tried: ranking.sorted_by(trial => (trial.loss(), trial.built.size)), asked }
+pub fn Study.new(present: Trial, searched: [Trial], asked: Trial? = none) -> Study {
+  var tried = copy searched
+  if asked is some(trial) { tried.push_unique(trial) }
+  Study { present, ranking: tried.sorted_by(trial => (trial.loss(), trial.built.size)), asked }
 }
 
 // The slow drivers' waits count against an arrangement.
@@ -60,9 +60,9 @@ fn Outcome.weigh(self, figures: Tally) -> i128 { i128(figures.everyone().ticks) 
 
 // The loss over the whole year, which the ranking goes by.
 pub fn Trial.loss(self) -> i128 {
-  claim result == weighted_ticks(@periods)
+  claim result == weighted_ticks(@outcomes)
 
-  @periods.sum(period => period.loss())
+  @outcomes.sum(period => period.loss())
 }
 
 fn try_in_period(plan: Scenario, sample: Sample, built: [Int]) -> Outcome {
@@ -79,10 +79,10 @@ fn try_in_period(plan: Scenario, sample: Sample, built: [Int]) -> Outcome {
 
 fn try_out(plan: Scenario, year: [Sample], built: [Int]) -> Trial {
   // The same pullouts stand in every period, and no period's figures depend on another's drivers.
-  claim result.built == built and result.periods.size == year.size
-  claim every index, sample in year { result.periods[index] == try_in_period(plan, sample, built) }
+  claim result.built == built and result.outcomes.size == year.size
+  claim every index, sample in year { result.outcomes[index] == try_in_period(plan, sample, built) }
 
-  Trial { built, periods: year.map(sample => try_in_period(plan, sample, built)) }
+  Trial { built, outcomes: year.map(sample => try_in_period(plan, sample, built)) }
 }
 
 spec fn is_arrangement(plan: Scenario, built: [Int], most: Int) -> Bool {
@@ -105,33 +105,35 @@ pub fn compare(
 ) -> Study {
   // Every result comes from the same drivers, arriving at the same times.
   claim result.present == try_out(plan, year, [])
-  claim every trial in result.tried { trial == try_out(plan, year, trial.built) }
+  claim every trial in result.ranking { trial == try_out(plan, year, trial.built) }
 
   // Nothing that was tried loses less time than the best, or than any that's ranked above it.
-  claim every trial in result.tried { result.best().loss() <= trial.loss() }
-  claim every lower in 0..result.tried.size {
-    every higher in 0..lower { result.tried[higher].loss() <= result.tried[lower].loss() }
+  claim every trial in result.ranking { result.best().loss() <= trial.loss() }
+  claim every lower in 0..result.ranking.size {
+    every higher in 0..lower {
+      result.ranking[higher].loss() <= result.ranking[lower].loss()
+    }
   }
 
   // The search never offers more pullouts than `most`, or one that the village already has.
-  claim every trial in result.tried { is_arrangement(plan, trial.built, most) }
-  claim has_no_repeats(result.tried)
+  claim every trial in result.ranking { is_arrangement(plan, trial.built, most) }
+  claim has_no_repeats(result.ranking)
 
   present = try_out(plan, year, [])
-  var tried = List<Trial>(), latest: List<Trial> = [present]
+  var searched = List<Trial>(), latest: List<Trial> = [present]
   for size in 0..most {
-    invariant every trial in tried { is_arrangement(plan, trial.built, min(size, most)) }
+    invariant every trial in searched { is_arrangement(plan, trial.built, min(size, most)) }
     invariant every trial in latest { is_arrangement(plan, trial.built, size) }
-    invariant has_no_repeats(tried) and every trial in latest { trial.built.size == size }
-    invariant every trial in tried { trial == try_out(plan, year, trial.built) }
+    invariant has_no_repeats(searched) and every trial in latest { trial.built.size == size }
+    invariant every trial in searched { trial == try_out(plan, year, trial.built) }
 
     arrangements = with_one_more(plan, latest.first_items(shortlist))
     latest = parallel.map(arrangements, built => try_out(plan, year, built))
-    tried.extend(latest)
+    searched.extend(latest)
     latest.sort_by(trial => trial.loss())
   }
 
-  Study(present, tried)
+  Study(present, searched)
 }
 
 fn with_one_more(plan: Scenario, trials: [Trial]) -> List<List<Int>> {
@@ -158,23 +160,23 @@ fn with_one_more(plan: Scenario, trials: [Trial]) -> List<List<Int>> {
 pub fn Study.ask_about(edit self, plan: Scenario, year: [Sample], built: [Int]) {
   // It meets the drivers that the present road and the others met, under the same rules.
   proved require @present == try_out(plan, year, [])
-  proved require every trial in @tried { trial == try_out(plan, year, trial.built) }
+  proved require every trial in @ranking { trial == try_out(plan, year, trial.built) }
   claim @asked == try_out(plan, year, built) and @present == old @present
 
   // It's ranked just once, and nothing else joins the ranking or leaves it.
-  proved require has_no_repeats(@tried)
-  claim has_no_repeats(@tried)
-  claim every trial in old @tried { @tried.has(trial) }
-  claim every trial in @tried { (old @tried).has(trial) or @asked == trial }
+  proved require has_no_repeats(@ranking)
+  claim has_no_repeats(@ranking)
+  claim every trial in old @ranking { @ranking.has(trial) }
+  claim every trial in @ranking { (old @ranking).has(trial) or @asked == trial }
 
-  self = Study(@present, @tried, asked: try_out(plan, year, built))
+  self = Study(@present, @ranking, asked: try_out(plan, year, built))
 }
 
-pub fn Study.best(self) -> read Trial { @tried[0] }
+pub fn Study.best(self) -> read Trial { @ranking[0] }
 
 // Nothing beats the best, whether the search found it or someone asked about it.
 pub proof fn best_is_unbeaten(findings: Study) {
-  claim every trial in findings.tried { not beats(trial, findings.best()) }
+  claim every trial in findings.ranking { not beats(trial, findings.best()) }
   claim if findings.asked is some(trial) { not beats(trial, findings.best()) }
 }
 
@@ -183,19 +185,19 @@ pub fn Study.shown(self) -> read Trial { @asked else @best() }
 
 // The average over one period's trips, which is negative if the arrangement makes things worse.
 pub fn Study.seconds_saved(self, trial: Trial, period: Int) -> F64 {
-  (before, after) = (@present.periods[period].total, trial.periods[period].total)
+  (before, after) = (@present.outcomes[period].total, trial.outcomes[period].total)
   before.everyone().seconds_each() - after.everyone().seconds_each()
 }
 
 // How much of one period's `loss` an arrangement saves. It's negative if that period is worse off.
 pub fn Study.gain_in(self, trial: Trial, period: Int) -> i128 {
-  now = @present.periods[period]
-  now.loss() - now.weigh(trial.periods[period].total)
+  now = @present.outcomes[period]
+  now.loss() - now.weigh(trial.outcomes[period].total)
 }
 
 pub fn Study.helps(self, trial: Trial) -> Bool {
   // However the year is weighted, nothing is said to help unless some period's drivers gain.
-  claim if gains_nowhere(trial.periods, @present.periods) { not result }
+  claim if gains_nowhere(trial.outcomes, @present.outcomes) { not result }
 
   trial.loss() < @present.loss()
 }
@@ -206,9 +208,9 @@ spec fn gains_nowhere(after: [Outcome], now: [Outcome]) -> Bool {
   }
 }
 
-fn Trial.loss_on(self, day: Int) -> i128 { @periods.sum(period => period.weigh(period.days[day])) }
+fn Trial.loss_on(self, day: Int) -> i128 { @outcomes.sum(period => period.weigh(period.days[day])) }
 
-pub fn Trial.day_count(self) -> Int { @periods[0].days.size }
+pub fn Trial.day_count(self) -> Int { @outcomes[0].days.size }
 
 // On how many days less time was lost with this arrangement than with the other. A day is that day
 // of all the periods together.

@@ -7,21 +7,21 @@ test "every site and every pair is tried, and every driver is counted in each" {
   plan = samples.larch_pass(days: 2)
   days = drivers.draw_days(plan)
   study = compare(plan, [Sample { days }], 2)
-  expect Set.of(study.tried.map(trial => trial.built)).size == study.tried.size == 7 + 21
+  expect Set.of(study.ranking.map(trial => trial.built)).size == study.ranking.size == 7 + 21
 
   arrivals = days.sum(day => day.outbound.size + day.inbound.size)
-  expect study.tried.all(trial => trial.periods[0].total.everyone().trips == arrivals)
+  expect study.ranking.all(trial => trial.outcomes[0].total.everyone().trips == arrivals)
   expect study.helps(study.best())
 }
 
 test "only the shortlist is extended, and an existing pullout isn't a candidate" {
   var plan = samples.larch_pass()
   plan.sites[0].exists = true
-  tried = compare(plan, [Sample { days: drivers.draw_days(plan) }], 2, shortlist: 1).tried
-  expect tried.size == 6 + 5 and not tried.any(trial => trial.built.has(0))
+  ranking = compare(plan, [Sample { days: drivers.draw_days(plan) }], 2, shortlist: 1).ranking
+  expect ranking.size == 6 + 5 and not ranking.any(trial => trial.built.has(0))
 
-  best_alone = tried.filter(trial => trial.built.size == 1)[0].built[0]
-  expect tried.all(trial => trial.built.size == 1 or trial.built.has(best_alone))
+  best_alone = ranking.filter(trial => trial.built.size == 1)[0].built[0]
+  expect ranking.all(trial => trial.built.size == 1 or trial.built.has(best_alone))
 }
 
 test "an arrangement beyond the search has the figures and the rank that a wider search gives it" {
@@ -30,11 +30,12 @@ test "an arrangement beyond the search has the figures and the rank that a wider
   year = drivers.draw_year(plan)
   narrow = compare(plan, year, 1)
   wide = compare(plan, year, 3)
-  for trial in wide.tried {
+  for trial in wide.ranking {
     var study = copy narrow
     study.ask_about(plan, year, trial.built)
     expect study.present == narrow.present and study.asked == trial
-    expect study.tried == wide.tried.filter(other => narrow.tried.has(other) or other == trial)
+    expect study.ranking
+      == wide.ranking.filter(other => narrow.ranking.has(other) or other == trial)
   }
 }
 
@@ -52,12 +53,12 @@ test "a pullout that nobody uses changes nothing, and isn't part of the best" {
   plan = a_site_each_way()
   day = Day { outbound: convoy(plan, [:camper, :car, :car]), inbound: [] }
   study = compare(plan, [Sample { days: [day] }], 5)
-  expect study.tried.map(trial => trial.built) == [[1], [0, 1], [0]]
-  expect study.tried[2].periods == study.present.periods and not study.helps(study.tried[2])
-  expect study.tried.map(trial => trial.days_better_than(study.present)) == [1, 1, 0]
+  expect study.ranking.map(trial => trial.built) == [[1], [0, 1], [0]]
+  expect study.ranking[2].outcomes == study.present.outcomes and not study.helps(study.ranking[2])
+  expect study.ranking.map(trial => trial.days_better_than(study.present)) == [1, 1, 0]
 
   // The camper takes 206 s where a car takes 90, and the cars set off 4 s and 8 s after it.
-  (before, after) = (study.present.periods[0].total, study.best().periods[0].total)
+  (before, after) = (study.present.outcomes[0].total, study.best().outcomes[0].total)
   expect before.cars.seconds_each().is_near(113.0, 1.0) and before.slow_vehicles.ticks == 0
   expect after.cars.seconds_each() < 40.0 and after.slow_vehicles.seconds_each() > 5.0
   expect (before.stops, after.stops) == (0, 1)
@@ -70,7 +71,7 @@ test "every pair of 31 candidates is tried" {
     direction: :outbound,
   })
 
-  expect compare(Scenario { ..climb(100.0), sites }, [], 2).tried.size == 31 + 31 * 30 / 2
+  expect compare(Scenario { ..climb(100.0), sites }, [], 2).ranking.size == 31 + 31 * 30 / 2
 }
 
 test "the periods' hours decide which site wins, and which gets another added" {
@@ -81,8 +82,8 @@ test "the periods' hours decide which site wins, and which gets another added" {
   (hours_up, winner) = each((10, 0), (1000, 1))
   year = [Sample { days: [up], hours_a_year: hours_up }, Sample { days: [down], hours_a_year: 100 }]
 
-  tried = compare(plan, year, 2, shortlist: 1).tried.map(trial => trial.built)
-  expect tried[..3] == [[0, 1], [winner], [winner, 2]] and tried[3..] == [[1 - winner], [2]]
+  ranking = compare(plan, year, 2, shortlist: 1).ranking.map(trial => trial.built)
+  expect ranking[..3] == [[0, 1], [winner], [winner, 2]] and ranking[3..] == [[1 - winner], [2]]
 }
 
 // The ticks that are lost on each day of a period of 1 hour, and of one of 8,000 hours.
@@ -93,7 +94,7 @@ fn losing(rare: [Int], common: [Int]) -> Trial {
     periods.push(Outcome { hours_a_year, total: tally.sum(days), days })
   }
 
-  Trial { built: [], periods }
+  Trial { built: [], outcomes: periods }
 }
 
 test "a day is won by that day of all the periods together, weighted by their hours" {
@@ -109,8 +110,9 @@ test "a single tick counts, however large the year's loss" {
 
 test "a tie goes to fewer pullouts, and then to the search's arrangement" {
   tie = losing([1], [1])
-  searched: List<List<Int>> = [[3], [2, 3], [1, 2, 3]]
-  tried = searched.map(built => Trial { ..tie, built })
-  expect Study(tie, tried, asked: Trial { ..tie, built: [0, 1] }).tried.map(trial => trial.built)
+  arrangements: List<List<Int>> = [[3], [2, 3], [1, 2, 3]]
+  searched = arrangements.map(built => Trial { ..tie, built })
+  expect Study(tie, searched, asked: Trial { ..tie, built: [0, 1] }).ranking
+      .map(trial => trial.built)
     == [[3], [2, 3], [0, 1], [1, 2, 3]]
 }

@@ -24,7 +24,7 @@ const bars_left = 240.0
 
 // The first chart is of one period, and the others are of the whole year.
 pub fn draw(plan: Scenario, way: Route, findings: Study, period: Int) -> Block {
-  tried = findings.tried.size.with_noun("arrangement", "arrangements")
+  tried = findings.ranking.size.with_noun("arrangement", "arrangements")
   saved = if plan.has_periods() { "Hours saved a year" } else { "Time saved per trip" }
   (sites, ranked) = (profile.draw(plan, way, findings, inner_width), ranking(plan, findings))
   height = max(least_height, max(profile_top + sites.height, ranked.height))
@@ -33,7 +33,7 @@ pub fn draw(plan: Scenario, way: Route, findings: Study, period: Int) -> Block {
       0,
       height,
       report.in_period(plan, period, "Now (red) and with pullouts (green)"),
-      figures(findings.present.periods[period].total, findings.shown().periods[period].total),
+      figures(findings.present.outcomes[period].total, findings.shown().outcomes[period].total),
     ),
     card(
       1,
@@ -122,7 +122,7 @@ fn ranking(plan: Scenario, findings: Study) -> Block {
   most = saving(plan, findings, findings.best())
   room = if plan.has_periods() { 140.0 } else { 170.0 }  // A year's hours have more digits.
   var rows = List<Html>(), y = 66.0
-  for trial in findings.tried.first_items(ranking_rows) {
+  for trial in findings.ranking.first_items(ranking_rows) {
     var names = trial.built.map(index => copy plan.sites[index].name)
     for edit name in names[..names.size - 1] { name.add(" +") }
     lines = lettering.wrap(names, name_size, bars_left - 8.0)

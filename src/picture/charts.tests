@@ -14,14 +14,14 @@ fn trial(built: [Int], car: Int, slow: Int, queuing: Int, longest_queue: Int) ->
     longest_queue,
   }
 
-  Trial { built, periods: [Outcome { hours_a_year: 1, days: [total], total }] }
+  Trial { built, outcomes: [Outcome { hours_a_year: 1, days: [total], total }] }
 }
 
 fn card_marks(column: Int, asked: Trial? = none) -> List<Mark> {
   plan = samples.larch_pass()
   findings = Study(
     present: trial([], 40, 5, 100, 10),
-    tried: [trial([0, 2], 10, 25, 60, 4), trial([2], 30, 20, 70, 8), trial([0], 40, 10, 90, 11)],
+    searched: [trial([0, 2], 10, 25, 60, 4), trial([2], 30, 20, 70, 8), trial([0], 40, 10, 90, 11)],
     asked,
   )
 
@@ -99,7 +99,7 @@ test "the ranking gives each arrangement's saving, and no bar for a loss" {
 
 test "with periods, the first chart is of the one that it names, and the others are of the year" {
   plan = with_periods([("Morning", 100), ("Evening", 1000)])
-  findings = Study(present: yearly_trial(plan, [], [7200, 1440]), tried: [
+  findings = Study(present: yearly_trial(plan, [], [7200, 1440]), searched: [
     yearly_trial(plan, [2], [7200, 720]),
     yearly_trial(plan, [0], [3600, 1440]),
   ])
@@ -144,8 +144,8 @@ test "a crowded hill names the site that's asked about, although it saves least"
     direction: :outbound,
   })
 
-  tried = List.filled_by(sites.size, index => trial([index], index, 5, 5, 5))
-  findings = Study(present: trial([], 40, 5, 100, 10), tried, asked: tried[each(20..30)])
+  searched = List.filled_by(sites.size, index => trial([index], index, 5, 5, 5))
+  findings = Study(present: trial([], 40, 5, 100, 10), searched, asked: searched[each(20..30)])
   marks = marks_on(1, Scenario { ..samples.larch_pass(), sites }, findings, 0)
   expect words(marks).count(text => text.starts_with("green Field gate")) == 1
 }

@@ -28,7 +28,7 @@ test "the film is of the first period that gains most, but never of one with no 
   busy = Sample { days: [camper_and_cars(2)] }
   year = [Sample { days: [Day { outbound: [], inbound: [] }] }, busy, busy]
   (morning, evening, chosen) = each((60, 90, 1), (70, 90, 1), (80, 90, 2), (140, 110, 2))
-  findings = Study(present: samples.yearly_trial(plan, [], [0, 100, 100]), tried: [
+  findings = Study(present: samples.yearly_trial(plan, [], [0, 100, 100]), searched: [
     samples.yearly_trial(plan, [0], [0, morning, evening]),
   ])
 
@@ -37,7 +37,7 @@ test "the film is of the first period that gains most, but never of one with no 
 
   // The same goes for an arrangement that's asked about, wherever the best gains most.
   best = samples.yearly_trial(plan, [1], each([0, 0, 100], [0, 100, 0]))
-  expect choose_period(year, Study(findings.present, [best], asked: findings.tried[0])) == chosen
+  expect choose_period(year, Study(findings.present, [best], asked: findings.ranking[0])) == chosen
 }
 
 test "the star has the middling queue of those who pull aside" {

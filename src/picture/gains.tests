@@ -7,9 +7,9 @@ fn chart(lost_ticks: [Int], is_asked: Bool = false) -> List<Mark> {
   present = yearly_trial(plan, [], [7200; 4])
   shown = yearly_trial(plan, [1, 2], lost_ticks)
   findings = if is_asked {
-    Study(present, tried: [yearly_trial(plan, [0], [0; 4])], asked: shown)
+    Study(present, searched: [yearly_trial(plan, [0], [0; 4])], asked: shown)
   } else {
-    Study(present, tried: [shown])
+    Study(present, searched: [shown])
   }
 
   drawn: Html = "<svg>{draw(plan, findings)}</svg>"

@@ -70,7 +70,7 @@ fn point_at(way: Route, at_m: F64, width: F64) -> Point {
 }
 
 fn markers(plan: Scenario, way: Route, findings: Study, width: F64) -> List<Marker> {
-  findings.tried.filter_map(trial => {
+  findings.ranking.filter_map(trial => {
     [index] = trial.built else return none
     Marker {
       dot: point_at(way, plan.sites[index].at_m, width),

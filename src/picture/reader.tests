@@ -53,7 +53,7 @@ fn read_card(page: [Mark], column: Int) -> List<Mark> {
 // Each row has its whole names to the left of its bar and its figure, and is below the row before.
 pub fn check_ranking(plan: Scenario, findings: Study, page: [Mark]) {
   var rest = read_card(page, 2), floor = 0.0
-  for trial in findings.tried.first_items(6) {
+  for trial in findings.ranking.first_items(6) {
     at = rest.find_where(mark => mark.tag.name == "rect") else panic("no bar")
     (lines, bar) = (texts(rest[..at]).map(line => line.area()), box(rest[at]))
     expect wording(rest[..at]) == squeezed(report.site_names(plan, trial))
@@ -83,7 +83,7 @@ pub fn read_maps(page: [Mark]) -> List<List<Text>> {
 // The sites whose names and figures aren't on the "each site alone" chart.
 pub fn unlabelled_sites(plan: Scenario, findings: Study, page: [Mark]) -> List<Text> {
   words = wording(read_card(page, 1))
-  findings.tried
+  findings.ranking
     .filter(trial => trial.built.size == 1 and not words.contains(label(plan, findings, trial)))
     .map(trial => report.site_names(plan, trial))
 }
@@ -109,7 +109,7 @@ pub fn check_sites(plan: Scenario, findings: Study, page: [Mark]) {
   dots = marks.filter(mark => mark.tag.name == "circle").map(mark => mark.point)
   var drawing =
     dots.map(dot => Area.around(dot, 12.0, 12.0)) + road.map(point => Area.around(point, 2.0, 2.0))
-  var waiting = findings.tried.filter(trial => trial.built.size == 1)
+  var waiting = findings.ranking.filter(trial => trial.built.size == 1)
   for at, leader in marks {
     if not leader.has("class", "leader") { continue }
 
