@@ -2,7 +2,7 @@
 import printf { replace_control_chars }
 import unicode
 import ./scenario { Scenario }
-import ./study { Study, Trial, weighted_ticks }
+import ./study { Study, Trial }
 import ./tally { Tally }
 import ./units
 
@@ -63,14 +63,18 @@ pub fn basis(plan: Scenario, findings: Study) -> Text {
 pub fn verdict(plan: Scenario, findings: Study) -> Text {
   // An arrangement is put forward exactly when it loses less time than the present road.
   claim result.starts_with(
-    if findings.best().loss() < findings.present.loss() { "Best tried" } else { "No arrangement" }
+    if findings.best().lost_time() < findings.present.lost_time() {
+      "Best tried"
+    } else {
+      "No arrangement"
+    }
   )
 
   // The meeting is never told that nothing helps when something does, whoever thought of it.
   claim if result.starts_with("No arrangement") {
-    now = weighted_ticks(findings.present.outcomes)
-    (every trial in findings.ranking { weighted_ticks(trial.outcomes) >= now })
-      and if findings.asked is some(trial) { weighted_ticks(trial.outcomes) >= now }
+    now = findings.present.lost_time()
+    (every trial in findings.ranking { trial.lost_time() >= now })
+      and if findings.asked is some(trial) { trial.lost_time() >= now }
   }
 
   best = findings.best()
@@ -98,10 +102,10 @@ fn benefit(plan: Scenario, findings: Study, trial: Trial) -> Text {
 // The line that goes with the verdict, if it names a best that's worse in some periods.
 pub fn warning(plan: Scenario, findings: Study) -> Text? {
   // An arrangement is never put forward in silence about a period whose drivers it slows down.
+  spec best = findings.best()
   claim (result is not none)
-    == (findings.best().loss() < findings.present.loss() and any index in 0..plan.periods().size {
-      (now, after) = (findings.present.outcomes[index].total, findings.best().outcomes[index].total)
-      after.cars.ticks + after.slow_vehicles.ticks > now.cars.ticks + now.slow_vehicles.ticks
+    == (best.lost_time() < findings.present.lost_time() and any index in 0..plan.periods().size {
+      best.outcomes[index].lost_time() > findings.present.outcomes[index].lost_time()
     })
 
   if not findings.helps(findings.best()) { return none }
@@ -121,7 +125,7 @@ pub fn answer(plan: Scenario, findings: Study) -> Text? {
   claim (result is none) == (findings.asked is none)
   claim if result is some(line) and findings.asked is some(trial) {
     line.ends_with(
-      if trial.loss() >= findings.present.loss() {
+      if trial.lost_time() >= findings.present.lost_time() {
         "It doesn't improve on the present road."
       } else if plan.has_periods() {
         " a year."

@@ -28,8 +28,16 @@ pub type Study {
     every higher in 0..lower { not beats(@ranking[lower], @ranking[higher]) }
   }
 
+// Claims speak of lost time only as `lost_time`, and the code works it out apart from them, as
+// `loss`. The slow drivers' waits count against an arrangement.
+pub spec fn Outcome.lost_time(self) -> Int {
+  (@total.cars.ticks + @total.slow_vehicles.ticks) * @hours_a_year
+}
+
+pub spec fn Trial.lost_time(self) -> Int { @outcomes.sum(outcome => outcome.lost_time()) }
+
 spec fn beats(trial: Trial, other: Trial) -> Bool {
-  (lost, other_lost) = (weighted_ticks(trial.outcomes), weighted_ticks(other.outcomes))
+  (lost, other_lost) = (trial.lost_time(), other.lost_time())
   lost < other_lost or (lost == other_lost and trial.built.size < other.built.size)
 }
 
@@ -41,17 +49,10 @@ pub fn Study.new(present: Trial, searched: [Trial], asked: Trial? = none) -> Stu
   Study { present, ranking: tried.sorted_by(trial => (trial.loss(), trial.built.size)), asked }
 }
 
-// The slow drivers' waits count against an arrangement.
-spec fn Outcome.all_ticks(self) -> Int { @total.cars.ticks + @total.slow_vehicles.ticks }
-
-pub spec fn weighted_ticks(periods: [Outcome]) -> Int {
-  periods.sum(period => period.all_ticks() * period.hours_a_year)
-}
-
 // The ticks that all drivers lose, times the period's hours a year. Every period is simulated for
 // equally long, so this is in proportion to its yearly loss, and needs no rounding.
 pub fn Outcome.loss(self) -> i128 {
-  claim result == @all_ticks() * @hours_a_year
+  claim result == @lost_time()
 
   @weigh(@total)
 }
@@ -60,9 +61,9 @@ fn Outcome.weigh(self, figures: Tally) -> i128 { i128(figures.everyone().ticks) 
 
 // The loss over the whole year, which the ranking goes by.
 pub fn Trial.loss(self) -> i128 {
-  claim result == weighted_ticks(@outcomes)
+  claim result == @lost_time()
 
-  @outcomes.sum(period => period.loss())
+  @outcomes.sum(outcome => outcome.loss())
 }
 
 fn try_in_period(plan: Scenario, sample: Sample, built: [Int]) -> Outcome {
@@ -95,8 +96,8 @@ spec fn has_no_repeats(trials: [Trial]) -> Bool {
   }
 }
 
-// Tries each candidate alone, and then adds one site at a time, up to `most` pullouts. The best
-// comes first, and a tie goes to the fewest pullouts.
+// Tries each candidate alone, and then adds one site at a time, up to `most` pullouts. The order
+// of the ranking is claimed on Study, so that it also holds after `ask_about`.
 pub fn compare(
   plan: Scenario,
   year: [Sample],
@@ -106,14 +107,6 @@ pub fn compare(
   // Every result comes from the same drivers, arriving at the same times.
   claim result.present == try_out(plan, year, [])
   claim every trial in result.ranking { trial == try_out(plan, year, trial.built) }
-
-  // Nothing that was tried loses less time than the best, or than any that's ranked above it.
-  claim every trial in result.ranking { result.best().loss() <= trial.loss() }
-  claim every lower in 0..result.ranking.size {
-    every higher in 0..lower {
-      result.ranking[higher].loss() <= result.ranking[lower].loss()
-    }
-  }
 
   // The search never offers more pullouts than `most`, or one that the village already has.
   claim every trial in result.ranking { is_arrangement(plan, trial.built, most) }
@@ -190,25 +183,27 @@ pub fn Study.seconds_saved(self, trial: Trial, period: Int) -> F64 {
 }
 
 // How much of one period's `loss` an arrangement saves. It's negative if that period is worse off.
+// Both outcomes are weighted by the same hours, since `try_in_period` takes them from the sample.
 pub fn Study.gain_in(self, trial: Trial, period: Int) -> i128 {
-  now = @present.outcomes[period]
-  now.loss() - now.weigh(trial.outcomes[period].total)
+  @present.outcomes[period].loss() - trial.outcomes[period].loss()
 }
 
 pub fn Study.helps(self, trial: Trial) -> Bool {
   // However the year is weighted, nothing is said to help unless some period's drivers gain.
-  claim if gains_nowhere(trial.outcomes, @present.outcomes) { not result }
+  claim if gains_nowhere(trial, @present) { not result }
 
   trial.loss() < @present.loss()
 }
 
-spec fn gains_nowhere(after: [Outcome], now: [Outcome]) -> Bool {
-  after.size == now.size and every index, period in after {
-    period.hours_a_year == now[index].hours_a_year and period.all_ticks() >= now[index].all_ticks()
+spec fn gains_nowhere(trial: Trial, present: Trial) -> Bool {
+  trial.outcomes.size == present.outcomes.size and every period, outcome in trial.outcomes {
+    outcome.lost_time() >= present.outcomes[period].lost_time()
   }
 }
 
-fn Trial.loss_on(self, day: Int) -> i128 { @outcomes.sum(period => period.weigh(period.days[day])) }
+fn Trial.loss_on(self, day: Int) -> i128 {
+  @outcomes.sum(outcome => outcome.weigh(outcome.days[day]))
+}
 
 pub fn Trial.day_count(self) -> Int { @outcomes[0].days.size }
 
