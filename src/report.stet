@@ -8,24 +8,8 @@ import ./units
 
 const present_name = "None (the present road)"
 
-// With more characters of names than this, a heading in the picture is too small to read.
-const heading_room = 100
-
 pub fn site_names(plan: Scenario, trial: Trial) -> Text {
   trial.built.map(index => plan.sites[index].name).join(" + ")
-}
-
-// The shown arrangement, for a heading. The "You asked about" line always has the names in full.
-pub fn shown_names(plan: Scenario, findings: Study) -> Text {
-  names = site_names(plan, findings.shown())
-  asked = findings.asked else return names
-  if unicode.display_width(names) <= heading_room { return names }
-  "the {asked.built.size.with_noun("site", "sites")} that you asked about"
-}
-
-// A title for something that shows just this period.
-pub fn in_period(plan: Scenario, period: Int, title: Str) -> Text {
-  if plan.has_periods() { "{title} — {plan.periods()[period].name}" } else { title }
 }
 
 // Rounding first keeps a tiny negative amount from being "-0.0".

@@ -5,6 +5,7 @@ import /src/scenario { Scenario }
 import /src/study { Study }
 import /src/tally { Tally }
 import ./geometry { Point, short }
+import ./headings
 import ./lettering { fitted }
 import ./look { Block, faint_ink, ink, new_colour, present_colour }
 import ./profile
@@ -32,7 +33,7 @@ pub fn draw(plan: Scenario, way: Route, findings: Study, period: Int) -> Block {
     card(
       0,
       height,
-      report.in_period(plan, period, "Now (red) and with pullouts (green)"),
+      headings.in_period(plan, period, "Now (red) and with pullouts (green)"),
       figures(findings.present.outcomes[period].total, findings.shown().outcomes[period].total),
     ),
     card(

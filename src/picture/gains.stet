@@ -5,6 +5,7 @@ import /src/report
 import /src/scenario { Scenario }
 import /src/study { Study }
 import ./geometry { short }
+import ./headings
 import ./lettering { fitted }
 import ./look { faint_ink }
 
@@ -40,7 +41,7 @@ pub fn draw(plan: Scenario, findings: Study) -> Html {
     rows.push("<g transform='translate({x} {y})'>{drawn}</g>")
   }
 
-  title = "What each period gains or loses a year with {report.shown_names(plan, findings)}"
+  title = "What each period gains or loses a year with {headings.shown_names(plan, findings)}"
   """
     <rect width="{2.0 * column_width}" height="{height(plan)}" rx="8" fill="#fff"/>
     <g transform="translate({padding} 29)" font-weight="bold">

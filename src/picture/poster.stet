@@ -12,6 +12,7 @@ import ./close_up { CloseUp }
 import ./film { Film, Reel }
 import ./gains
 import ./geometry { Point }
+import ./headings
 import ./lettering { fitted }
 import ./look { faint_ink, ink, panel_width }
 import ./overview
@@ -39,7 +40,7 @@ pub fn draw(plan: Scenario, findings: Study, period: Int, footage: Film, speed: 
   title = "Behind the {footage.star.kind.noun()}: {plan.name}"
   verdict = report.verdict(plan, findings)
   pullouts = if footage.proposed.built.size == 1 { "a pullout" } else { "pullouts" }
-  proposal = "With {pullouts} at {report.shown_names(plan, findings)}"
+  proposal = "With {pullouts} at {headings.shown_names(plan, findings)}"
   full_width = width - 2.0 * margin
 
   // More lines push the film and the charts down, and the periods' chart goes below them.
@@ -65,11 +66,11 @@ pub fn draw(plan: Scenario, findings: Study, period: Int, footage: Film, speed: 
     <g transform="translate({margin} 81)">{notes}</g>
     <g transform="translate(0 {drop})">
       <g transform="translate({margin} {panel_top})">
-        {heading(report.in_period(plan, period, "The present road"), look.present_colour)}
+        {heading(headings.in_period(plan, period, "The present road"), look.present_colour)}
         {panel(plan, way, view, footage.present, timeline)}
       </g>
       <g transform="translate({width - margin - panel_width} {panel_top})">
-        {heading(report.in_period(plan, period, proposal), look.new_colour)}
+        {heading(headings.in_period(plan, period, proposal), look.new_colour)}
         {panel(plan, way, view, footage.proposed, timeline)}
       </g>
       <g transform="translate({margin} 682)">{legend()}</g>
