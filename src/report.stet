@@ -1,36 +1,15 @@
 // The findings in words, for the terminal and for the picture.
 import printf { replace_control_chars }
 import unicode
+import ./measures { Measure, Saving, hours, seconds, yearly_hours }
 import ./scenario { Scenario }
 import ./study { Study, Trial }
 import ./tally { Tally }
-import ./units
 
 const present_name = "None (the present road)"
 
 pub fn site_names(plan: Scenario, trial: Trial) -> Text {
   trial.built.map(index => plan.sites[index].name).join(" + ")
-}
-
-// Rounding first keeps a tiny negative amount from being "-0.0".
-pub fn seconds(amount: F64) -> Text { "{amount.round_to(1).to_fixed(1)} s" }
-
-pub fn hours(amount: F64) -> Text { "{amount.round_to(1).to_fixed(1)} h" }
-
-// A study's loss or gain, in hours a year.
-pub fn yearly_hours(plan: Scenario, loss: i128) -> F64 {
-  simulated_ticks = plan.traffic.days * plan.traffic.minutes * 60 * units.second
-  F64(loss) / F64(simulated_ticks)
-}
-
-// What an arrangement saves. That's hours a year if there are periods, or else seconds a trip.
-pub fn saving(plan: Scenario, findings: Study, trial: Trial) -> F64 {
-  if not plan.has_periods() { return findings.seconds_saved(trial, 0) }
-  yearly_hours(plan, findings.present.loss() - trial.loss())
-}
-
-pub fn saving_words(plan: Scenario, amount: F64) -> Text {
-  if plan.has_periods() { hours(amount) } else { seconds(amount) }
 }
 
 pub fn kilometres(metres: F64) -> Text { "{(metres / 1000.0).round_to(2)} km" }
@@ -39,7 +18,7 @@ pub fn kilometres(metres: F64) -> Text { "{(metres / 1000.0).round_to(2)} km" }
 pub fn basis(plan: Scenario, findings: Study) -> Text {
   trips = findings.present.outcomes.sum(period => period.total.everyone().trips)
   days = plan.traffic.days.with_noun("simulated day", "simulated days")
-  scope = if plan.has_periods() { " in each period" } else { "" }
+  scope = Measure.for_plan(plan).scope
   "{trips.with_noun("driver", "drivers")} over {days} of {plan.traffic.minutes} min{scope}, "
     + "the same in every comparison"
 }
@@ -66,21 +45,8 @@ pub fn verdict(plan: Scenario, findings: Study) -> Text {
     return "No arrangement that was tried improves on the present road."
   }
 
-  "Best tried: {site_names(plan, best)}. It saves {benefit(plan, findings, best)}, "
+  "Best tried: {site_names(plan, best)}. It saves {Saving(plan, findings, best).benefit()}, "
     + "and beats the present road on {days_better(best, findings.present)}."
-}
-
-// What an arrangement that helps saves, as in "4.2 s a trip".
-fn benefit(plan: Scenario, findings: Study, trial: Trial) -> Text {
-  saved = saving(plan, findings, trial)
-  amount = if saved.round_to(1) > 0.0 {
-    saving_words(plan, saved)
-  } else {
-    "under {saving_words(plan, 0.1)}"
-  }
-
-  span = if plan.has_periods() { "year" } else { "trip" }
-  "{amount} a {span}"
 }
 
 // The line that goes with the verdict, if it names a best that's worse in some periods.
@@ -121,7 +87,7 @@ pub fn answer(plan: Scenario, findings: Study) -> Text? {
 
   asked = try findings.asked
   effect = if findings.helps(asked) {
-    "It saves {benefit(plan, findings, asked)}."
+    "It saves {Saving(plan, findings, asked).benefit()}."
   } else {
     "It doesn't improve on the present road."
   }
@@ -182,7 +148,7 @@ fn contenders(findings: Study, period: Int) -> List<Trial> {
 }
 
 fn yearly_row(plan: Scenario, findings: Study, name: Str, trial: Trial) -> List<Text> {
-  [name, hours(yearly_hours(plan, trial.loss())), hours(saving(plan, findings, trial))]
+  [name, hours(yearly_hours(plan, trial.loss())), Saving(plan, findings, trial).words()]
 }
 
 fn yearly_table(plan: Scenario, findings: Study) -> Text {

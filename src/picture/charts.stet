@@ -1,6 +1,6 @@
 // The figures under the film. They cover every simulated day, and not just the trip that's shown.
 import markup
-import /src/report { saving, saving_words, seconds }
+import /src/measures { Measure, Saving, seconds }
 import /src/scenario { Scenario }
 import /src/study { Study }
 import /src/tally { Tally }
@@ -23,10 +23,21 @@ const name_size = 15.0
 const line_height = 18.0
 const bars_left = 240.0
 
+table saving_title(measure: Measure) -> Str {
+  :per_trip => "Time saved per trip"
+  :per_year => "Hours saved a year"
+}
+
+// The length of the ranking's longest bar. A year's hours have more digits to fit beside it.
+table bar_room(measure: Measure) -> F64 {
+  :per_trip => 170.0
+  :per_year => 140.0
+}
+
 // The first chart is of one period, and the others are of the whole year.
 pub fn draw(plan: Scenario, way: Route, findings: Study, period: Int) -> Block {
   tried = findings.ranking.size.with_noun("arrangement", "arrangements")
-  saved = if plan.has_periods() { "Hours saved a year" } else { "Time saved per trip" }
+  saved = saving_title(Measure.for_plan(plan))
   (sites, ranked) = (profile.draw(plan, way, findings, inner_width), ranking(plan, findings))
   height = max(least_height, max(profile_top + sites.height, ranked.height))
   cards: List<Html> = [
@@ -120,8 +131,7 @@ fn figures(before: Tally, after: Tally) -> Html {
 
 // A row's names wrap, and its bar is level with the middle of them.
 fn ranking(plan: Scenario, findings: Study) -> Block {
-  most = saving(plan, findings, findings.best())
-  room = if plan.has_periods() { 140.0 } else { 170.0 }  // A year's hours have more digits.
+  most = Saving(plan, findings, findings.best())
   var rows = List<Html>(), y = 66.0
   for trial in findings.ranking.first_items(ranking_rows) {
     var names = trial.built.map(index => copy plan.sites[index].name)
@@ -129,13 +139,13 @@ fn ranking(plan: Scenario, findings: Study) -> Block {
     lines = lettering.wrap(names, name_size, bars_left - 8.0)
     depth = line_height * F64(lines.size - 1)
 
-    saved = saving(plan, findings, trial)
+    saved = Saving(plan, findings, trial)
     colour = if trial.built == findings.shown().built { new_colour } else { faint_ink }
     rows.push("""
       <g transform="translate({padding} {y})" font-size="{name_size}">
         {lettering.stacked(lines, Point(0.0, 0.0), line_height)}
         <g transform="translate({bars_left} {depth / 2.0})">
-          {bar(saved, most, room, colour, saving_words(plan, saved))}
+          {bar(saved.amount, most.amount, bar_room(saved.measure), colour, saved.words())}
         </g>
       </g>
       """)

@@ -1,7 +1,7 @@
 // The chart of what each period gains or loses with the shown arrangement. It grows to fit them
 // all, and reads down the left column and then the right.
 import markup
-import /src/report
+import /src/measures
 import /src/scenario { Scenario }
 import /src/study { Study }
 import ./geometry { short }
@@ -22,7 +22,7 @@ pub fn height(plan: Scenario) -> F64 { 50.0 + row_height * F64(rows_per_column(p
 pub fn draw(plan: Scenario, findings: Study) -> Html {
   saved = List.filled_by(
     plan.periods().size,
-    period => report.yearly_hours(plan, findings.gain_in(findings.shown(), period)),
+    period => measures.yearly_hours(plan, findings.gain_in(findings.shown(), period)),
   )
 
   // The bars share a scale, and run left from zero for a loss.
@@ -67,7 +67,7 @@ fn row(name: Str, saved: F64, zero: F64, scale: F64) -> Html {
 fn describe(saved: F64) -> (Text, Text) {
   if saved == 0.0 { return ("no change", faint_ink) }
 
-  amount = if saved.round_to(1) == 0.0 { "under 0.1 h" } else { report.hours(saved.abs()) }
+  amount = if saved.round_to(1) == 0.0 { "under 0.1 h" } else { measures.hours(saved.abs()) }
   if saved > 0.0 {
     ("gains {amount}", look.new_colour)
   } else {

@@ -5,7 +5,8 @@
 // and the others below. They're placed from the middle outward, each beyond all that's in its way,
 // so no line crosses a label.
 import markup
-import /src/report { saving, saving_words }
+import /src/measures { Saving }
+import /src/report
 import /src/scenario { Scenario }
 import /src/study { Study }
 import ./geometry { Area, Point, point_list, short }
@@ -75,7 +76,7 @@ fn markers(plan: Scenario, way: Route, findings: Study, width: F64) -> List<Mark
     Marker {
       dot: point_at(way, plan.sites[index].at_m, width),
       name: plan.sites[index].name,
-      figure: saving_words(plan, saving(plan, findings, trial)),
+      figure: Saving(plan, findings, trial).words(),
       is_shown: findings.shown().built.has(index),
     }
   })

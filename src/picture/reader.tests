@@ -1,4 +1,5 @@
 // Reads the names in the finished picture as the meeting would, at their true size in Arial.
+import /src/measures { Saving }
 import /src/report
 import /src/scenario { Scenario }
 import /src/study { Study, Trial }
@@ -22,7 +23,7 @@ pub fn squeezed(text: Str) -> Text { text.replace(" ", "") }
 fn wording(marks: [Mark]) -> Text { squeezed(texts(marks).map(mark => mark.text).join("")) }
 
 fn figure(plan: Scenario, findings: Study, trial: Trial) -> Text {
-  report.saving_words(plan, report.saving(plan, findings, trial))
+  Saving(plan, findings, trial).words()
 }
 
 // What's under the title of one of the three charts. This checks that the card is on the page, that
