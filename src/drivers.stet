@@ -48,24 +48,26 @@ pub fn time_alone(way: Road, kind: Kind, pace: Int) -> Int {
 
 // Has a sample for each period, in order.
 pub fn draw_year(plan: Scenario) -> List<Sample> {
-  claim if not plan.has_periods() { result.size == 1 and result[0].days == draw_days(plan) }
+  claim if plan.periods() is none { result.size == 1 and result[0].days == draw_days(plan) }
 
   // Each period has its own hours, and the drivers that it would have as the only traffic.
-  claim if plan.has_periods() { result.size == plan.periods().size }
-  claim every index, period in plan.periods() {
-    result[index].hours_a_year == period.hours_a_year
-      and result[index].days == draw_days(plan.during(period))
+  claim if plan.periods() is some(periods) { result.size == periods.size }
+  claim if plan.periods() is some(periods) {
+    every index, period in periods {
+      result[index].hours_a_year == period.hours_a_year
+        and result[index].days == draw_days(plan.during(period))
+    }
   }
 
-  if not plan.has_periods() { return [Sample { days: draw_days(plan) }] }
-  plan.periods().map(period => Sample {
+  periods = plan.periods() else return [Sample { days: draw_days(plan) }]
+  periods.map(period => Sample {
     days: draw_days(plan.during(period)),
     hours_a_year: period.hours_a_year,
   })
 }
 
 pub fn draw_days(plan: Scenario) -> List<Day> {
-  require not plan.has_periods()
+  require plan.periods() is none
 
   claim result.size == plan.traffic.days
 

@@ -41,7 +41,7 @@ test "a period has the drivers that it would have alone, wherever it's listed" (
   (some(outbound), some(inbound)) =
     (alone.traffic.outbound, alone.traffic.inbound) else panic("no traffic")
 
-  var periods = copy samples.mill_hill().periods()
+  var periods = samples.mill_hill().traffic.periods else panic("no periods")
   place = Int(seed) % 3
   periods.insert(place, Period { name: "Market day", hours_a_year: 50, outbound, inbound })
   traffic = Traffic { ..alone.traffic, outbound: none, inbound: none, periods }

@@ -6,6 +6,10 @@ import ./scenario { Direction, Scenario }
 import ./simulation
 import ./units
 
+const event_columns: List<Text> = [
+  "day", "direction", "time_s", "vehicle", "kind", "driven_m", "event", "detail",
+]
+
 fn metres(distance: Int) -> Text { units.to_metres(distance).to_fixed(1) }
 
 // The event's name, and its details.
@@ -26,30 +30,30 @@ fn describe(plan: Scenario, action: Action, arrival: Int) -> (Text, Text) {
 // For each period, every day's events on the present road, and then on the road called `name`,
 // which has the `built` sites.
 pub fn to_csv(plan: Scenario, year: [Sample], name: Str, built: [Int]) -> Text {
+  roads: List<(Text, List<Int>)> = [("present", []), (name, built)]
   var sheet = csv.Writer.for_people(',')
-  add_row(edit sheet, plan, [
-    "period", "road", "day", "direction", "time_s", "vehicle", "kind", "driven_m", "event",
-    "detail",
-  ])
-
-  for index, sample in year {
-    period = if plan.has_periods() { plan.periods()[index].name } else { "" }
-    add_road(edit sheet, period, "present", plan, sample.days, [])
-    add_road(edit sheet, period, name, plan, sample.days, built)
+  match plan.periods() {
+    none => {
+      sheet.write_row(["road"] + event_columns)
+      for (road, sites) in roads { add_events(edit sheet, [road], plan, year[0].days, sites) }
+    }
+    some(periods) => {
+      sheet.write_row(["period", "road"] + event_columns)
+      for index, period in periods {
+        for (road, sites) in roads {
+          add_events(edit sheet, [period.name, road], plan, year[index].days, sites)
+        }
+      }
+    }
   }
 
   sheet.take_text()
 }
 
-// The first column is only there if the description has periods.
-fn add_row(edit sheet: csv.Writer, plan: Scenario, cells: [Text]) {
-  sheet.write_row(if plan.has_periods() { cells } else { cells[1..] })
-}
-
-fn add_road(
+// Each row has `first_cells`, and then the `event_columns`.
+fn add_events(
   edit sheet: csv.Writer,
-  period: Str,
-  name: Str,
+  first_cells: [Text],
   plan: Scenario,
   days: [Day],
   built: [Int],
@@ -61,18 +65,18 @@ fn add_road(
       for event in traffic.lane.events {
         driver = traffic.drivers[event.vehicle]
         (what, detail) = describe(plan, event.action, driver.arrival)
-        add_row(edit sheet, plan, [
-          period,
-          name,
-          "{index + 1}",
-          direction.name,
-          "{units.to_seconds(event.tick)}",
-          "{event.vehicle}",
-          driver.kind.name,
-          metres(event.position),
-          what,
-          detail,
-        ])
+        sheet.write_row(
+          first_cells + [
+            "{index + 1}",
+            direction.name,
+            "{units.to_seconds(event.tick)}",
+            "{event.vehicle}",
+            driver.kind.name,
+            metres(event.position),
+            what,
+            detail,
+          ]
+        )
       }
     }
   }

@@ -39,7 +39,7 @@ Options is cli.Cli {
 
 // The period that --period names, which has to have someone to film.
 fn find_period(plan: Scenario, year: [Sample], name: Str) -> Int {
-  index = plan.periods().find_where(period => period.name == name)
+  index = plan.periods()?.find_where(period => period.name == name)
     else fail Failure.bad_input("there's no period named {name}")
 
   if not year[index].has_drivers() {

@@ -10,7 +10,7 @@ pub table Measure | unit: Str | span: Str | scope: Str {
 }
 
 pub fn Measure.for_plan(plan: Scenario) -> Measure {
-  if plan.has_periods() { :per_year } else { :per_trip }
+  if plan.periods() is none { :per_trip } else { :per_year }
 }
 
 // Rounding first keeps a tiny negative amount from being "-0.0".

@@ -2,7 +2,7 @@
 import printf { replace_control_chars }
 import unicode
 import ./measures { Measure, Saving, hours, seconds, yearly_hours }
-import ./scenario { Scenario }
+import ./scenario { Period, Scenario }
 import ./study { Study, Trial }
 import ./tally { Tally }
 
@@ -53,15 +53,17 @@ pub fn verdict(plan: Scenario, findings: Study) -> Text {
 pub fn warning(plan: Scenario, findings: Study) -> Text? {
   // An arrangement is never put forward in silence about a period whose drivers it slows down.
   spec best = findings.best()
+  spec helps = best.lost_time() < findings.present.lost_time()
   claim (result is not none)
-    == (best.lost_time() < findings.present.lost_time() and any index in 0..plan.periods().size {
+    == (helps and plan.periods() is some(periods) and any index in 0..periods.size {
       best.outcomes[index].lost_time() > findings.present.outcomes[index].lost_time()
     })
 
+  periods = try plan.periods()
   if not findings.helps(findings.best()) { return none }
 
   var names = List<Text>()
-  for index, period in plan.periods() {
+  for index, period in periods {
     if findings.gain_in(findings.best(), index) < 0 { names.push(period.name) }
   }
 
@@ -77,10 +79,10 @@ pub fn answer(plan: Scenario, findings: Study) -> Text? {
     line.ends_with(
       if trial.lost_time() >= findings.present.lost_time() {
         "It doesn't improve on the present road."
-      } else if plan.has_periods() {
-        " a year."
-      } else {
+      } else if plan.periods() is none {
         " a trip."
+      } else {
+        " a year."
       }
     )
   }
@@ -164,13 +166,22 @@ fn yearly_table(plan: Scenario, findings: Study) -> Text {
   unicode.format_table(rows, [:left, :right, :right])
 }
 
+fn period_tables(plan: Scenario, periods: [Period], findings: Study) -> Text {
+  var text = ""
+  for index, period in periods {
+    text.add("\n{replace_control_chars(period.name)}, {period.hours_a_year} h a year\n")
+    text.add(trip_table(plan, findings.present, contenders(findings, index), index))
+  }
+
+  text
+}
+
 pub fn summary(plan: Scenario, findings: Study) -> Text {
   name = replace_control_chars(plan.name)
   var text = "{name}, {kilometres(plan.length_m())}\n{basis(plan, findings)}\n\n"
-  ranking = if plan.has_periods() {
-    yearly_table(plan, findings)
-  } else {
-    trip_table(plan, findings.present, findings.ranking, 0)
+  (ranking, by_period) = match plan.periods() {
+    none => (trip_table(plan, findings.present, findings.ranking, 0), "")
+    some(periods) => (yearly_table(plan, findings), period_tables(plan, periods, findings))
   }
 
   text.add("{ranking}\n{replace_control_chars(verdict(plan, findings))}\n")
@@ -182,10 +193,5 @@ pub fn summary(plan: Scenario, findings: Study) -> Text {
 
   if warning(plan, findings) is some(line) { text.add("{replace_control_chars(line)}\n") }
   if answer(plan, findings) is some(line) { text.add("{replace_control_chars(line)}\n") }
-  for index, period in plan.periods() {
-    text.add("\n{replace_control_chars(period.name)}, {period.hours_a_year} h a year\n")
-    text.add(trip_table(plan, findings.present, contenders(findings, index), index))
-  }
-
-  text
+  text + by_period
 }

@@ -35,12 +35,13 @@ pub fn with_periods(periods: [(Str, Int)]) -> Scenario {
 
 // Made-up results for one day of each period, on which ten cars lose these ticks between them.
 pub fn yearly_trial(plan: Scenario, built: [Int], lost_ticks: [Int]) -> Trial {
-  periods = List.filled_by(lost_ticks.size, index => {
+  periods = plan.periods() else panic("no periods")
+  outcomes = List.filled_by(lost_ticks.size, index => {
     total = Tally { cars: Loss { trips: 10, ticks: lost_ticks[index] } }
-    Outcome { hours_a_year: plan.periods()[index].hours_a_year, days: [total], total }
+    Outcome { hours_a_year: periods[index].hours_a_year, days: [total], total }
   })
 
-  Trial { built, outcomes: periods }
+  Trial { built, outcomes }
 }
 
 // A road with no traffic and no sites, and a limit of 80 km/h.

@@ -185,9 +185,9 @@ fn Scenario.naming_problem(self, names: [Text]) -> Text? {
   none
 }
 
-pub fn Scenario.has_periods(self) -> Bool { @traffic.periods is not none }
-
-pub fn Scenario.periods(self) -> [Period] { @traffic.periods else [] }
+// Is none for a description with just one pattern of traffic. That's studied as if it were a single
+// period, at index 0, but has no name or hours to show.
+pub fn Scenario.periods(self) -> [Period]? { @traffic.periods }
 
 // The description with this period as its only traffic.
 pub fn Scenario.during(self, period: Period) -> Scenario {

@@ -60,7 +60,9 @@ test "there has to be a road, and a site to test" {
 }
 
 test "periods take the place of outbound and inbound, even empty ones" {
-  expect parse(yearly).periods().map(period => period.name) == ["Morning", "Evening"]
+  plan = parse(yearly)
+  expect plan.periods() is some(periods)
+    and periods.map(period => period.name) == ["Morning", "Evening"]
   expect complaint(`"days": 3`, each(`"outbound": {}`, `"inbound": {}`), yearly)
     == "traffic can't have periods beside outbound or inbound"
   expect Traffic { periods: some([]) }.problem() == "periods needs at least one period"

@@ -53,7 +53,7 @@ fn split_heading(side: [Mark]) -> (Text, Text?) {
 fn read_period(plan: Scenario, side: [Mark]) -> Scenario {
   name = split_heading(side).1 else return plan
   plan.during(
-    plan.periods().first_where(period => period.name == name) else panic("no such period")
+    plan.periods()?.first_where(period => period.name == name) else panic("no such period")
   )
 }
 

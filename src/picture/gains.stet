@@ -2,7 +2,7 @@
 // all, and reads down the left column and then the right.
 import markup
 import /src/measures
-import /src/scenario { Scenario }
+import /src/scenario { Period, Scenario }
 import /src/study { Study }
 import ./geometry { short }
 import ./headings
@@ -15,13 +15,13 @@ const row_height = 28.0
 const name_room = 330.0
 const bar_room = 260.0
 
-fn rows_per_column(plan: Scenario) -> Int { plan.periods().size.ceil_div(2) }
+fn rows_per_column(periods: [Period]) -> Int { periods.size.ceil_div(2) }
 
-pub fn height(plan: Scenario) -> F64 { 50.0 + row_height * F64(rows_per_column(plan)) }
+pub fn height(periods: [Period]) -> F64 { 50.0 + row_height * F64(rows_per_column(periods)) }
 
-pub fn draw(plan: Scenario, findings: Study) -> Html {
+pub fn draw(plan: Scenario, periods: [Period], findings: Study) -> Html {
   saved = List.filled_by(
-    plan.periods().size,
+    periods.size,
     period => measures.yearly_hours(plan, findings.gain_in(findings.shown(), period)),
   )
 
@@ -34,16 +34,16 @@ pub fn draw(plan: Scenario, findings: Study) -> Html {
 
   scale = if high > low { bar_room / (high - low) } else { 0.0 }
   var rows = List<Html>()
-  for index, period in plan.periods() {
-    x = padding + column_width * F64(index / rows_per_column(plan))
-    y = 60.0 + row_height * F64(index % rows_per_column(plan))
+  for index, period in periods {
+    x = padding + column_width * F64(index / rows_per_column(periods))
+    y = 60.0 + row_height * F64(index % rows_per_column(periods))
     drawn = row(period.name, saved[index], name_room - low * scale, scale)
     rows.push("<g transform='translate({x} {y})'>{drawn}</g>")
   }
 
   title = "What each period gains or loses a year with {headings.shown_names(plan, findings)}"
   """
-    <rect width="{2.0 * column_width}" height="{height(plan)}" rx="8" fill="#fff"/>
+    <rect width="{2.0 * column_width}" height="{height(periods)}" rx="8" fill="#fff"/>
     <g transform="translate({padding} 29)" font-weight="bold">
       {fitted(title, 18.0, 2.0 * (column_width - padding))}
     </g>

@@ -12,7 +12,8 @@ fn chart(lost_ticks: [Int], is_asked: Bool = false) -> List<Mark> {
     Study(present, searched: [shown])
   }
 
-  drawn: Html = "<svg>{draw(plan, findings)}</svg>"
+  periods = plan.periods() else panic("no periods")
+  drawn: Html = "<svg>{draw(plan, periods, findings)}</svg>"
   Drawing(drawn.xml()).marks()
 }
 

@@ -17,5 +17,5 @@ pub fn shown_names(plan: Scenario, findings: Study) -> Text {
 
 // A title for something that shows just this period.
 pub fn in_period(plan: Scenario, period: Int, title: Str) -> Text {
-  if plan.has_periods() { "{title} — {plan.periods()[period].name}" } else { title }
+  if plan.periods() is some(periods) { "{title} — {periods[period].name}" } else { title }
 }

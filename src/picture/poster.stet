@@ -47,11 +47,10 @@ pub fn draw(plan: Scenario, findings: Study, period: Int, footage: Film, speed: 
   notes = note_lines(plan, findings, full_width)
   drop = note_spacing * F64(notes.size - 1)
   cards = charts.draw(plan, way, findings, period)
-  var periods: Html = "", bottom = drop + charts_top + cards.height
-  if plan.has_periods() {
-    periods =
-      "<g transform='translate({margin} {bottom + card_gap})'>{gains.draw(plan, findings)}</g>"
-    bottom += card_gap + gains.height(plan)
+  var gains_chart: Html = "", bottom = drop + charts_top + cards.height
+  if plan.periods() is some(periods) {
+    gains_chart = "<g transform='translate({margin} {bottom + card_gap})'>{gains.draw(plan, periods, findings)}</g>"
+    bottom += card_gap + gains.height(periods)
   }
 
   height = bottom + 40.0
@@ -79,7 +78,7 @@ pub fn draw(plan: Scenario, findings: Study, period: Int, footage: Film, speed: 
       </g>
       <g transform="translate({margin} {charts_top})">{cards.drawn}</g>
     </g>
-    {periods}
+    {gains_chart}
     <text x="{margin}" y="{bottom + 24.0}" fill="{faint_ink}">The figures cover {report.basis(plan, findings)}.
       Time is lost against the same trip on an empty road. This is a model, not a survey.</text>
     </svg>
