@@ -4,6 +4,7 @@ import /src/measures { Measure, Saving, seconds }
 import /src/scenario { Scenario }
 import /src/study { Study }
 import /src/tally { Tally }
+import ./card { padding }
 import ./geometry { Point, short }
 import ./headings
 import ./lettering { fitted }
@@ -14,7 +15,6 @@ import ./route { Route }
 const width = 501.0
 const least_height = 258.0
 const spacing = 525.5
-const padding = 16.0
 const inner_width = width - 2.0 * padding
 const profile_top = 40.0
 
@@ -40,33 +40,28 @@ pub fn draw(plan: Scenario, way: Route, findings: Study, period: Int) -> Block {
   saved = saving_title(Measure.for_plan(plan))
   (sites, ranked) = (profile.draw(plan, way, findings, inner_width), ranking(plan, findings))
   height = max(least_height, max(profile_top + sites.height, ranked.height))
-  cards: List<Html> = [
-    card(
-      0,
-      height,
+  charts: List<(Text, Html)> = [
+    (
       headings.in_period(plan, period, "Now (red) and with pullouts (green)"),
       figures(findings.present.outcomes[period].total, findings.shown().outcomes[period].total),
     ),
-    card(
-      1,
-      height,
+    (
       "{saved} by each site alone",
       "<g transform='translate({padding} {profile_top})'>{sites.drawn}</g>",
     ),
-    card(2, height, "{saved}: best of {tried}", ranked.drawn),
+    ("{saved}: best of {tried}", ranked.drawn),
   ]
 
-  Block { drawn: "{cards}", height }
-}
+  var cards = List<Html>()
+  for column, (title, chart) in charts {
+    cards.push("""
+      <g transform="translate({F64(column) * spacing})">
+        {card.draw(title, chart, width, height, :nested)}
+      </g>
+      """)
+  }
 
-fn card(column: Int, height: F64, title: Str, content: Html) -> Html {
-  """
-    <g transform="translate({F64(column) * spacing})">
-      <rect width="{width}" height="{height}" rx="8" fill="#fff"/>
-      <g transform="translate({padding} 29)" font-weight="bold">{fitted(title, 18.0, inner_width)}</g>
-      {content}
-    </g>
-    """
+  Block { drawn: "{cards}", height }
 }
 
 // A bar that's `room` long if its amount is `most`. An amount below zero has only its words.

@@ -4,22 +4,18 @@ import markup
 import /src/measures
 import /src/scenario { Period, Scenario }
 import /src/study { Study }
+import ./card { padding }
 import ./geometry { short }
 import ./headings
 import ./lettering { fitted }
-import ./look { faint_ink }
+import ./look { Block, faint_ink }
 
 const column_width = 776.0
-const padding = 16.0
 const row_height = 28.0
 const name_room = 330.0
 const bar_room = 260.0
 
-fn rows_per_column(periods: [Period]) -> Int { periods.size.ceil_div(2) }
-
-pub fn height(periods: [Period]) -> F64 { 50.0 + row_height * F64(rows_per_column(periods)) }
-
-pub fn draw(plan: Scenario, periods: [Period], findings: Study) -> Html {
+pub fn draw(plan: Scenario, periods: [Period], findings: Study) -> Block {
   saved = List.filled_by(
     periods.size,
     period => measures.yearly_hours(plan, findings.gain_in(findings.shown(), period)),
@@ -33,22 +29,18 @@ pub fn draw(plan: Scenario, periods: [Period], findings: Study) -> Html {
   }
 
   scale = if high > low { bar_room / (high - low) } else { 0.0 }
+  rows_per_column = periods.size.ceil_div(2)
   var rows = List<Html>()
   for index, period in periods {
-    x = padding + column_width * F64(index / rows_per_column(periods))
-    y = 60.0 + row_height * F64(index % rows_per_column(periods))
+    x = padding + column_width * F64(index / rows_per_column)
+    y = 60.0 + row_height * F64(index % rows_per_column)
     drawn = row(period.name, saved[index], name_room - low * scale, scale)
     rows.push("<g transform='translate({x} {y})'>{drawn}</g>")
   }
 
   title = "What each period gains or loses a year with {headings.shown_names(plan, findings)}"
-  """
-    <rect width="{2.0 * column_width}" height="{height(periods)}" rx="8" fill="#fff"/>
-    <g transform="translate({padding} 29)" font-weight="bold">
-      {fitted(title, 18.0, 2.0 * (column_width - padding))}
-    </g>
-    {rows}
-    """
+  height = 50.0 + row_height * F64(rows_per_column)
+  Block { drawn: card.draw(title, "{rows}", 2.0 * column_width, height, :flush), height }
 }
 
 // The bar starts at `zero`, and has `scale` pixels for each hour saved.

@@ -13,7 +13,7 @@ fn chart(lost_ticks: [Int], is_asked: Bool = false) -> List<Mark> {
   }
 
   periods = plan.periods() else panic("no periods")
-  drawn: Html = "<svg>{draw(plan, periods, findings)}</svg>"
+  drawn: Html = "<svg>{draw(plan, periods, findings).drawn}</svg>"
   Drawing(drawn.xml()).marks()
 }
 

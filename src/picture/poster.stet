@@ -49,8 +49,9 @@ pub fn draw(plan: Scenario, findings: Study, period: Int, footage: Film, speed: 
   cards = charts.draw(plan, way, findings, period)
   var gains_chart: Html = "", bottom = drop + charts_top + cards.height
   if plan.periods() is some(periods) {
-    gains_chart = "<g transform='translate({margin} {bottom + card_gap})'>{gains.draw(plan, periods, findings)}</g>"
-    bottom += card_gap + gains.height(periods)
+    chart = gains.draw(plan, periods, findings)
+    gains_chart = "<g transform='translate({margin} {bottom + card_gap})'>{chart.drawn}</g>"
+    bottom += card_gap + chart.height
   }
 
   height = bottom + 40.0
