@@ -1,6 +1,7 @@
 // Measures words, and fits them into the room that there is.
 import markup
 import unicode
+import unicode/wrapping
 import ./geometry { Point, short }
 
 // The most that these characters measure in Arial or Helvetica, bold or not, at a size of 1.
@@ -89,6 +90,12 @@ fn pieces(phrase: Str, size: F64, room: F64) -> List<Text> {
   }
 
   found
+}
+
+// A sentence, on as many lines as it needs. Unlike `wrap`, whose lines have to fit at full size,
+// this never splits a word, so set each line with `fitted`. It also ends a line at a line feed.
+pub fn wrap_sentence(text: Str, size: F64, room: F64) -> List<Text> {
+  wrapping.at_spaces(text, room, piece => text_width(piece, size))
 }
 
 // Lines of text, each of which is `spacing` below the last.

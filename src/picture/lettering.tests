@@ -23,3 +23,7 @@ test "a line ends between phrases, or else between words, or else between letter
   expect wrap(["1", "22 333 4"], 10.0, 31.0) == ["1 22", "333 4"]
   expect wrap(["1234567", "8"], 10.0, 31.0) == ["12345", "67 8"]
 }
+
+test "a sentence's line ends between words or at a line feed, and never between letters" {
+  expect wrap_sentence("1 22 1234567 8\n9", 10.0, 31.0) == ["1 22", "1234567", "8", "9"]
+}

@@ -1,7 +1,6 @@
 // The whole picture: the present road on the left, and on the right the arrangement that was asked
 // about, or else the best tried.
 import markup
-import unicode/wrapping
 import /src/report
 import /src/scenario { Scenario }
 import /src/study { Study }
@@ -98,7 +97,7 @@ fn note_lines(plan: Scenario, findings: Study, room: F64) -> List<Html> {
   var lines = List<Html>()
   for (note, colour) in notes {
     words = note else continue
-    for line in wrapping.at_spaces(words, room, text => lettering.text_width(text, note_size)) {
+    for line in lettering.wrap_sentence(words, note_size, room) {
       size = if lines.is_empty() { 21.0 } else { note_size }
       lines.push("""
         <g transform="translate(0 {note_spacing * F64(lines.size)})" fill="{colour}">
