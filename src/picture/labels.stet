@@ -2,13 +2,12 @@
 import markup
 import math { pi }
 import ./geometry { Area, Point, short }
+import ./label_text { LabelText, font_size, font_weight }
 import ./lettering
 import ./look
 
 pub data Label { text: Text, anchor: Point, colour: Text, is_bold: Bool }
 
-const font_size = 14.0
-const line_height = 16.0
 const margin = 4.0
 
 // Where to try, in eighths of a turn from straight up.
@@ -27,11 +26,11 @@ pub fn draw(labels: [Label], frame: Area, take taken: List<Area>, vital: [Area] 
       if room is none and label.is_bold { room = find_room(label, frame, taken[first..]) }
     }
 
-    Spot { area, lines } = room else continue
+    Spot { area, text } = room else continue
     taken.push(area)
 
-    words = lettering.stacked(lines, Point(area.centre().x, area.top + 13.0), line_height)
-    weight = if label.is_bold { 700 } else { 400 }
+    words = text.draw(area.centre().x, area.top)
+    weight = font_weight(label.is_bold)
     drawn.push("<g fill='{label.colour}' font-weight='{weight}'>{words}</g>")
   }
 
@@ -41,17 +40,16 @@ pub fn draw(labels: [Label], frame: Area, take taken: List<Area>, vital: [Area] 
     """
 }
 
-data Spot { area: Area, lines: List<Text> }
+data Spot { area: Area, text: LabelText }
 
 // A label is cut short if it's wider than the frame, and wraps if there's no room for one line.
 fn find_room(label: Label, frame: Area, taken: [Area]) -> Spot? {
   widest = frame.width() - 2.0 * margin
-  text = lettering.shortened(label.text, font_size, widest)
+  name = lettering.shortened(label.text, font_size, widest)
   for room in [widest, 240.0, 140.0] {
-    lines = lettering.wrap([text], font_size, room)
-    (width, height) = (lettering.block_width(lines, font_size), line_height * F64(lines.size))
-    if free_area(label.anchor, width, height, frame, taken) is some(area) {
-      return Spot { area, lines }
+    text = LabelText([name], room)
+    if free_area(label.anchor, text.width(), text.height(), frame, taken) is some(area) {
+      return Spot { area, text }
     }
   }
 

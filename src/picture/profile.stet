@@ -10,13 +10,12 @@ import /src/report
 import /src/scenario { Scenario }
 import /src/study { Study }
 import ./geometry { Area, Point, point_list, short }
+import ./label_text { LabelText, font_size, font_weight, line_height }
 import ./lettering { fitted }
 import ./look { Block, faint_ink, ink, new_colour }
 import ./route { Route }
 
 const hill_height = 150.0
-const font_size = 14.0
-const line_height = 16.0
 const indent = 9.0  // from a label's line to its words
 const gap = 3.0
 
@@ -37,9 +36,9 @@ pub fn draw(plan: Scenario, way: Route, findings: Study, width: F64) -> Block {
   for site in sites.sorted_by(site => (site.dot.x - width / 2.0).abs()) {
     goes_left = site.dot.x > width / 2.0
     room = if goes_left { site.dot.x } else { width - site.dot.x }
-    lines = lettering.wrap(["{site.name}:", site.figure], font_size, room - indent)
-    area = place(site.dot, lines, goes_left, goes_up: goes_left == climbs, taken: taken)
-    labels.push(label(site, lines, area, goes_left))
+    text = LabelText(["{site.name}:", site.figure], room - indent)
+    area = place(site.dot, text, goes_left, goes_up: goes_left == climbs, taken: taken)
+    labels.push(label(site, text, area, goes_left))
     taken.push(area)
     top = min(top, area.top.floor())
     base = max(base, area.bottom.ceil())
@@ -83,9 +82,8 @@ fn markers(plan: Scenario, way: Route, findings: Study, width: F64) -> List<Mark
 }
 
 // The area for a label, which has one side in line with its dot.
-fn place(dot: Point, lines: [Text], goes_left: Bool, goes_up: Bool, taken: [Area]) -> Area {
-  (width, height) =
-    (indent + lettering.block_width(lines, font_size), line_height * F64(lines.size))
+fn place(dot: Point, text: LabelText, goes_left: Bool, goes_up: Bool, taken: [Area]) -> Area {
+  (width, height) = (indent + text.width(), text.height())
   left = if goes_left { dot.x - width } else { dot.x }
   var top = dot.y
   for other in taken {
@@ -104,12 +102,12 @@ fn Marker.circle(self) -> Html {
   "<circle transform='translate({@dot.svg()})' r='6' fill='{@colour()}' stroke='#fff'/>"
 }
 
-fn label(site: Marker, lines: [Text], area: Area, goes_left: Bool) -> Html {
+fn label(site: Marker, text: LabelText, area: Area, goes_left: Bool) -> Html {
   (sign, anchor) = if goes_left { (-1.0, "end") } else { (1.0, "start") }
   bend = Point(site.dot.x, area.top + line_height / 2.0)
   tip = Point(bend.x + sign * (indent - gap), bend.y)
-  words = lettering.stacked(lines, Point(bend.x + sign * indent, area.top + 13.0), line_height)
-  weight = if site.is_shown { 700 } else { 400 }
+  words = text.draw(bend.x + sign * indent, area.top)
+  weight = font_weight(site.is_shown)
   """
     <g fill="{site.colour()}" font-weight="{weight}" text-anchor="{anchor}">
       <polyline class="leader" points="{point_list([site.dot, bend, tip])}" fill="none" stroke="{site.colour()}"/>
