@@ -5,7 +5,7 @@ import /src/scenario { Scenario, Site }
 import ./animation { Timeline }
 import ./film { Reel, Track }
 import ./geometry { Area, Point, point_list }
-import ./labels { Label }
+import ./labels { Importance, Label }
 import ./look { ink, new_colour, panel_width, tarmac }
 import ./route { Route }
 import ./terrain
@@ -46,8 +46,8 @@ pub fn draw(plan: Scenario, way: Route, reel: Reel, timeline: Timeline) -> Html 
 // The new pullouts come first, so that they're the last to go unnamed on a crowded map.
 fn place_names(plan: Scenario, way: Route, built: [Int]) -> Html {
   var names: List<Label> = [
-    Label { text: plan.from, anchor: way.pose(0.0).point, colour: ink, is_bold: true },
-    Label { text: plan.to, anchor: way.pose(way.length_m).point, colour: ink, is_bold: true },
+    Label { text: plan.from, anchor: way.pose(0.0).point, colour: ink, importance: :major },
+    Label { text: plan.to, anchor: way.pose(way.length_m).point, colour: ink, importance: :major },
   ]
 
   var taken = way.centre_line().map(point => Area.around(point, 18.0, 18.0)), arrows = List<Area>()
@@ -58,7 +58,8 @@ fn place_names(plan: Scenario, way: Route, built: [Int]) -> Html {
     taken.push(Area.around(anchor, mark_size, mark_size))
     arrows.push(Area.around(arrow_point(plan, way, site, is_open), 8.0, 8.0))
 
-    label = Label { text: site.name, anchor, colour: look.faint_ink, is_bold: is_open }
+    importance: Importance = if is_open { :major } else { :minor }
+    label = Label { text: site.name, anchor, colour: look.faint_ink, importance }
     if built.has(index) {
       names.insert(0, Label { ..label, colour: new_colour })
     } else {
