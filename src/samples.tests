@@ -3,7 +3,7 @@ import random
 import ./drivers { Driver }
 import ./road { Road }
 import ./scenario {
-  Direction, Flow, GapRange, Period, QueueRange, Scenario, Section, Site, Traffic,
+  Direction, Flow, GapRange, HoursAYear, Period, QueueRange, Scenario, Section, Site, Traffic,
 }
 import ./study { Outcome, Trial }
 import ./tally { Loss, Tally }
@@ -33,15 +33,28 @@ pub fn with_periods(periods: [(Str, Int)]) -> Scenario {
   Scenario { ..mill_hill(), traffic: Traffic { periods: listed, minutes: 60, days: 1 } }
 }
 
-// Made-up results for one day of each period, on which ten cars lose these ticks between them.
-pub fn yearly_trial(plan: Scenario, built: [Int], lost_ticks: [Int]) -> Trial {
-  periods = plan.periods() else panic("no periods")
-  outcomes = List.filled_by(lost_ticks.size, index => {
-    total = Tally { cars: Loss { trips: 10, ticks: lost_ticks[index] } }
-    Outcome { hours_a_year: periods[index].hours_a_year, days: [total], total }
+// Made-up results. `tallies` has each day of the plan's first or only period, then each day of the
+// next, and so on.
+pub fn trial_from(plan: Scenario, built: [Int], tallies: [Tally]) -> Trial {
+  hours: List<HoursAYear> = match plan.periods() {
+    none => [1]
+    some(periods) => periods.map(period => period.hours_a_year)
+  }
+
+  expect tallies.size % hours.size == 0
+  day_count = tallies.size / hours.size
+  outcomes = List.filled_by(hours.size, period => {
+    days = tallies[period * day_count..(period + 1) * day_count]
+    Outcome { hours_a_year: hours[period], days, total: tally.sum(days) }
   })
 
   Trial { built, outcomes }
+}
+
+// The same, where on each day ten cars lose these ticks between them, and each site is used once.
+pub fn trial(plan: Scenario, built: [Int], lost_ticks: [Int]) -> Trial {
+  tallies = lost_ticks.map(ticks => Tally { cars: Loss { trips: 10, ticks }, stops: built.size })
+  trial_from(plan, built, tallies)
 }
 
 // A road with no traffic and no sites, and a limit of 80 km/h.

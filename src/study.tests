@@ -1,7 +1,6 @@
 import ./drivers { Day }
 import ./samples { climb, convoy }
 import ./scenario { Site }
-import ./tally { Loss }
 
 test "every site and every pair is tried, and every driver is counted in each" {
   plan = samples.larch_pass(days: 2)
@@ -86,30 +85,21 @@ test "the periods' hours decide which site wins, and which gets another added" {
   expect ranking[..3] == [[0, 1], [winner], [winner, 2]] and ranking[3..] == [[1 - winner], [2]]
 }
 
-// The ticks that are lost on each day of a period of 1 hour, and of one of 8,000 hours.
-fn losing(rare: [Int], common: [Int]) -> Trial {
-  var periods = List<Outcome>()
-  for (hours_a_year, lost) in [(1, rare), (8000, common)] {
-    days = lost.map(ticks => Tally { cars: Loss { trips: 1, ticks } })
-    periods.push(Outcome { hours_a_year, total: tally.sum(days), days })
-  }
-
-  Trial { built: [], outcomes: periods }
-}
+fn rare_and_common() -> Scenario { samples.with_periods([("Rare", 1), ("Common", 8000)]) }
 
 test "a day is won by that day of all the periods together, weighted by their hours" {
-  first = losing([7999, 8000, 8001, 0], [0, 0, 0, 0])
-  second = losing([0, 0, 0, 0], [1, 1, 1, 1])
+  first = samples.trial(rare_and_common(), [], [7999, 8000, 8001, 0] + [0, 0, 0, 0])
+  second = samples.trial(rare_and_common(), [], [0, 0, 0, 0] + [1, 1, 1, 1])
   expect first.days_better_than(second) == 2 and second.days_better_than(first) == 1
 }
 
 test "a single tick counts, however large the year's loss" {
-  huge = 1 << 60
-  expect losing([1], [huge]).loss() - losing([0], [huge]).loss() == 1
+  (plan, huge) = (rare_and_common(), 1 << 60)
+  expect samples.trial(plan, [], [1, huge]).loss() - samples.trial(plan, [], [0, huge]).loss() == 1
 }
 
 test "a tie goes to fewer pullouts, and then to the search's arrangement" {
-  tie = losing([1], [1])
+  tie = samples.trial(rare_and_common(), [], [1, 1])
   arrangements: List<List<Int>> = [[3], [2, 3], [1, 2, 3]]
   searched = arrangements.map(built => Trial { ..tie, built })
   expect Study(tie, searched, asked: Trial { ..tie, built: [0, 1] }).ranking

@@ -1,12 +1,13 @@
-import /src/samples { with_periods, yearly_trial }
+import /src/samples { trial, with_periods }
 import /src/scenario { Site }
-import /src/study { Outcome, Trial }
+import /src/study { Trial }
 import /src/tally { Loss }
 import ./overview
 import ./viewer { Drawing, Mark }
 
-// Eight cars and two slow vehicles, which each lose and queue for these numbers of seconds.
-fn trial(built: [Int], car: Int, slow: Int, queuing: Int, longest_queue: Int) -> Trial {
+// A day with eight cars and two slow vehicles, which each lose and queue for these numbers of
+// seconds.
+fn with_figures(built: [Int], car: Int, slow: Int, queuing: Int, longest_queue: Int) -> Trial {
   total = Tally {
     cars: Loss { trips: 8, ticks: 16 * car },
     slow_vehicles: Loss { trips: 2, ticks: 4 * slow },
@@ -14,14 +15,18 @@ fn trial(built: [Int], car: Int, slow: Int, queuing: Int, longest_queue: Int) ->
     longest_queue,
   }
 
-  Trial { built, outcomes: [Outcome { hours_a_year: 1, days: [total], total }] }
+  samples.trial_from(samples.larch_pass(), built, [total])
 }
 
 fn card_marks(column: Int, asked: Trial? = none) -> List<Mark> {
   plan = samples.larch_pass()
   findings = Study(
-    present: trial([], 40, 5, 100, 10),
-    searched: [trial([0, 2], 10, 25, 60, 4), trial([2], 30, 20, 70, 8), trial([0], 40, 10, 90, 11)],
+    present: with_figures([], 40, 5, 100, 10),
+    searched: [
+      with_figures([0, 2], 10, 25, 60, 4),
+      with_figures([2], 30, 20, 70, 8),
+      with_figures([0], 40, 10, 90, 11),
+    ],
     asked,
   )
 
@@ -99,9 +104,9 @@ test "the ranking gives each arrangement's saving, and no bar for a loss" {
 
 test "with periods, the first chart is of the one that it names, and the others are of the year" {
   plan = with_periods([("Morning", 100), ("Evening", 1000)])
-  findings = Study(present: yearly_trial(plan, [], [7200, 1440]), searched: [
-    yearly_trial(plan, [2], [7200, 720]),
-    yearly_trial(plan, [0], [3600, 1440]),
+  findings = Study(present: trial(plan, [], [7200, 1440]), searched: [
+    trial(plan, [2], [7200, 720]),
+    trial(plan, [0], [3600, 1440]),
   ])
 
   [now, sites, ranked] =
@@ -116,7 +121,7 @@ test "with periods, the first chart is of the one that it names, and the others 
 }
 
 test "an arrangement that's asked about has its figures charted, and takes the highlight" {
-  asked = trial([2], 30, 20, 70, 8)
+  asked = with_figures([2], 30, 20, 70, 8)
   expect words(card_marks(0, asked)).filter(text => text.starts_with("green"))
     == ["green 70.0 s", "green 30.0 s", "green 20.0 s", "green 8"]
   expect words(card_marks(1, asked))[1..3] == ["green Chapel: 5.0 s", "Sawmill: -1.0 s"]
@@ -126,7 +131,7 @@ test "an arrangement that's asked about has its figures charted, and takes the h
 }
 
 test "one that the search didn't reach is ranked and counted, and is highlighted with its sites" {
-  asked = trial([0, 1, 3], 5, 5, 5, 1)
+  asked = with_figures([0, 1, 3], 5, 5, 5, 1)
   expect words(card_marks(1, asked))[1..3] == ["Chapel: 5.0 s", "green Sawmill: -1.0 s"]
   ranked = words(card_marks(2, asked))
   expect ranked[..3] == [
@@ -144,8 +149,9 @@ test "a crowded hill names the site that's asked about, although it saves least"
     direction: :outbound,
   })
 
-  searched = List.filled_by(sites.size, index => trial([index], index, 5, 5, 5))
-  findings = Study(present: trial([], 40, 5, 100, 10), searched, asked: searched[each(20..30)])
+  searched = List.filled_by(sites.size, index => with_figures([index], index, 5, 5, 5))
+  findings =
+    Study(present: with_figures([], 40, 5, 100, 10), searched, asked: searched[each(20..30)])
   marks = marks_on(1, Scenario { ..samples.larch_pass(), sites }, findings, 0)
   expect words(marks).count(text => text.starts_with("green Field gate")) == 1
 }

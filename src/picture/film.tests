@@ -28,15 +28,15 @@ test "the film is of the first period that gains most, but never of one with no 
   busy = Sample { days: [camper_and_cars(2)] }
   year = [Sample { days: [Day { outbound: [], inbound: [] }] }, busy, busy]
   (morning, evening, chosen) = each((60, 90, 1), (70, 90, 1), (80, 90, 2), (140, 110, 2))
-  findings = Study(present: samples.yearly_trial(plan, [], [0, 100, 100]), searched: [
-    samples.yearly_trial(plan, [0], [0, morning, evening]),
+  findings = Study(present: samples.trial(plan, [], [0, 100, 100]), searched: [
+    samples.trial(plan, [0], [0, morning, evening]),
   ])
 
   expect choose_period(year, findings) == chosen
   expect choose_period(year[..1], findings) is none
 
   // The same goes for an arrangement that's asked about, wherever the best gains most.
-  best = samples.yearly_trial(plan, [1], each([0, 0, 100], [0, 100, 0]))
+  best = samples.trial(plan, [1], each([0, 0, 100], [0, 100, 0]))
   expect choose_period(year, Study(findings.present, [best], asked: findings.ranking[0])) == chosen
 }
 

@@ -1,13 +1,13 @@
-import /src/samples { with_periods, yearly_trial }
+import /src/samples { trial, with_periods }
 import ./viewer { Drawing, Mark }
 
 // Each period loses 7,200 ticks on the present road, and these with the shown arrangement.
 fn chart(lost_ticks: [Int], is_asked: Bool = false) -> List<Mark> {
   plan = with_periods([("Summer", 400), ("Night", 5000), ("Festival", 60), ("Fair", 1)])
-  present = yearly_trial(plan, [], [7200; 4])
-  shown = yearly_trial(plan, [1, 2], lost_ticks)
+  present = trial(plan, [], [7200; 4])
+  shown = trial(plan, [1, 2], lost_ticks)
   findings = if is_asked {
-    Study(present, searched: [yearly_trial(plan, [0], [0; 4])], asked: shown)
+    Study(present, searched: [trial(plan, [0], [0; 4])], asked: shown)
   } else {
     Study(present, searched: [shown])
   }

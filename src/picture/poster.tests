@@ -49,9 +49,9 @@ fn yearly_marks(names: [Text], extra_ticks: Int, asked: [Text] = []) -> List<Mar
   built = List.filled_by(asked.size, index => plan.sites.size + index)
   plan.sites.extend(asked.map(name => Site { name, at_m: 100.0, direction: :inbound }))
   findings = Study(
-    present: samples.yearly_trial(plan, [], List.filled(names.size, 7200)),
-    searched: [samples.yearly_trial(plan, [0], lost)],
-    asked: if asked.is_empty() { none } else { samples.yearly_trial(plan, built, lost) },
+    present: samples.trial(plan, [], List.filled(names.size, 7200)),
+    searched: [samples.trial(plan, [0], lost)],
+    asked: if asked.is_empty() { none } else { samples.trial(plan, built, lost) },
   )
 
   still(plan, findings)
@@ -204,9 +204,9 @@ fn random_findings(seed: Int, longest_name: Int) -> (Scenario, Study) {
     arrangements.push_unique(indexes.filter(other => other == index or rng.chance(0.4)))
   }
 
-  searched = arrangements.map(built => samples.yearly_trial(plan, built, [rng.below(9000)]))
+  searched = arrangements.map(built => samples.trial(plan, built, [rng.below(9000)]))
   asked = if rng.chance(0.5) { rng.choice(searched) } else { none }
-  (plan, Study(samples.yearly_trial(plan, [], [7200]), searched, asked))
+  (plan, Study(samples.trial(plan, [], [7200]), searched, asked))
 }
 
 test "whatever the sites are called, each row of the ranking can be read" {
