@@ -67,6 +67,11 @@ pub fn climb(sight_m: F64) -> Scenario {
   bare([Section { length_m: 2000.0, grade_percent: 9.0, sight_m }])
 }
 
+pub const halfway = Site { name: "Halfway", at_m: 1000.0, direction: :outbound }
+
+// That climb with one site, and too little sight to overtake.
+pub fn blind_climb_with(site: Site) -> Scenario { Scenario { ..climb(100.0), sites: [site] } }
+
 // Typical drivers, who arrive at even intervals and pull aside for a queue of two.
 pub fn convoy(
   plan: Scenario,

@@ -1,11 +1,11 @@
 import random
+import ./following
 import ./observer { watch }
-import ./samples { climb, convoy, random_road }
+import ./samples { blind_climb_with, climb, convoy, halfway, random_road }
 import ./scenario { Flow, Section, Site }
 import ./tally
 import ./units { metre, second }
 import ./vehicles { Kind }
-import ./following
 
 fn uphill_only(plan: Scenario, kinds: [Kind]) -> Day {
   Day { outbound: convoy(plan, kinds), inbound: [] }
@@ -139,10 +139,6 @@ test "a car that has just come on doesn't pull out into the side of a lorry that
   tail = traffic.inbound.rear(0) + traffic.inbound.trips[0].speed * ticks_since_finish
   expect 800 * metre - tail <= pass.position - Kind.car.length
 }
-
-fn blind_climb_with(site: Site) -> Scenario { Scenario { ..climb(100.0), sites: [site] } }
-
-const halfway = Site { name: "Halfway", at_m: 1000.0, direction: :outbound }
 
 test "a camper pulls aside for a queue, and comes out behind it" {
   plan = blind_climb_with(halfway)

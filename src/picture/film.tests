@@ -1,19 +1,15 @@
 import /src/road { Road }
-import /src/samples { climb, convoy }
+import /src/samples { blind_climb_with, convoy, halfway }
 import /src/scenario { Site }
-
-fn climb_with_a_site() -> Scenario {
-  Scenario { ..climb(100.0), sites: [Site { name: "Halfway", at_m: 1000.0, direction: :outbound }] }
-}
 
 fn camper_and_cars(cars: Size) -> Day {
   kinds = List.filled(1, Kind.camper) + List.filled(cars, Kind.car)
-  Day { outbound: convoy(climb_with_a_site(), kinds), inbound: [] }
+  Day { outbound: convoy(blind_climb_with(halfway), kinds), inbound: [] }
 }
 
 // The slowest driver of this kind, who pulls aside for two of the quickest cars.
 fn unhurried(kind: Kind) -> Day {
-  plan = climb_with_a_site()
+  plan = blind_climb_with(halfway)
   var line = convoy(plan, [kind, :car, :car])
   for index, edit driver in line {
     driver.pace = if index == 0 { 90 } else { 110 }
@@ -42,33 +38,33 @@ test "the film is of the first period that gains most, but never of one with no 
 
 test "the star has the middling queue of those who pull aside" {
   days = [6, 0, 1, 2, 4, 1].map(cars => camper_and_cars(cars))
-  expect choose_star(climb_with_a_site(), days, [0])
+  expect choose_star(blind_climb_with(halfway), days, [0])
     == Star { day: 4, direction: :outbound, vehicle: 0, kind: :camper, arrival: 0 }
-  expect choose_star(climb_with_a_site(), [Day { outbound: [], inbound: [] }], [0]) is none
+  expect choose_star(blind_climb_with(halfway), [Day { outbound: [], inbound: [] }], [0]) is none
 }
 
 test "the star is a camper with a queue, rather than a lorry or a camper without one" {
-  plan = climb_with_a_site()
+  plan = blind_climb_with(halfway)
   lorry = Day { outbound: convoy(plan, [:lorry, :car]), inbound: [] }
   days = [lorry, camper_and_cars(0), camper_and_cars(1), camper_and_cars(0), lorry]
   expect choose_star(plan, days, [0])?.day == 2
 }
 
 test "the star is a tractor that pulls aside, although more unhurried cars do" {
-  plan = climb_with_a_site()
+  plan = blind_climb_with(halfway)
   days = [unhurried(:car), unhurried(:tractor), unhurried(:car)]
   expect choose_star(plan, days, [0])?.kind == :tractor
 }
 
 test "the star is a car only if nothing slower pulls aside" {
   kinds = [each(Kind.all), each(Kind.all), each(Kind.all)]
-  star = choose_star(climb_with_a_site(), kinds.map(kind => unhurried(kind)), [0])
+  star = choose_star(blind_climb_with(halfway), kinds.map(kind => unhurried(kind)), [0])
   expect (star?.kind == :car) == kinds.all(kind => kind is :car)
   expect (star?.kind == :camper) == kinds.has(:camper)
 }
 
 test "the star uses the most new pullouts, and one that exists already doesn't count" {
-  var plan = climb_with_a_site()
+  var plan = blind_climb_with(halfway)
   exists = each(false, true)
   plan.sites.push(Site { name: "Top", at_m: 1800.0, direction: :outbound, exists })
 
@@ -81,7 +77,7 @@ test "the star uses the most new pullouts, and one that exists already doesn't c
 }
 
 test "the film shows the queue build on both roads, and clear on one" {
-  (plan, day) = (climb_with_a_site(), camper_and_cars(2))
+  (plan, day) = (blind_climb_with(halfway), camper_and_cars(2))
   film = shoot(plan, day, choose_star(plan, [day], [0]) else panic("no star"), [0])
   var present = copy film.present.statuses, proposed = copy film.proposed.statuses
   present.dedup()

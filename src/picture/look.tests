@@ -42,10 +42,9 @@ fn check_nobody_touches(plan: Scenario, day: Day, built: [Int]) {
 }
 
 test "a camper that moves up in a pullout doesn't run into the lorry that's just leaving" {
-  var plan = samples.climb(100.0)
+  var plan = samples.blind_climb_with(Site { ..samples.halfway, at_m: 1500.0, spaces: 2 })
   plan.road[0].grade_percent = 0.0
   plan.speed_limit_kmh = 100.0
-  plan.sites = [Site { name: "Halfway", at_m: 1500.0, direction: :outbound, spaces: 2 }]
   day = Day { outbound: samples.convoy(plan, [:lorry, :camper, :car, :car], 2), inbound: [] }
   check_nobody_touches(plan, day, [0])
 }

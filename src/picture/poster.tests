@@ -20,8 +20,7 @@ test "both sides show the traffic that was simulated" {
 }
 
 test "a viewer that can't animate shows the queue, the verdict and what the colours mean" {
-  site = Site { name: "Halfway", at_m: 1000.0, direction: :outbound }
-  plan = Scenario { ..samples.climb(100.0), sites: [site] }
+  plan = samples.blind_climb_with(samples.halfway)
   day = Day { outbound: samples.convoy(plan, [:camper, :car, :car]), inbound: [] }
   findings = study.compare(plan, [Sample { days: [day] }], 1)
   footage = film.shoot(plan, day, film.choose_star(plan, [day], [0]) else panic("no star"), [0])
