@@ -8,7 +8,7 @@ import ./geometry { Point }
 import ./look { panel_width }
 import ./overview
 import ./route { Route }
-import ./viewer { Drawing, Frame, Mark }
+import ./viewer { Drawing, Frame, Mark, phrases }
 
 const close_up_scale = 3.2
 
@@ -28,12 +28,8 @@ data Vehicle {
   is_parked: Bool,
 }
 
-fn texts(marks: [Mark]) -> List<Text> {
-  marks.filter(mark => mark.tag.name == "text").map(mark => mark.text)
-}
-
 fn read_caption(plan: Scenario, marks: [Mark]) -> Followed {
-  [caption] = texts(marks).filter(text => text.starts_with("Both sides")) else panic("no caption")
+  [caption] = phrases(marks).filter(text => text.starts_with("Both sides")) else panic("no caption")
   numbers = caption.words().filter_map(word => word.trim_suffix(",").trim_suffix(")").to_int())
   direction: Direction = if caption.contains("to {plan.to} (") { :outbound } else { :inbound }
   Followed { day: numbers[0] - 1, direction, vehicle: numbers[1] }
@@ -43,7 +39,7 @@ fn read_caption(plan: Scenario, marks: [Mark]) -> Followed {
 fn split_heading(side: [Mark]) -> (Text, Text?) {
   map = side.first_where(mark => mark.has("href", "#map")) else panic("no map")
   [heading] =
-    texts(side.filter(mark => 0.0 < map.window.y - mark.point.y < 42.0)) else panic("no heading")
+    phrases(side.filter(mark => 0.0 < map.window.y - mark.point.y < 42.0)) else panic("no heading")
 
   (road, period) = heading.cut_text(" — ")
   (road, period)
@@ -86,7 +82,7 @@ pub fn watch(plan: Scenario, picture: Str, speed: F64) -> List<Int> {
   day = drivers.draw_days(filmed[0])[followed.day]
   var roads = built.map(sites => Simulation(plan, day, sites))
   driver = roads[0].stream(followed.direction).drivers[followed.vehicle]
-  expect texts(drawing.marks())[0].starts_with("Behind the {driver.kind}")
+  expect phrases(drawing.marks())[0].starts_with("Behind the {driver.kind}")
 
   way = overview.fit_route(plan)
   count = (drawing.seconds * speed * 2.0).round().to_int() else panic("no duration")
@@ -105,7 +101,7 @@ pub fn watch(plan: Scenario, picture: Str, speed: F64) -> List<Int> {
 
       check_map(plan, way, vehicles, map)
       check_close_up(plan, vehicles, followed, close_up)
-      expect texts(close_up.marks).last() == commentary(plan, traffic, followed)
+      expect phrases(close_up.marks).last() == commentary(plan, traffic, followed)
     }
   }
 

@@ -3,7 +3,8 @@ import /src/scenario { Site }
 import /src/study { Trial }
 import /src/tally { Loss }
 import ./overview
-import ./viewer { Drawing, Mark }
+import ./reader { bars }
+import ./viewer { Drawing, Mark, texts }
 
 // A day with eight cars and two slow vehicles, which each lose and queue for these numbers of
 // seconds.
@@ -43,16 +44,10 @@ fn marks_on(column: Int, plan: Scenario, findings: Study, period: Int) -> List<M
 }
 
 fn words(marks: [Mark]) -> List<Text> {
-  marks.filter(mark => mark.tag.name == "text").map(mark => {
+  texts(marks).map(mark => {
     if mark.fill == present_colour { return "red {mark.text}" }
     if mark.fill == new_colour { "green {mark.text}" } else { mark.text }
   })
-}
-
-fn bar_lengths(marks: [Mark]) -> List<F64> {
-  marks
-    .filter(mark => mark.has("height", "16"))
-    .filter_map(mark => mark.tag.get("width")?.to_float())
 }
 
 test "each figure has the present road in red, above the best arrangement in green" {
@@ -72,7 +67,7 @@ test "each figure has the present road in red, above the best arrangement in gre
     "Longest queue, in vehicles",
     "green 4",
   ]
-  expect bar_lengths(marks) == [205.0, 123.0, 82.0, 20.5, 10.3, 51.3, 205.0, 82.0]
+  expect bars(marks, "width") == [205.0, 123.0, 82.0, 20.5, 10.3, 51.3, 205.0, 82.0]
 }
 
 test "each site is shown at its place on the hill, with what it saves alone" {
@@ -99,7 +94,7 @@ test "the ranking gives each arrangement's saving, and no bar for a loss" {
     "Sawmill",
     "-1.0 s",
   ]
-  expect bar_lengths(marks) == [170.0, 42.5, 0.0]
+  expect bars(marks, "width") == [170.0, 42.5, 0.0]
 }
 
 test "with periods, the first chart is of the one that it names, and the others are of the year" {
@@ -117,7 +112,7 @@ test "with periods, the first chart is of the one that it names, and the others 
     == ["Hours saved a year by each site alone", "green Gate: 100.0 h", "Barn: 50.0 h"]
   expect words(ranked)
     == ["Hours saved a year: best of 2 arrangements", "Gate", "green 100.0 h", "Barn", "50.0 h"]
-  expect bar_lengths(ranked) == [140.0, 70.0]
+  expect bars(ranked, "width") == [140.0, 70.0]
 }
 
 test "an arrangement that's asked about has its figures charted, and takes the highlight" {
@@ -127,7 +122,7 @@ test "an arrangement that's asked about has its figures charted, and takes the h
   expect words(card_marks(1, asked))[1..3] == ["green Chapel: 5.0 s", "Sawmill: -1.0 s"]
   expect words(card_marks(2, asked))[1..]
     == ["Sawmill + Chapel", "20.0 s", "Chapel", "green 5.0 s", "Sawmill", "-1.0 s"]
-  expect bar_lengths(card_marks(2, asked)) == bar_lengths(card_marks(2))
+  expect bars(card_marks(2, asked), "width") == bars(card_marks(2), "width")
 }
 
 test "one that the search didn't reach is ranked and counted, and is highlighted with its sites" {

@@ -1,5 +1,6 @@
 import /src/samples { trial, with_periods }
-import ./viewer { Drawing, Mark }
+import ./reader { bars }
+import ./viewer { Drawing, Mark, texts }
 
 // Each period loses 7,200 ticks on the present road, and these with the shown arrangement.
 fn chart(lost_ticks: [Int], is_asked: Bool = false) -> List<Mark> {
@@ -17,15 +18,9 @@ fn chart(lost_ticks: [Int], is_asked: Bool = false) -> List<Mark> {
   Drawing(drawn.xml()).marks()
 }
 
-fn bars(marks: [Mark], attribute: Str) -> List<F64> {
-  marks
-    .filter(mark => mark.has("height", "16"))
-    .filter_map(mark => mark.tag.get(attribute)?.to_float())
-}
-
 test "each period has its hours in words, and a bar that goes right for a gain or left for a loss" {
   marks = chart([3600, 7200, 14_400, 7201], is_asked: each(false, true))
-  expect marks.filter(mark => mark.tag.name == "text").map(mark => (mark.text, mark.fill)) == [
+  expect texts(marks).map(mark => (mark.text, mark.fill)) == [
     ("What each period gains or loses a year with Ford + Gate", ""),
     ("Summer", ""),
     ("gains 200.0 h", look.new_colour),

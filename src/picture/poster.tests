@@ -5,7 +5,7 @@ import /src/scenario { Site }
 import ./audience
 import ./geometry { Area }
 import ./reader { squeezed }
-import ./viewer { Drawing, Mark }
+import ./viewer { Drawing, Mark, phrases, texts }
 
 test "both sides show the traffic that was simulated" {
   seed = each(0..12)
@@ -26,7 +26,7 @@ test "a viewer that can't animate shows the queue, the verdict and what the colo
   footage = film.shoot(plan, day, film.choose_star(plan, [day], [0]) else panic("no star"), [0])
   marks =
     Drawing(draw(plan, findings, 0, footage, 8.0).xml()).marks().sorted_by(mark => mark.window.x)
-  expect marks.any(mark => mark.tag.name == "text" and mark.text == report.verdict(plan, findings))
+  expect phrases(marks).has(report.verdict(plan, findings))
 
   // The headings' colours are the key to the charts.
   headings = marks.filter(mark => mark.tag.name == "rect" and mark.point.y == panel_top)
@@ -75,8 +75,8 @@ test "the year's verdict heads the picture, with a warning only if a best is wor
     (7200, "No arrangement", "The present road — Summer"),
   )
 
-  texts = yearly_marks(["Summer", "<Fair>"], extra_ticks).filter(mark => mark.tag.name == "text")
-  expect texts[1].text.starts_with(verdict) and texts[2].text == next
+  lines = phrases(yearly_marks(["Summer", "<Fair>"], extra_ticks))
+  expect lines[1].starts_with(verdict) and lines[2] == next
 }
 
 test "the answer goes under the verdict and any warning, and its sites head the right side" {
@@ -87,12 +87,9 @@ test "the answer goes under the verdict and any warning, and its sites head the 
   )
 
   marks = yearly_marks(["Summer", "Fair"], extra_ticks, asked: ["<Ox>", "Well"])
-  texts = marks
-    .filter(mark => mark.tag.name == "text")
-    .sorted_by(mark => mark.point.y)
-    .map(mark => mark.text)
-  at = texts.find_where(text => text.starts_with(above)) else panic("no verdict")
-  expect texts[at + 1..at + 4] == [
+  lines = phrases(marks.sorted_by(mark => mark.point.y))
+  at = lines.find_where(line => line.starts_with(above)) else panic("no verdict")
+  expect lines[at + 1..at + 4] == [
     "You asked about: <Ox> + Well. {effect}",
     "The present road — Summer",
     "With pullouts at <Ox> + Well — Summer",
@@ -124,7 +121,7 @@ test "however many periods and sites there are, their words are full size, apart
   foot = reader.box(card).bottom
   var taken: List<Area> = [Area { left: 0.0, top, right, bottom: foot }], seen = ""
   for mark in marks {
-    if mark.tag.name != "text" or top + 20.0 < mark.point.y < foot { continue }
+    if not mark.is_text() or top + 20.0 < mark.point.y < foot { continue }
 
     size = mark.tag.get("font-size")?.to_float() else 14.0
     (x, y) = (mark.point.x, mark.point.y)
@@ -259,10 +256,8 @@ test "whatever the sites are called, and wherever they are, each dot is joined t
 
 test "the verdict is whole and full size, however many sites are in the best" {
   (plan, findings) = random_findings(each(0..10), longest_name: 40)
-  lines = still(plan, findings)
-    .filter(mark => mark.tag.name == "text")[1..]
-    .chunks_by(mark => mark.fill == ink)
-    .map(run => copy run)[0]
+  lines =
+    texts(still(plan, findings))[1..].chunks_by(mark => mark.fill == ink).map(run => copy run)[0]
   expect lines.all(line => line.font.size >= 19.0 and line.area().right < width)
-  expect squeezed(lines.map(line => line.text).join("")) == squeezed(report.verdict(plan, findings))
+  expect squeezed(phrases(lines).join("")) == squeezed(report.verdict(plan, findings))
 }

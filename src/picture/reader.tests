@@ -4,7 +4,7 @@ import /src/report
 import /src/scenario { Scenario }
 import /src/study { Study, Trial }
 import ./geometry { Area, Point }
-import ./viewer { Mark }
+import ./viewer { Mark, phrases, texts }
 
 pub fn box(mark: Mark) -> Area {
   [x, y, width, height] = ["x", "y", "width", "height"].map(
@@ -15,12 +15,17 @@ pub fn box(mark: Mark) -> Area {
   Area { left, top, right: left + width, bottom: top + height }
 }
 
-fn texts(marks: [Mark]) -> List<Mark> { marks.filter(mark => mark.tag.name == "text") }
+// The "x" or the "width" of each bar on a chart.
+pub fn bars(marks: [Mark], attribute: Str) -> List<F64> {
+  marks
+    .filter(mark => mark.has("height", "16"))
+    .filter_map(mark => mark.tag.get(attribute)?.to_float())
+}
 
 // A line may end anywhere, so words are compared without their spaces.
 pub fn squeezed(text: Str) -> Text { text.replace(" ", "") }
 
-fn wording(marks: [Mark]) -> Text { squeezed(texts(marks).map(mark => mark.text).join("")) }
+fn wording(marks: [Mark]) -> Text { squeezed(phrases(marks).join("")) }
 
 fn figure(plan: Scenario, findings: Study, trial: Trial) -> Text {
   Saving(plan, findings, trial).words()
@@ -47,7 +52,7 @@ fn read_card(page: [Mark], column: Int) -> List<Mark> {
     taken.push(area)
   }
 
-  title = page[start..].find_where(mark => mark.tag.name == "text") else panic("no title")
+  title = page[start..].find_where(mark => mark.is_text()) else panic("no title")
   copy page[start + title + 1..end]
 }
 
@@ -75,7 +80,7 @@ pub fn read_maps(page: [Mark]) -> List<List<Text>> {
     marks = page.filter(mark => mark.window == map.window)
     expect texts(marks).all(line => line.font.size >= 12.0 and frame.contains(line.area()))
     marks
-      .chunks_by(mark => mark.tag.name == "text")
+      .chunks_by(mark => mark.is_text())
       .map(lines => wording(lines))
       .filter(name => not name.is_empty())
   })

@@ -55,6 +55,13 @@ pub fn Mark.area(self) -> Area {
 
 pub fn Mark.has(self, attribute: Str, value: Str) -> Bool { @tag.get(attribute) == value }
 
+pub fn Mark.is_text(self) -> Bool { @tag.name == "text" }
+
+pub fn texts(marks: [Mark]) -> List<Mark> { marks.filter(mark => mark.is_text()) }
+
+// What each of the texts says.
+pub fn phrases(marks: [Mark]) -> List<Text> { texts(marks).map(mark => mark.text) }
+
 data Animation { times: List<F64>, values: List<Text> }
 
 data Element {
