@@ -4,7 +4,7 @@ import /src/study { Trial }
 import /src/tally { Loss }
 import ./overview
 import ./reader { bars }
-import ./viewer { Drawing, Mark, texts }
+import ./viewer { Drawing, Mark, phrases, texts }
 
 // A day with eight cars and two slow vehicles, which each lose and queue for these numbers of
 // seconds.
@@ -137,7 +137,7 @@ test "one that the search didn't reach is ranked and counted, and is highlighted
   expect ranked[3..] == words(card_marks(2))[1..].map(text => text.replace("green ", ""))
 }
 
-test "a crowded hill names the site that's asked about, although it saves least" {
+test "a crowded hill labels every site, and highlights just the one that's asked about" {
   sites = List.filled_by(30, index => Site {
     name: "Field gate {index}",
     at_m: F64(1000 + 50 * ((index + 16) % 30)),
@@ -145,8 +145,13 @@ test "a crowded hill names the site that's asked about, although it saves least"
   })
 
   searched = List.filled_by(sites.size, index => with_figures([index], index, 5, 5, 5))
-  findings =
-    Study(present: with_figures([], 40, 5, 100, 10), searched, asked: searched[each(20..30)])
+  asked = each(20..30)
+  findings = Study(present: with_figures([], 40, 5, 100, 10), searched, asked: searched[asked])
   marks = marks_on(1, Scenario { ..samples.larch_pass(), sites }, findings, 0)
-  expect words(marks).count(text => text.starts_with("green Field gate")) == 1
+  for site in sites {
+    expect phrases(marks).count(text => text.starts_with("{site.name}:")) == 1
+  }
+
+  highlighted = words(marks).filter(text => text.starts_with("green "))
+  expect highlighted.size == 1 and highlighted[0].starts_with("green Field gate {asked}:")
 }

@@ -123,11 +123,8 @@ test "however many periods and sites there are, their words are full size, apart
   for mark in marks {
     if not mark.is_text() or top + 20.0 < mark.point.y < foot { continue }
 
-    size = mark.tag.get("font-size")?.to_float() else 14.0
-    (x, y) = (mark.point.x, mark.point.y)
-    length = lettering.text_width(mark.text, size)
-    area = Area { left: x, top: y - size, right: x + length, bottom: y + size / 4.0 }
-    expect size >= 14.0 and Area { left: 0.0, top: 0.0, right, bottom }.contains(area)
+    area = mark.area()
+    expect mark.font.size >= 14.0 and Area { left: 0.0, top: 0.0, right, bottom }.contains(area)
     expect not taken.any(other => other.overlaps(area))
     taken.push(area)
     seen.add("{mark.text} ")
