@@ -1,4 +1,5 @@
 import ./samples { trial, with_periods }
+import ./tally { Loss }
 
 test "the summary ranks the arrangements, and says how clear the win is" {
   plan = samples.larch_pass(days: 2)
@@ -80,8 +81,8 @@ test "a name can't add a line to the summary, or send codes to the terminal" {
 
 test "each figure is in its own column, averaged over the drivers that it's about" {
   total = Tally {
-    cars: tally.Loss { trips: 8, ticks: 160 },
-    slow_vehicles: tally.Loss { trips: 2, ticks: 12 },
+    cars: Loss { trips: 8, ticks: 160 },
+    slow_vehicles: Loss { trips: 2, ticks: 12 },
     queued_ticks: 450,
     longest_queue: 5,
     overtakes: 7,
