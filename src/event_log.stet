@@ -58,6 +58,7 @@ fn add_events(
   days: [Day],
   built: [Int],
 ) {
+  var row = copy first_cells  // Reusing one row is quicker than making each anew.
   for index, day in days {
     finished = simulation.run(plan, day, built)
     for direction in Direction.all {
@@ -65,18 +66,16 @@ fn add_events(
       for event in traffic.lane.events {
         driver = traffic.drivers[event.vehicle]
         (what, detail) = describe(plan, event.action, driver.arrival)
-        sheet.write_row(
-          first_cells + [
-            "{index + 1}",
-            direction.name,
-            "{units.to_seconds(event.tick)}",
-            "{event.vehicle}",
-            driver.kind.name,
-            metres(event.position),
-            what,
-            detail,
-          ]
-        )
+        row.truncate(first_cells.size)
+        row.push("{index + 1}")
+        row.push(direction.name)
+        row.push("{units.to_seconds(event.tick)}")
+        row.push("{event.vehicle}")
+        row.push(driver.kind.name)
+        row.push(metres(event.position))
+        row.push(what)
+        row.push(detail)
+        sheet.write_row(row)
       }
     }
   }
