@@ -18,10 +18,8 @@
     of every site in the arrangement shown.
 
 ## Other rules
-- Each day starts with an empty road, and runs until its last driver has left. Time moves in half
-  seconds.
-- Each kind of vehicle arrives at random, at its average rate. A driver who has to wait to get on to
-  the road counts that wait as lost time.
+- Each day runs until its last driver has left. Time moves in half seconds.
+- Each kind of vehicle arrives at random, at its average rate.
 - A driver's pace is 90% to 110% of the typical speed for their vehicle, so some exceed the limit.
   Hills slow heavy vehicles going down as well as up.
 - A driver is queuing when they're in an unbroken line behind someone who would take at least 15%
@@ -47,9 +45,6 @@
   one that was asked about. Any saving counts as helping, even one that's given as "under 0.1 s" a
   trip or "under 0.1 h" a year.
 - If several of `--show`'s names are wrong, the refusal names the one that sorts first.
-- The picture and the CSV can't be one file, by any spelling or link, even a hard one. A disk that
-  ignores capitals can hide that for a new file, as with `LOG.csv --events log.csv`. Then only the
-  picture is saved, and the exit code is 3.
 - The runner-up "ties" only if it loses exactly as much as the best, before rounding. If nothing
   helps, no runner-up is named.
 - Periods' names are compared exactly, as sites' are, both for repeats and by `--period`. That option
@@ -60,7 +55,6 @@
 - The film follows a vehicle that uses the new pullouts and gathers a queue, a camper van if there
   is one, and a car only if there's nothing else. Of those that use the most of them, it's the one
   whose queue on the present road is the median.
-- On the maps, an arrow at each site points the way that the traffic it serves is driving.
 - The picture grows taller to fit every period, the verdict, and any "It's worse" or "You asked about"
   line. Those lines wrap if they're long.
 - The ranking chart has the first six arrangements, so one that was asked about may not be on it.

@@ -1,28 +1,69 @@
 # Behind the Camper Van
 
-Shows a village meeting what a few pullouts would do for a mountain road. You describe the road, its
-traffic and the candidate sites. The command drives the same traffic past each arrangement, prints a
-ranking, and saves an animated SVG of the present road beside the best arrangement tried.
+This program helps a road planner show a village meeting what a few new pullouts would do for a
+mountain road. You describe the road, its traffic and the candidate sites in a JSON file. The program
+drives the same simulated traffic past each arrangement of pullouts, and prints a ranking. It also
+saves an animated picture of the present road beside the best arrangement that it tried.
+
+## Running it
+
+From this folder, build the program and run it on the example, which takes a few seconds:
 
     stet build
     tmp/main examples/larch-pass.json tmp/larch-pass.svg
 
+It prints this report:
+
 ```
+Larch Pass road, 3.8 km
+4,067 drivers over 10 simulated days of 60 min, the same in every comparison
+
                               Lost per  Lost by  Lost by   Queuing  Longest
 New pullouts                      trip     cars   others  per trip    queue  Overtakes  Stops
 None (the present road)         34.7 s   37.4 s    2.3 s    78.7 s       21        241      0
 Chapel + High meadow            22.4 s   23.0 s   15.1 s    50.3 s       15        232    243
 Chapel + Spring                 22.7 s   23.5 s   12.5 s    50.2 s       16        188    198
-...
+Quarry gate + Spring            23.9 s   24.8 s   12.8 s    51.5 s       15        176    192
+Chapel + Viewpoint              24.1 s   24.8 s   16.1 s    53.2 s       17        235    251
+Spring + High meadow            24.6 s   25.4 s   14.5 s    51.6 s       17        155    219
+Chapel + Old toll house         24.8 s   26.1 s    9.0 s    56.2 s       21        235    140
+Spring + Viewpoint              24.9 s   25.6 s   16.5 s    51.7 s       17        159    256
+Spring + Old toll house         25.0 s   26.1 s   11.9 s    52.9 s       14        159    169
+Quarry gate + High meadow       25.3 s   26.1 s   15.0 s    56.3 s       15        241    222
+Quarry gate + Chapel            25.5 s   26.9 s    9.0 s    57.9 s       21        243    136
+Sawmill + Spring                25.6 s   26.7 s   11.8 s    54.6 s       17        162    150
+Sawmill + Chapel                25.6 s   27.0 s    8.9 s    58.2 s       21        240    122
+Chapel                          25.6 s   27.1 s    8.5 s    58.5 s       21        235    116
+Spring                          25.8 s   27.1 s   11.3 s    55.3 s       17        159    144
+High meadow + Old toll house    27.4 s   28.5 s   13.6 s    60.6 s       16        230    198
+High meadow + Viewpoint         27.8 s   28.8 s   15.7 s    61.0 s       16        230    238
+Sawmill + High meadow           27.9 s   29.1 s   13.5 s    62.1 s       16        233    180
+High meadow                     28.2 s   29.5 s   13.0 s    63.0 s       16        230    173
+Quarry gate + Viewpoint         28.6 s   29.8 s   14.8 s    62.7 s       17        249    206
+Quarry gate + Old toll house    29.8 s   31.8 s    5.7 s    67.4 s       21        249     83
+Quarry gate                     30.7 s   32.8 s    5.1 s    69.7 s       21        249     58
+Sawmill + Quarry gate           30.7 s   32.8 s    5.4 s    69.7 s       21        251     62
+Viewpoint + Old toll house      31.6 s   33.2 s   12.9 s    68.9 s       18        241    175
+Sawmill + Viewpoint             32.1 s   33.8 s   12.8 s    70.3 s       18        244    160
+Viewpoint                       32.5 s   34.2 s   12.3 s    71.2 s       18        241    150
+Sawmill + Old toll house        33.5 s   36.0 s    3.6 s    75.4 s       21        244     33
+Old toll house                  33.8 s   36.4 s    3.0 s    76.3 s       21        241     25
+Sawmill                         34.3 s   37.0 s    2.9 s    77.7 s       21        244      8
+
 Best tried: Chapel + High meadow. It saves 12.3 s a trip, and beats the present road on 10 of 10 days.
 It beats the runner-up, Chapel + Spring, on 6 of 10 days.
 ```
 
-Open the SVG in a web browser. It follows one camper van along both roads, on a map and in close-up,
-above charts of the results. An arrow at each site shows the direction that it serves. A viewer that
-can't animate shows a still of the queue.
+Time *lost* is measured against the same driver's trip on an empty road, and the ranking goes by it.
+Time *queuing* is the time spent on the road in a line behind a clearly slower vehicle. If the winner
+beats the runner-up on only about half the days, as above, treat them as tied, or simulate more
+days. The report says when they tie exactly, as when the runner-up adds a pullout that nobody uses.
 
-| Option | |
+Open tmp/larch-pass.svg in a web browser. It follows one camper van along both roads, on a map and in
+close-up, above charts of the results. An arrow at each site points the way that the traffic it serves
+is driving. A viewer that can't animate shows a still of the queue.
+
+| Option | What it does |
 |-|-|
 | `-n N`, `--pullouts N` | Search for at most N new pullouts. The default is 2. |
 | `--speed N` | Play N times faster than life. The default is 8. |
@@ -30,20 +71,11 @@ can't animate shows a still of the queue.
 | `--period NAME` | Film this period. The report and the CSV don't change. |
 | `--show NAME` | Show your own arrangement in place of the best. Give it once for each site. |
 
-To print the picture or the CSV, name /dev/stdout. The report then goes to standard error. Neither
-may have a name that ends in `.json`, in capitals or not, since it could replace a description. Only
-the name that you give is checked for that, so a link to another description is followed, and that
-description is replaced.
-
-Time *lost* is measured against the same driver's trip on an empty road, and the ranking goes by it.
-Time *queuing* is the time spent on the road in a line behind a clearly slower vehicle. If the winner
-beats the runner-up on only about half the days, as above, treat them as tied, or simulate more
-days. The report says when they tie exactly, as when the runner-up adds a pullout that nobody uses.
-
-The example takes a second or two. A 20 km road with 15 candidates takes about a minute on four
-cores. The exit code is 2 for a mistake in the input, and 3 if an output can't be written.
+A 20 km road with 15 candidates takes a minute or two on four cores.
 
 ## Describing a road
+
+To study your own road, save a description like this one, and give its name in place of the example's.
 
 ```json
 {
@@ -102,12 +134,18 @@ If the traffic varies, describe it in periods, as examples/mill-hill.json does:
 ]
 ```
 
+The report then ranks the arrangements by hours a year:
+
 ```
 New pullouts             Lost a year  Saved a year
 None (the present road)     2727.8 h         0.0 h
 Ford + Gate                 1962.6 h       765.2 h
 Barn + Ford                 1974.9 h       752.9 h
-...
+Barn + Gate                 2031.6 h       696.2 h
+Ford                        2206.7 h       521.1 h
+Barn                        2275.7 h       452.0 h
+Gate                        2483.6 h       244.1 h
+
 Best tried: Ford + Gate. It saves 765.2 h a year, and beats the present road on 3 of 3 days.
 It beats the runner-up, Barn + Ford, on 1 of 3 days.
 ```
@@ -128,7 +166,11 @@ in at least one.
 
 ## "What about the barn and the gate instead?"
 
+If someone at the meeting suggests another arrangement, name its sites with `--show`:
+
     tmp/main examples/mill-hill.json tmp/asked.svg --show Barn --show Gate
+
+The lines under the ranking then read:
 
 ```
 Best tried: Ford + Gate. It saves 765.2 h a year, and beats the present road on 3 of 3 days.
@@ -147,6 +189,26 @@ unknown, already exists or is named twice is refused, and nothing is written.
   chart show your arrangement, and the filmed period and vehicle are chosen for it. `--period` still
   works. The other two charts highlight it and its sites, where they appear.
 - **The CSV** has it as the second road, called `asked` in place of `best`.
+
+## Output files and exit codes
+
+The program saves the picture, then any CSV, and then prints the report. An output replaces any file
+that already has its name, apart from these two cases, which are refused:
+
+- **An output's name can't end in `.json`,** in capitals or not, since it could replace a description.
+  Only the name that you give is checked for that, so a link to another description is followed, and
+  that description is replaced.
+- **The description, the picture and the CSV each need a file of their own,** by any spelling or link,
+  even a hard one. A disk that ignores capitals can hide that two new names are one file, as with
+  `LOG.csv --events log.csv`. Then only the picture is saved, and the exit code is 3.
+
+To print the picture or the CSV, name /dev/stdout or /dev/fd/1. The report then goes to standard error.
+
+| Exit code | What it means |
+|-|-|
+| 0 | The run succeeded, whether or not any arrangement helps. |
+| 2 | The description couldn't be read, or there's a mistake in it or in the command. No file was changed or made. |
+| 3 | An output couldn't be written. The run stopped there, and kept what it had already saved. |
 
 ## Names in the picture
 
@@ -174,6 +236,8 @@ Liberation Sans share, and by estimates for other scripts. In a wider font, name
   an hour.
 - **Nothing beyond the ends counts.** Nobody arrives in a queue, and nothing is saved past the end, so
   a site near either end looks poor unless you describe more road.
+- **Each day starts with an empty road,** so a short `minutes` understates the loss. Larch Pass's
+  present road loses 25.2 s a trip with 5 minutes, and 34.7 s with 60.
 - **Excess traffic waits off the road.** If more arrives than the road can carry, the wait is lost
   time, but isn't in the queue figures. The film may open with its vehicle still waiting.
 
