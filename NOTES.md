@@ -27,13 +27,10 @@
   the hill or bend that it's on. A driver pulls aside only for those who are that much quicker.
 - A driver sees as far as their section's sight distance, but no further into a later section than
   they could from its start, and never past the end of the road.
-- A driver overtakes only to gain 10 km/h or more, passes one or two vehicles, takes at most 20
-  seconds, and won't pass into a bend or a hill that would slow them. Those being passed don't speed
-  up. A driver who has decided to pull aside doesn't overtake, and nor does one who's still on the
-  first 12 m of the road, where an oncoming lorry may be leaving.
-- Enough clear road means the length of the pass, plus what the fastest oncoming driver could cover
-  meanwhile, plus two seconds. There also has to be room to move back in, short of where the next
-  vehicle ahead is now. Real drivers take more chances, so this may flatter pullouts a little.
+- A driver overtakes only to gain 10 km/h or more, and won't pass into a bend or a hill that would
+  slow them. A driver who has decided to pull aside doesn't overtake, and nor does one who's still on
+  the first 12 m of the road, where an oncoming lorry may be leaving.
+- The room to move back in after a pass goes by where the next vehicle ahead is when it starts.
 - A driver pulls aside only on their own side, if there's a space, they can brake for it in comfort,
   and they aren't queuing themselves. They come to a full stop, and rejoin when there's a gap and
   nobody is overtaking nearby. They leave a shared pullout one at a time, from the front.
@@ -45,8 +42,7 @@
   one that was asked about. Any saving counts as helping, even one that's given as "under 0.1 s" a
   trip or "under 0.1 h" a year.
 - If several of `--show`'s names are wrong, the refusal names the one that sorts first.
-- The runner-up "ties" only if it loses exactly as much as the best, before rounding. If nothing
-  helps, no runner-up is named.
+- A tie with the runner-up goes by the unrounded loss. If nothing helps, no runner-up is named.
 - Periods' names are compared exactly, as sites' are, both for repeats and by `--period`. That option
   is refused for a description without periods.
 - Whether somebody arrives in a period goes by the simulated days, so a tiny rate can count as nobody.

@@ -243,56 +243,68 @@ Liberation Sans share, and by estimates for other scripts. In a wider font, name
 
 NOTES.md says more about how the drivers behave.
 
-## What's proved, and what isn't
+## What's proved
 
-The proofs cover the simulation, the ranking and a few of the report's decisions. Reading your
-description and options, converting their units and handing them to the proved code are only tested.
-So are the picture, the CSV, every name and number in the report, and where its lines appear.
+Stet proves these rules for every run that finishes. `stet prove` checks the proofs.
 
-- **The same drivers.** It's proved that the results for the present road and for every arrangement
-  come from the same drivers, arriving at the same times.
-- **Periods.** It's proved that each period gets the drivers that it would have as the only traffic,
-  and that every arrangement in the ranking is run with each period's drivers. The driving rules below
-  are the same in every period.
-- **Starting to overtake.** A driver plans the whole pass first. It's proved that they pull out only
-  if all the road that it needs is in sight, with no oncoming vehicle on it or alongside. That road
-  leaves two seconds to spare from anyone coming at the top speed. Sight is proved to stay within the
-  sections' sight distances. That the top speed is 110% of the limit, and that drivers do overtake
-  when they can, are only tested.
-- **Finishing an overtake.** It's proved that the planned pass gets right past one or two vehicles
-  within 20 seconds, and ends short of the next. It's also proved, one move at a time, that the passer
-  keeps to the plan, that a driver being passed doesn't speed up, and that nobody on the road exceeds
-  the top speed. That a whole pass goes to plan, and that nobody comes out of a pullout into it, are
-  only tested.
-- **Order.** It's proved that the recorded entries, overtakes, stops and finishes account for the
-  order of the vehicles on the road. This rests on a check of every move as the program runs, which
-  would stop it if one vehicle got past another without overtaking.
-- **Queues and pullouts** are only tested: who counts as queuing, when a driver pulls aside, and that
-  the simulated road has just the existing pullouts and the arrangement's, in the right places.
-- **Nobody vanishes.** It's proved that each vehicle that entered is on the road exactly once, pulled
-  aside, or past the far end, and that a day ends only when all of its drivers have reached that end.
-  That each day does end is only tested.
-- **No collisions.** It's proved that a driver who follows, comes on to the road or leaves a pullout
-  doesn't move to within 2 m of the vehicle ahead in their lane. That no two vehicles ever touch,
-  which also depends on those behind, overtaking or parked, is only tested.
-- **The ranking.** It's proved that the totals add up the days' figures, that the ranking goes by the
-  unrounded total of time lost, weighted by each period's hours, and that a tie goes to fewer
-  pullouts. Nothing that was tried, by the search or because you asked, beats the best or is ranked
-  twice, and the search offers no more new pullouts than `-n`. Counting each day's figures, including
-  the time lost, choosing which arrangements to try and giving any other tie to the search's are only
-  tested.
-- **The verdict.** It's proved that it says "Best tried" exactly when the first in the ranking loses
-  less than the present road, so never when that one gains in no period, and that nothing that was
-  tried helps when it says that nothing does. It's also proved that "Best tried" has an "It's worse"
-  line exactly when that arrangement loses more in some period. Which sites and periods those lines
-  name, the saving and the days won are only tested.
-- **The one that you ask about.** It's proved that your names are accepted exactly when each is a
-  candidate's and is given once, and that they pick just those sites, whatever order you give them in.
-  It's also proved that the arrangement meets the present road's drivers under the same driving rules,
-  that it's in the ranking, that nothing else joins or leaves that, and that its line gives a saving
-  exactly when it loses less than the present road.
-- **Your files.** It's proved that a run that exits 2 has written no file, and that no output is written
-  if the name that you give it ends in `.json`. Telling that two names lead to one file is only tested.
+**The comparison is fair.**
+- The present road and every arrangement, including one that you ask about, meet the same drivers,
+  arriving at the same times, under the same driving rules.
+- Every arrangement is run in every period, and each period gets the drivers that it would have as the
+  only traffic.
+
+**The drivers keep to the rules.**
+- Nobody starts to overtake unless all the road that the pass needs is in sight, with no oncoming
+  vehicle on it or alongside. That road leaves two seconds to spare from anyone coming at the top speed.
+- Nobody sees further than the sections' sight distances allow.
+- A planned pass gets right past one or two vehicles within 20 seconds, and ends short of the next.
+- At each move, the passer keeps to the plan, a driver who's being passed doesn't speed up, and nobody
+  on the road exceeds the top speed.
+- A driver who follows, comes on to the road or leaves a pullout doesn't move to within 2 m of the
+  vehicle ahead in their lane.
+- Nobody vanishes. Each vehicle that entered is on the road exactly once, pulled aside, or past the far
+  end, and a day ends only when all of its drivers have reached that end.
+- The recorded entries, overtakes, stops and finishes account for the order of the vehicles. This rests
+  on a check of every move as the program runs, which would stop it if one vehicle got past another
+  without overtaking.
+
+**The ranking follows the figures.**
+- The totals add up the days' figures.
+- The ranking goes by the unrounded time lost, weighted by each period's hours, and a tie goes to fewer
+  pullouts. So nothing in it beats the best.
+- No arrangement is ranked twice, and the search offers no more new pullouts than `-n`.
+- An arrangement that you ask about is in the ranking, and nothing else joins or leaves it.
+
+**The verdict follows the ranking.**
+- It says "Best tried" exactly when the first in the ranking loses less than the present road, so never
+  when that one gains in no period. When it says that nothing helps, nothing in the ranking does.
+- With periods, "Best tried" has an "It's worse" line exactly when it loses more in one of them.
+- The "You asked about" line gives a saving exactly when your arrangement loses less than the present
+  road.
+
+**Mistakes are refused.**
+- `--show` accepts your names exactly when each is a candidate's and is given once. They pick just
+  those sites, whatever order you give them in.
+- A run that exits 2 has written no file.
+- No output is written if the name that you give it ends in `.json`.
+
+## What's only tested
+
+Everything else is only tested, and `stet test --scripts` runs the tests. They check that:
+
+- Your description and options are read correctly, and reach the proved code in the right units.
+- The simulated road has just the existing pullouts and the arrangement's, in the right places, and
+  its top speed is 110% of the limit.
+- Drivers do overtake when they can, a whole pass goes to plan, and nobody leaves a pullout into it.
+- The right drivers count as queuing, and drivers pull aside when they should.
+- No two vehicles ever touch, which also depends on those behind, overtaking or parked.
+- Each day does end, and its figures, including the time lost, are counted correctly.
+- The search tries the arrangements that it should, and wins a tie with one of the same size that you
+  ask about.
+- The report has the right names and numbers, including the savings and the days won, and its lines are
+  in the right places.
+- The picture and the CSV show what was simulated.
+- Two names that lead to one file are recognised.
 
 The main tests use random roads, and check the results in a second way:
 
@@ -305,4 +317,5 @@ The main tests use random roads, and check the results in a second way:
 | picture/audience.tests | Plays the SVG, and compares each frame of both sides with the traffic |
 | picture/reader.tests | Reads the names on the charts and maps, at their true size in Arial |
 
-The SVG is played by a small viewer in the tests, and not by a browser.
+The SVG is played by a small viewer in the tests, and not by a browser. The tests that run the whole
+command are in src/command/, by subject, and the scripts in test/ run the built program.
